@@ -1,0 +1,28 @@
+# Notes
+
+## Open questions about the spec
+- **May the order hold packs that nobody needs?** Decided yes, when extra packs of something on the
+  list are the cheapest way to reach a minimum order or free shipping. They're marked as extra. So
+  one cheap item from a supplier with a high minimum is bought many times over, and isn't called
+  unavailable.
+- **What is a "valid" old order?** Decided: one that passes the same check as the new order. The old
+  rule ignores minimum orders, so its order can be one that a supplier would refuse. It's then
+  shown as invalid, and the new order may cost more.
+- **Does a slow product hold up the rest of its order?** Decided no. Each product arrives after its
+  own lead time, and shipping is charged once for each supplier.
+- **Does free shipping cover chilled shipping?** Decided no. The chilled fee is charged once on any
+  order that has a chilled product.
+- **May two rows of the list share a pack?** Decided no, as in the old module. Each row gets whole
+  packs of its own.
+
+## Rules that must always hold
+1. I get at least as much as I asked for, in whole packs, or I'm told that it's unavailable.
+2. Nothing is ordered that would arrive after I need it.
+3. An item that I marked as having no substitute is never swapped.
+4. No supplier is sent an order below its minimum.
+5. The totals are right to the cent, with shipping and chilled shipping.
+6. I never pay more than a valid old order would have cost.
+7. An order is only called the cheapest if there is no cheaper one.
+
+## Other rules
+- Stock is unlimited, all prices are in one currency, and there's no tax.
