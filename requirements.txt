@@ -1,0 +1,1 @@
+# files: legacy/lab_order.py

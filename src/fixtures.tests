@@ -1,0 +1,20 @@
+// Builds labs for tests, from CSV rows that have no header.
+import time { Date }
+import ./lab { Lab }
+import ./sheets
+
+pub const list_header = "item,amount,needed_by,product,no_substitute,specs\n"
+pub const catalog_header = "supplier,sku,item,product,specs,pack,price,lead_days,chilled\n"
+pub const suppliers_header = "supplier,shipping,free_from,minimum_order,chilled_shipping\n"
+
+pub fn january(day: Int) -> Date { Date.of(2027, 1, day) else panic("that's not in January") }
+
+// The order is placed on January 7.
+pub fn lab_of(list: [Str], catalog: [Str], suppliers: [Str]) -> Lab {
+  sheets.read_lab(
+    list_header + list.join("\n"),
+    catalog_header + catalog.join("\n"),
+    suppliers_header + suppliers.join("\n"),
+    january(7),
+  )
+}

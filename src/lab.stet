@@ -1,0 +1,55 @@
+// What the three input files describe. Records refer to each other by position in a Lab's lists.
+import time { Date }
+
+// These two limits keep the arithmetic exact: ten million in money, and a thousand tonnes.
+pub type Cents = Int where 0 <= it <= 1_000_000_000
+pub type Amount = Int where 1 <= it <= 1_000_000_000_000_000_000
+
+pub type Price = Cents where it >= 1
+
+// `amount` is in the base unit that the old module uses for the dimension, such as nL for "volume".
+pub data Quantity { dimension: Text, amount: Amount }
+
+// A name as it was typed, and the key by which it's compared.
+pub data Name { text: Text, key: Text }
+
+pub data Supplier {
+  name: Name,
+  shipping: Cents,
+  free_from: Cents?,  // Goods worth this much or more ship free.
+  minimum: Cents,
+  chilled_fee: Cents,
+}
+
+// One row of the catalog: a pack of a maker's product, from one supplier.
+pub data Product {
+  supplier: Size,
+  sku: Text,
+  item: Name,
+  name: Name,
+  specs: List<Text>,
+  pack: Quantity,
+  pack_text: Text,
+  price: Price,
+  arrives: Date,
+  is_chilled: Bool,
+}
+
+pub type Preference = any_product | preferred(Name) | no_substitute(Name)
+
+// One row of the shopping list.
+pub data Need {
+  item: Name,
+  wanted: Quantity,
+  wanted_text: Text,
+  deadline: Date?,
+  preference: Preference,
+  specs: List<Text>,
+}
+
+pub data Lab {
+  ordered_on: Date,
+  suppliers: List<Supplier>,
+  products: List<Product>,
+  needs: List<Need>,
+}

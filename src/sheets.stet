@@ -1,0 +1,160 @@
+// Reads the three CSV files. Every column has to be there, even if its cells are empty, since a
+// misspelled no_substitute heading would otherwise allow every swap.
+import csv
+import time { Date }
+import unicode
+import ./lab { Cents, Lab, Name, Need, Preference, Price, Product, Quantity, Supplier }
+import ./old_module { OldModule }
+
+pub type Sheet = list | catalog | suppliers
+pub data BadSheet { sheet: Sheet, message: Text }
+
+type BadCell { column: Text, reason: Text }
+type Money = Decimal(2)
+
+data SupplierRow {
+  supplier: Text,
+  shipping: Money,
+  free_from: Money?,
+  minimum_order: Money?,
+  chilled_shipping: Money?,
+}
+
+data ProductRow {
+  supplier: Text,
+  sku: Text,
+  item: Text,
+  product: Text,
+  specs: Text,
+  pack: Text,
+  price: Money,
+  lead_days: Size,
+  chilled: Bool?,
+}
+
+data NeedRow {
+  item: Text,
+  amount: Text,
+  needed_by: Date?,
+  product: Text,
+  no_substitute: Bool?,
+  specs: Text,
+}
+
+SupplierRow is csv.Csv
+ProductRow is csv.Csv
+NeedRow is csv.Csv
+
+pub fn read_lab(list: Str, catalog: Str, suppliers: Str, ordered_on: Date) -> Lab {
+  var lab = Lab { ordered_on, suppliers: [], products: [], needs: [] }
+  var positions = Map<Text, Size>(), skus = Set<(Size, Text)>()
+  each_row<SupplierRow>(:suppliers, suppliers, row => {
+    supplier = row.to_supplier()
+    if positions.has(supplier.name.key) { fail bad_cell("supplier", "is listed twice") }
+    positions[supplier.name.key] = lab.suppliers.size
+    lab.suppliers.push(supplier)
+  })
+
+  each_row<ProductRow>(:catalog, catalog, row => {
+    supplier = positions.get(name(row.supplier).key)
+      else fail bad_cell("supplier", "isn't in the suppliers file")
+    product = row.to_product(supplier, ordered_on)
+    if not skus.add((supplier, product.sku)) { fail bad_cell("sku", "is listed twice") }
+    lab.products.push(product)
+  })
+
+  each_row<NeedRow>(:list, list, row => lab.needs.push(row.to_need()))
+  lab
+}
+
+fn each_row<Row: csv.Csv + Owned>(sheet: Sheet, text: Str, add: fn(Row) fails BadCell) {
+  options = csv.RecordOptions { trim_cells: true }
+  {
+    var reader = csv.named_reader(text, ',')
+    if reader.names.is_empty() { fail BadSheet { sheet, message: "there's no header row" } }
+    reader.rename_columns(heading => heading.trim().lower_ascii())
+    while reader.next() {
+      if reader.row.all(cell => cell.is_blank()) { continue }
+      add(reader.decode<Row>(options)) catch BadCell(cell) {
+        fail BadSheet { sheet, message: "line {reader.line}: {cell.column}: {cell.reason}" }
+      }
+    }
+  } catch e {
+    fail match e {
+      BadSheet(bad) => bad
+      csv.ParseError(error) => BadSheet { sheet, message: "{error}" }
+      csv.RecordError(error) => BadSheet { sheet, message: "{error}" }
+    }
+  }
+}
+
+fn SupplierRow.to_supplier(self) -> Supplier {
+  Supplier {
+    name: required_name("supplier", @supplier),
+    shipping: cents("shipping", @shipping),
+    free_from: if @free_from is some(money) { cents("free_from", money) } else { none },
+    minimum: cents("minimum_order", @minimum_order else 0),
+    chilled_fee: cents("chilled_shipping", @chilled_shipping else 0),
+  }
+}
+
+fn ProductRow.to_product(self, supplier: Size, ordered_on: Date) -> Product {
+  // Catalogs write 0 for "ask for a quote", which mustn't be taken for the best price.
+  price = Price.of(cents("price", @price)) else fail bad_cell("price", "can't be zero")
+  arrives = ordered_on.plus_days(@lead_days) else fail bad_cell("lead_days", "is too large")
+  Product {
+    supplier,
+    sku: required_name("sku", @sku).text,
+    item: required_name("item", @item),
+    name: name(@product),
+    specs: spec_keys(@specs),
+    pack: quantity("pack", @pack),
+    pack_text: @pack,
+    price,
+    arrives,
+    is_chilled: @chilled else false,
+  }
+}
+
+fn NeedRow.to_need(self) -> Need {
+  product = name(@product)
+  preference: Preference = match (product.key.is_empty(), @no_substitute else false) {
+    (true, true) => fail bad_cell("product", "has to be given if there's no substitute")
+    (true, false) => :any_product
+    (false, true) => :no_substitute(product)
+    (false, false) => :preferred(product)
+  }
+
+  Need {
+    item: required_name("item", @item),
+    wanted: quantity("amount", @amount),
+    wanted_text: @amount,
+    deadline: @needed_by,
+    preference,
+    specs: spec_keys(@specs),
+  }
+}
+
+fn bad_cell(column: Str, reason: Str) -> BadCell { BadCell { column, reason } }
+
+fn name(cell: Str) -> Name {
+  Name { text: unicode.trim(cell), key: unicode.name_key(cell) }
+}
+
+fn required_name(column: Str, cell: Str) -> Name {
+  typed = name(cell)
+  if typed.key.is_empty() { fail bad_cell(column, "can't be blank") }
+  typed
+}
+
+fn spec_keys(cell: Str) -> List<Text> {
+  cell.split(';').map(each => unicode.name_key(each)).filter(key => not key.is_empty())
+}
+
+fn cents(column: Str, money: Money) -> Cents {
+  Cents.of(money.units) else fail bad_cell(column, "must be from 0 to 10,000,000")
+}
+
+fn quantity(column: Str, cell: Str) -> Quantity {
+  OldModule.convert(cell) catch e { fail bad_cell(column, e.reason) }
+}

@@ -1,0 +1,107 @@
+import ./fixtures { catalog_header, january, lab_of, list_header, suppliers_header }
+
+const acme = "Acme,12.50,200,25,30"
+
+fn problem(list: [Str], catalog: [Str], suppliers: [Str]) -> Text {
+  _ = lab_of(list, catalog, suppliers) catch e { return "{e.sheet}: {e.message}" }
+  "no problem"
+}
+
+test "every column is read" {
+  lab = lab_of(
+    [" Serum ,1.5 L,2027-01-20,Gold FBS,yes,Sterile"],
+    ["ACME,S-1,serum,Gold FBS,sterile; EU origin;,2 x 500 mL,310.05,3,yes"],
+    [acme],
+  )
+
+  gold = Name { text: "Gold FBS", key: "gold fbs" }
+  expect lab.suppliers == [
+    Supplier {
+      name: Name { text: "Acme", key: "acme" },
+      shipping: 1250,
+      free_from: 20_000,
+      minimum: 2500,
+      chilled_fee: 3000,
+    },
+  ]
+
+  expect lab.products == [
+    Product {
+      supplier: 0,
+      sku: "S-1",
+      item: Name { text: "serum", key: "serum" },
+      name: gold,
+      specs: ["sterile", "eu origin"],
+      pack: Quantity { dimension: "volume", amount: 1_000_000_000 },
+      pack_text: "2 x 500 mL",
+      price: 31_005,
+      arrives: january(10),
+      is_chilled: true,
+    },
+  ]
+
+  expect lab.needs == [
+    Need {
+      item: Name { text: "Serum", key: "serum" },
+      wanted: Quantity { dimension: "volume", amount: 1_500_000_000 },
+      wanted_text: "1.5 L",
+      deadline: january(20),
+      preference: :no_substitute(gold),
+      specs: ["sterile"],
+    },
+  ]
+}
+
+test "empty cells mean no deadline, no free shipping and no fee, and empty rows are skipped" {
+  lab = lab_of(["tips,96,,,,", ",,,,,", "tips,1,,Fine,,"], ["B,T,tips,,,96,5,0,"], ["B,9,,,"])
+  expect lab.suppliers[0] is Supplier { free_from: none, minimum: 0, chilled_fee: 0, .. }
+  expect not lab.products[0].is_chilled
+  expect lab.needs is [
+    Need { deadline: none, preference: :any_product, .. },
+    Need { preference: :preferred(_), .. },
+  ]
+}
+
+test "a misspelled or missing header is refused" {
+  misspelled = list_header.replace("no_substitute", "no_subsitute") + "tips,1,,Fine,yes,"
+  expect read_lab(
+    each(misspelled[..], ""),
+    catalog_header,
+    suppliers_header,
+    january(7),
+  ) fails BadSheet { sheet: :list, .. }
+}
+
+test "a bad row of the list is refused, with its line" {
+  for (row, expected) in [
+    (",1,,,,", "item: can't be blank"),
+    ("tips,2 jars,,,,", "amount: the unit isn't known"),
+    ("tips,1000001 kg,,,,", "amount: the quantity is too large"),
+    ("tips,1,,,yes,", "product: has to be given if there's no substitute"),
+  ] {
+    expect problem(["tips,1,,,,", row], [], []) == "list: line 3: {expected}"
+  }
+
+  expect problem(["tips,1,2027-02-30,,,"], [], []).contains("needed_by")
+  expect problem(["tips,1,,Fine,maybe,"], [], []).contains("no_substitute")
+  expect problem(["tips,1"], [], [])
+    == "list: a row has a different number of cells than the header, on line 2"
+}
+
+test "a bad row of the catalog is refused, with its line" {
+  for (row, expected) in [
+    ("Other,U,tips,,,96,5,0,", "supplier: isn't in the suppliers file"),
+    ("Acme,T,tips,,,96,6,0,", "sku: is listed twice"),
+    ("Acme,U,tips,,,0,5,0,", "pack: the quantity is zero"),
+    ("Acme,U,tips,,,96,0,0,", "price: can't be zero"),
+    ("Acme,U,tips,,,96,-5,0,", "price: must be from 0 to 10,000,000"),
+    ("Acme,U,tips,,,96,5,9000000000000,", "lead_days: is too large"),
+  ] {
+    expect problem([], ["Acme,T,tips,,,96,5,0,", row], [acme]) == "catalog: line 3: {expected}"
+  }
+
+  expect problem([], ["Acme,T,tips,,,96,5.001,0,"], [acme]).contains("price")
+  expect problem([], ["Acme,T,tips,,,96,5,-1,"], [acme]).contains("lead_days")
+}
+
+expect problem([], [], [acme, "acme,1,,,"]) == "suppliers: line 3: supplier: is listed twice"
