@@ -53,3 +53,14 @@ pub data Lab {
   products: List<Product>,
   needs: List<Need>,
 }
+
+// Why the product that came closest to meeting a need won't do.
+pub type Rejection = other_item | other_product | lacks_specs | other_dimension | too_late
+
+// The products that will do for a need, or else the reason that it's unavailable.
+pub data Shortlist { products: List<Size>, rejection: Rejection? }
+  where products.is_empty() == (rejection is not none)
+
+// Whole packs of a product, bought for a need. Extra packs only serve to reach a minimum order or
+// free shipping.
+pub data Purchase { need: Size, product: Size, packs: Amount, is_extra: Bool = false }
