@@ -1,6 +1,6 @@
 // Builds labs for tests, from CSV rows that have no header.
 import time { Date }
-import ./lab { Lab }
+import ./lab { Amount, Lab, Purchase }
 import ./sheets
 
 pub const list_header = "item,amount,needed_by,product,no_substitute,specs\n"
@@ -17,4 +17,8 @@ pub fn lab_of(list: [Str], catalog: [Str], suppliers: [Str]) -> Lab {
     suppliers_header + suppliers.join("\n"),
     january(7),
   )
+}
+
+pub fn buy(need: Size, product: Size, packs: Amount) -> Purchase {
+  Purchase { need, product, packs }
 }
