@@ -1,0 +1,74 @@
+// The order that gets printed. The only way to make one is `Plan.choose`, so no order can skip the
+// check, or the comparison with the old order.
+import ./bill
+import ./lab { Lab, Purchase, Shortlist }
+import ./validity
+
+pub type Plan {
+  pub readonly lab: Lab,
+  pub readonly shortlists: List<Shortlist>,
+  pub readonly purchases: List<Purchase>,
+  pub readonly old_purchases: List<Purchase>,
+  pub readonly is_old_valid: Bool,
+}
+  claim validity.is_valid(@lab, @shortlists, @purchases)
+  claim @is_old_valid == validity.is_valid(@lab, @shortlists, @old_purchases)
+
+  // I never pay more than a valid old order would have cost.
+  claim if @is_old_valid {
+    bill.exact_total(@lab, @purchases) <= bill.exact_total(@lab, @old_purchases)
+  }
+
+// Returns the cheaper of the proposed order and a valid old one, or none if the proposed order
+// breaks a rule.
+pub fn Plan.choose(
+  lab: Lab,
+  shortlists: List<Shortlist>,
+  proposed: List<Purchase>,
+  old_purchases: List<Purchase>,
+) -> Plan? {
+  claim (result is not none) == validity.is_valid(lab, shortlists, proposed)
+  claim if result is some(plan) {
+    plan.lab == lab
+      and plan.shortlists == shortlists
+      and plan.old_purchases == old_purchases
+      and bill.exact_total(lab, plan.purchases) <= bill.exact_total(lab, proposed)
+  }
+
+  if not validity.accepts(lab, shortlists, proposed) { return none }
+  is_old_valid = validity.accepts(lab, shortlists, old_purchases)
+  is_old_better = is_old_valid
+    and bill.from_all(lab, old_purchases).total() < bill.from_all(lab, proposed).total()
+  purchases = if is_old_better { old_purchases } else { proposed }
+  Plan { lab, shortlists, purchases, old_purchases, is_old_valid }
+}
+
+// The harms that a technician fears, whatever the Python and the search return.
+pub proof fn does_no_harm(plan: Plan) {
+  // I'm never left short without being told.
+  claim every at, need in plan.lab.needs {
+    if validity.exact_amount(plan.lab, plan.purchases, at) < need.wanted.amount {
+      plan.shortlists[at].rejection is not none
+    }
+  }
+
+  // Nothing is bought for a need that I'm told is unavailable.
+  claim every purchase in plan.purchases { plan.shortlists[purchase.need].rejection is none }
+
+  // Nothing comes after the day that I need it.
+  claim not any purchase in plan.purchases {
+    plan.lab.needs[purchase.need].deadline is some(deadline)
+      and deadline < plan.lab.products[purchase.product].arrives
+  }
+
+  // I never get another product in place of the one that I insisted on.
+  claim not any purchase in plan.purchases {
+    plan.lab.needs[purchase.need].preference is :no_substitute(name)
+      and plan.lab.products[purchase.product].name.key != name.key
+  }
+
+  // No supplier turns my order down for being too small.
+  claim not any at, supplier in plan.lab.suppliers {
+    0 < bill.exact_goods(plan.lab, plan.purchases, at) < supplier.minimum
+  }
+}

@@ -1,0 +1,47 @@
+import ./fixtures { buy, lab_of }
+
+fn sample() -> Lab {
+  catalog = [
+    "A,0,serum,Gold,,500 mL,30,3,",
+    "A,1,serum,Gold,,1 L,50,3,",
+    "B,2,serum,Gold,,1 L,40,3,",
+    "A,3,serum,Gold,,1 L,9,4,",
+    "A,4,serum,Plain,,1 L,9,3,",
+    "A,5,serum,Gold,,1 kg,9,3,",
+    "A,6,water,Gold,,1 L,9,3,",
+    "A,7,serum,Gold,,1 L,9,3,",
+  ]
+
+  lab_of(["serum,1 L,2027-01-10,Gold,yes,"], catalog, ["A,5,,,", "B,5,,80,"])
+}
+
+// Chooses as if a broken filter had passed every product but the last.
+fn choose(proposed: List<Purchase>, old_purchases: List<Purchase>) -> Plan? {
+  shortlist = Shortlist { products: [0, 1, 2, 3, 4, 5, 6], rejection: none }
+  Plan.choose(sample(), [shortlist], proposed, old_purchases)
+}
+
+test "a late, swapped, mismeasured, unrelated, unlisted or unknown product is refused" {
+  expect choose([buy(0, each(3..9), 1)], []) is none
+}
+
+test "an order that falls short is refused" {
+  expect choose([], []) is none
+  expect choose([buy(0, 0, 1)], []) is none
+  expect choose([buy(0, 0, 2)], []) is not none
+}
+
+test "an order has to reach the minimum" {
+  expect choose([buy(0, 2, 1)], []) is none
+  expect choose([buy(0, 2, 2)], []) is not none
+}
+
+test "a valid old order replaces a dearer proposal, but not a cheaper one" {
+  expect choose([buy(0, 0, 2)], [buy(0, 1, 1)])?.purchases == [buy(0, 1, 1)]
+  expect choose([buy(0, 1, 1)], [buy(0, 0, 2)])?.purchases == [buy(0, 1, 1)]
+}
+
+test "a cheaper old order that misses a minimum isn't used" {
+  plan = choose([buy(0, 1, 1)], [buy(0, 2, 1)]) else panic("the proposal is valid")
+  expect plan.purchases == [buy(0, 1, 1)] and not plan.is_old_valid
+}

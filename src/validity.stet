@@ -1,0 +1,102 @@
+// What makes an order valid. Nothing is proved about the Python filter or the search, so the
+// deadlines and the products that have no substitute are checked again here.
+import ./bill
+import ./lab { Lab, Need, Product, Purchase, Shortlist }
+
+spec fn may_buy(need: Need, product: Product) -> Bool {
+  product.item.key == need.item.key
+    and product.pack.dimension == need.wanted.dimension
+    and (if need.deadline is some(deadline) { product.arrives <= deadline })
+    and (if need.preference is :no_substitute(name) { product.name.key == name.key })
+}
+
+spec fn is_allowed(lab: Lab, shortlists: [Shortlist], purchase: Purchase) -> Bool {
+  lab.needs.get(purchase.need) is some(need)
+    and lab.products.get(purchase.product) is some(product)
+    and shortlists.get(purchase.need) is some(shortlist)
+    and shortlist.products.has(purchase.product)
+    and may_buy(need, product)
+}
+
+pub spec fn exact_amount(lab: Lab, purchases: [Purchase], need: Int) -> Int {
+  purchases.sum(purchase => {
+    if purchase.need == need and lab.products.get(purchase.product) is some(product) {
+      purchase.packs * product.pack.amount
+    } else {
+      0
+    }
+  })
+}
+
+spec fn meets_needs(lab: Lab, shortlists: [Shortlist], purchases: [Purchase]) -> Bool {
+  shortlists.size == lab.needs.size and every need in 0..lab.needs.size {
+    shortlists[need].rejection is not none
+      or exact_amount(lab, purchases, need) >= lab.needs[need].wanted.amount
+  }
+}
+
+spec fn meets_minimum(lab: Lab, purchases: [Purchase], supplier: Int) -> Bool {
+  goods = bill.exact_goods(lab, purchases, supplier)
+  goods == 0 or (lab.suppliers.get(supplier) is some(terms) and goods >= terms.minimum)
+}
+
+pub spec fn is_valid(lab: Lab, shortlists: [Shortlist], purchases: [Purchase]) -> Bool {
+  (every purchase in purchases { is_allowed(lab, shortlists, purchase) })
+    and meets_needs(lab, shortlists, purchases)
+    and every supplier in 0..lab.suppliers.size { meets_minimum(lab, purchases, supplier) }
+}
+
+pub fn accepts(lab: Lab, shortlists: [Shortlist], purchases: [Purchase]) -> Bool {
+  claim result == is_valid(lab, shortlists, purchases)
+
+  if shortlists.size != lab.needs.size { return false }
+  for purchase in purchases {
+    if not allows(lab, shortlists, purchase) { return false }
+  }
+
+  for need in 0..lab.needs.size {
+    if shortlists[need].rejection is not none { continue }
+    if amount_bought(lab, purchases, need) < lab.needs[need].wanted.amount { return false }
+  }
+
+  for supplier in 0..lab.suppliers.size {
+    if misses_minimum(lab, purchases, supplier) { return false }
+  }
+
+  true
+}
+
+pub fn misses_minimum(lab: Lab, purchases: [Purchase], supplier: Size) -> Bool {
+  require supplier < lab.suppliers.size
+  claim result != meets_minimum(lab, purchases, supplier)
+
+  goods = bill.from_supplier(lab, purchases, supplier).goods
+  goods != 0 and goods < lab.suppliers[supplier].minimum
+}
+
+fn allows(lab: Lab, shortlists: [Shortlist], purchase: Purchase) -> Bool {
+  claim result == is_allowed(lab, shortlists, purchase)
+
+  need = lab.needs.get(purchase.need) else return false
+  product = lab.products.get(purchase.product) else return false
+  shortlist = shortlists.get(purchase.need) else return false
+  if product.item.key != need.item.key { return false }
+  if product.pack.dimension != need.wanted.dimension { return false }
+  if need.deadline is some(deadline) and product.arrives > deadline { return false }
+  if need.preference is :no_substitute(name) and product.name.key != name.key { return false }
+  shortlist.products.has(purchase.product)
+}
+
+fn amount_bought(lab: Lab, purchases: [Purchase], need: Size) -> i128 {
+  claim result == exact_amount(lab, purchases, need)
+
+  var amount: i128 = 0
+  for at, purchase in purchases {
+    invariant amount == exact_amount(lab, purchases[..at], need)
+
+    if purchase.need != need { continue }
+    amount += i128(purchase.packs) * lab.products[purchase.product].pack.amount
+  }
+
+  amount
+}
