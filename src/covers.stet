@@ -1,0 +1,109 @@
+// Finds combinations of whole packs that add up to at least an amount.
+import ./budget { Budget }
+import ./lab { Amount }
+
+pub data Offer { product: Size, size: Amount, cost: Int } where cost >= 1
+pub data Packs { product: Size, count: Amount }
+
+// No pack can be left out of a cover without falling short.
+pub data Cover { packs: List<Packs>, cost: Int }
+
+// No cover costs less than `floor`. It's the cover's own cost unless that reaches the caller's
+// limit, or the budget ran out.
+pub data Cheapest { cover: Cover, floor: Int }
+
+// Charging for the covers that are kept makes the budget limit memory too.
+const steps_to_keep = 100
+
+// Returns none only if no cover costs less than `limit`.
+pub fn cheapest(
+  take offers: List<Offer>,
+  amount: Amount,
+  limit: Int,
+  edit budget: Budget,
+) -> Cheapest? {
+  budget.spend(1 + 2 * offers.size)
+  wanted = prepare(edit offers, amount)
+  best = offers.first() else return none
+  if not could_cost_under(best, wanted, limit) { return none }
+
+  count = wanted.ceil_div(best.size)
+  first = Cover { packs: [Packs { product: best.product, count }], cost: count * best.cost }
+  var walk = Walk { limit: min(limit, first.cost), keeps_all: false, found: [first] }
+  walk.extend(offers, wanted, 0, Int.max_value(), edit budget)
+  floor = if budget.is_spent() { Int(i128(wanted) * best.cost / best.size) } else { walk.limit }
+  Cheapest { cover: walk.found.remove(0), floor }
+}
+
+// Returns every cover that costs less than `limit`, or only some if the budget runs out.
+pub fn all_under(
+  take offers: List<Offer>,
+  amount: Amount,
+  limit: Int,
+  edit budget: Budget,
+) -> List<Cover> {
+  wanted = prepare(edit offers, amount)
+  var walk = Walk { limit, keeps_all: true, found: [] }
+  walk.extend(offers, wanted, 0, Int.max_value(), edit budget)
+  take walk.found
+}
+
+// Sorts the offers by unit cost. Returns the amount rounded up to a multiple of what all the sizes
+// share, which has the same covers and gives tighter bounds.
+fn prepare(edit offers: List<Offer>, amount: Amount) -> Int {
+  offers.sort_with((a, b) => i128(a.cost) * b.size < i128(b.cost) * a.size)
+  var step = 0
+  for offer in offers { step = step.gcd(offer.size) }
+  if step == 0 { amount } else { amount.round_up(step) }
+}
+
+// Whether the amount would cost less than `limit` if the offer's packs could be split.
+fn could_cost_under(offer: Offer, amount: Int, limit: Int) -> Bool {
+  i128(amount) * offer.cost <= i128(limit - 1) * offer.size
+}
+
+type Walk { limit: Int, keeps_all: Bool, found: List<Cover>, chosen: List<Packs> = [] }
+
+// Tries each way to add `wanted` to the packs chosen so far, which cost `cost` and of which the
+// smallest has the size `smallest`.
+fn Walk.extend(
+  edit self,
+  offers: [Offer],
+  wanted: Int,
+  cost: Int,
+  smallest: Int,
+  edit budget: Budget,
+) {
+  for at, offer in offers {
+    budget.spend(1)
+    if budget.is_spent() or not could_cost_under(offer, wanted, @limit - cost) { return }
+
+    enough = wanted.ceil_div(offer.size)
+    total = cost + enough * offer.cost
+    if total < @limit and enough * offer.size - wanted < smallest {
+      @keep(Packs { product: offer.product, count: enough }, total, edit budget)
+    }
+
+    // Each pack fewer moves more of the amount to a dearer offer, so the first miss ends the loop.
+    next = offers.get(at + 1) else return
+    for count in reverse 1..enough {
+      rest = wanted - count * offer.size
+      so_far = cost + count * offer.cost
+      if budget.is_spent() or not could_cost_under(next, rest, @limit - so_far) { break }
+      @chosen.push(Packs { product: offer.product, count })
+      @extend(offers[at + 1..], rest, so_far, min(smallest, offer.size), edit budget)
+      _ = @chosen.pop()
+    }
+  }
+}
+
+fn Walk.keep(edit self, last: Packs, cost: Int, edit budget: Budget) {
+  if @keeps_all {
+    budget.spend(steps_to_keep)
+  } else {
+    @found.clear()
+    @limit = cost
+  }
+
+  @found.push(Cover { packs: @chosen + [last], cost })
+}
