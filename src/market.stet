@@ -1,0 +1,169 @@
+// The search's view of the suppliers: the deals that each offers, and the cheapest way to turn
+// packs that cover the needs into orders that the suppliers accept.
+import ./budget { Budget }
+import ./covers { Cover, Offer, Packs }
+import ./lab { Cents, Lab, Purchase, Shortlist, Supplier }
+
+// One way to buy from a supplier: spend at least `target` on goods, and pay `fee` for delivery. The
+// real charge for an order is the lowest fee among the deals that it qualifies for.
+pub data Deal { target: Cents, fee: Int, allows_chilled: Bool }
+
+// What the search needs to know of a product that's on some shortlist.
+pub data Stock { product: Size, supplier: Size, size: Int, price: Int, is_chilled: Bool }
+
+// A need that can be met. `need` is its position in the shopping list.
+pub data Demand { need: Size, amount: Int, stock: List<Stock> }
+
+pub data Order { purchases: List<Purchase>, total: Int }
+
+pub type Market {
+  pub readonly demands: List<Demand> = [],
+  pub readonly deals: List<List<Deal>> = [],  // by supplier
+  stock: Map<Size, Stock> = Map(),  // by product
+  first_need: Map<Size, Size> = Map(),  // by product: the need that its extra packs are bought for
+  sold_by: List<List<Stock>>,  // by supplier
+}
+
+pub fn Market.new(lab: Lab, shortlists: [Shortlist]) -> Market {
+  var market = Market { sold_by: List.filled(lab.suppliers.size, List<Stock>()) }
+  for need, shortlist in shortlists {
+    if shortlist.products.is_empty() { continue }
+    stock = shortlist.products.map(product => stock_of(lab, product))
+    for each in stock {
+      if market.stock.has(each.product) { continue }
+      market.stock[each.product] = each
+      market.first_need[each.product] = need
+      market.sold_by[each.supplier].push(each)
+    }
+
+    market.demands.push(Demand { need, amount: lab.needs[need].wanted.amount, stock })
+  }
+
+  for at, supplier in lab.suppliers { market.deals.push(deals_of(supplier, market.sold_by[at])) }
+  market
+}
+
+fn stock_of(lab: Lab, position: Size) -> Stock {
+  product = lab.products[position]
+  Stock {
+    product: position,
+    supplier: product.supplier,
+    size: product.pack.amount,
+    price: product.price,
+    is_chilled: product.is_chilled,
+  }
+}
+
+// Leaves out any deal that another always matches or beats. Paid shipping comes before free, so
+// that in a tie the lab isn't sent packs that it has no use for.
+fn deals_of(supplier: Supplier, stock: [Stock]) -> List<Deal> {
+  tiers: List<(Cents, Cents)> = match supplier.free_from {
+    some(threshold) if threshold <= supplier.minimum => [(supplier.minimum, 0)]
+    some(threshold) if supplier.shipping > 0 => [
+      (supplier.minimum, supplier.shipping),
+      (threshold, 0),
+    ]
+    else => [(supplier.minimum, supplier.shipping)]
+  }
+
+  var deals = List<Deal>()
+  for (target, fee) in tiers {
+    if stock.any(each => not each.is_chilled or supplier.chilled_fee == 0) {
+      deals.push(Deal { target, fee, allows_chilled: supplier.chilled_fee == 0 })
+    }
+
+    if supplier.chilled_fee > 0 and stock.any(each => each.is_chilled) {
+      deals.push(Deal { target, fee: fee + supplier.chilled_fee, allows_chilled: true })
+    }
+  }
+
+  deals
+}
+
+pub fn Deal.allows(self, stock: Stock) -> Bool { @allows_chilled or not stock.is_chilled }
+
+fn Market.stock_in(self, packs: Packs) -> Stock {
+  @stock.get(packs.product) else panic("only shortlisted products are bought")
+}
+
+// Returns what the covers spend on goods at each supplier.
+pub fn Market.spending(self, chosen: [Cover]) -> List<Int> {
+  var spent = List.filled(@deals.size, 0)
+  for cover in chosen {
+    for packs in cover.packs {
+      stock = @stock_in(packs)
+      spent[stock.supplier] += packs.count * stock.price
+    }
+  }
+
+  spent
+}
+
+// Given a cover for each demand, picks each supplier's deal and buys any extra packs that it takes.
+// Returns none if the total wouldn't be under `limit`.
+pub fn Market.complete(self, chosen: [Cover], limit: Int, edit budget: Budget) -> Order? {
+  budget.spend(2 * chosen.size + @deals.size)
+  var purchases = List<Purchase>(), has_chilled = List.filled(@deals.size, false)
+  for at, cover in chosen {
+    for packs in cover.packs {
+      stock = @stock_in(packs)
+      if stock.is_chilled { has_chilled[stock.supplier] = true }
+      purchases.push(Purchase {
+        need: @demands[at].need,
+        product: packs.product,
+        packs: packs.count,
+      })
+    }
+  }
+
+  spent = @spending(chosen)
+  var total = spent.sum()
+  if total >= limit { return none }
+  for supplier, goods in spent {
+    if goods == 0 { continue }
+    surcharge =
+      try @least_surcharge(supplier, goods, has_chilled[supplier], limit - total, edit budget)
+    total += surcharge.cents
+    for packs in surcharge.extras {
+      need = @first_need.get(packs.product) else panic("only shortlisted products are bought")
+      purchases.push(Purchase { need, product: packs.product, packs: packs.count, is_extra: true })
+    }
+  }
+
+  Order { purchases, total }
+}
+
+// What a supplier's fees and extra packs add to the goods that are needed.
+type Surcharge { cents: Int, extras: List<Packs> }
+
+fn Market.least_surcharge(
+  self,
+  supplier: Size,
+  goods: Int,
+  has_chilled: Bool,
+  limit: Int,
+  edit budget: Budget,
+) -> Surcharge? {
+  var best: Surcharge? = none
+  for deal in @deals[supplier] {
+    room = (best?.cents else limit) - deal.fee
+    shortfall = max(deal.target - goods, 0)
+    if shortfall >= room or (has_chilled and not deal.allows_chilled) { continue }
+    if shortfall == 0 {
+      best = Surcharge { cents: deal.fee, extras: [] }
+      continue
+    }
+
+    // Reaching the target is a covering problem too, in which a pack's size is its price.
+    offers = @sold_by[supplier]
+      .filter(stock => deal.allows(stock))
+      .map(stock => Offer { product: stock.product, size: stock.price, cost: stock.price })
+    extras = covers.cheapest(offers.sorted_by(offer => -offer.cost), shortfall, room, edit budget)
+      else continue
+    if extras.cover.cost < room {
+      best = Surcharge { cents: deal.fee + extras.cover.cost, extras: extras.cover.packs }
+    }
+  }
+
+  best
+}
