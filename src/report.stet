@@ -1,0 +1,144 @@
+// Writes a plan as text: one order for each supplier, what's unavailable, and the comparison.
+import printf
+import unicode { Align }
+import ./bill { Bill }
+import ./lab { Lab, Name, Need, Purchase, Rejection }
+import ./plan { Plan }
+import ./validity
+
+type Money = Decimal(2)
+
+pub fn text(plan: Plan) -> Text {
+  var sections = List<Text>()
+  for supplier in suppliers_used(plan.lab, plan.purchases) { sections.push(order(plan, supplier)) }
+  if plan.shortlists.any(each => each.rejection is not none) { sections.push(unavailable(plan)) }
+  sections.push(comparison(plan))
+  sections.join("\n")
+}
+
+fn suppliers_used(lab: Lab, purchases: [Purchase]) -> List<Size> {
+  var suppliers = purchases.map(purchase => lab.products[purchase.product].supplier).sorted()
+  suppliers.dedup()
+  suppliers
+}
+
+fn order(plan: Plan, supplier: Size) -> Text {
+  lab = plan.lab
+  terms = lab.suppliers[supplier]
+  charges = bill.from_supplier(lab, plan.purchases, supplier)
+  ships_free = terms.shipping > 0 and charges.shipping == 0
+  goal = if ships_free and terms.free_from is some(threshold) and threshold > terms.minimum {
+    "free shipping"
+  } else {
+    "the minimum order"
+  }
+
+  // A product has one row, even if it's bought for several needs.
+  var by_product = Map<Size, List<Purchase>>()
+  for purchase in plan.purchases.sorted_by(each => (each.need, each.product)) {
+    if lab.products[purchase.product].supplier != supplier { continue }
+    by_product.get_or_insert(purchase.product, []).push(purchase)
+  }
+
+  var rows: List<List<Text>> = [
+    ["Packs", "SKU", "Item", "Pack", "Each", "Amount", "Arrives", "Notes"],
+  ]
+  for position, purchases in by_product { rows.push(product_row(lab, position, purchases, goal)) }
+  rows.push(total_row("Shipping", charges.shipping))
+  if charges.chilled > 0 { rows.push(total_row("Chilled shipping", charges.chilled)) }
+  rows.push(total_row("Total", charges.total()))
+  "Order from {safe(terms.name.text)}\n"
+    + indented_table(rows, [:right, :left, :left, :left, :right, :right])
+}
+
+fn product_row(lab: Lab, position: Size, purchases: [Purchase], goal: Str) -> List<Text> {
+  product = lab.products[position]
+  packs = purchases.sum(purchase => purchase.packs)
+  extra = purchases.sum(purchase => if purchase.is_extra { purchase.packs } else { 0 })
+  var notes = List<Text>()
+  if product.is_chilled { notes.push("chilled") }
+  for purchase in purchases {
+    if lab.needs[purchase.need].preference is :preferred(name) and name.key != product.name.key {
+      notes.push_unique("in place of {name.text}")
+    }
+  }
+
+  if extra > 0 { notes.push("{extra} extra to reach {goal}") }
+  [
+    "{packs}",
+    product.sku,
+    described(product.item, product.name.text),
+    product.pack_text,
+    money(product.price),
+    money(packs * product.price),
+    "{product.arrives}",
+    notes.join("; "),
+  ]
+}
+
+fn total_row(label: Str, cents: Int) -> List<Text> { ["", "", label, "", "", money(cents)] }
+
+fn unavailable(plan: Plan) -> Text {
+  var rows = List<List<Text>>()
+  for at, need in plan.lab.needs {
+    rejection = plan.shortlists[at].rejection else continue
+    product = if need.preference is :no_substitute(name) { name.text } else { "" }
+    rows.push([described(need.item, product), need.wanted_text, reason(need, rejection)])
+  }
+
+  "Unavailable\n" + indented_table(rows, [])
+}
+
+fn reason(need: Need, rejection: Rejection) -> Text {
+  match rejection {
+    :other_item => "not in the catalog"
+    :other_product => "nobody sells this product, and it has no substitute"
+    :lacks_specs => "not sold with these specs: {need.specs.join("; ")}"
+    :other_dimension => "not sold by {need.wanted.dimension}"
+    :too_late => "can't arrive by {need.deadline else panic("only a deadline makes it late")}"
+  }
+}
+
+fn comparison(plan: Plan) -> Text {
+  lab = plan.lab
+  before = bill.from_all(lab, plan.old_purchases)
+  after = bill.from_all(lab, plan.purchases)
+  old_suppliers = suppliers_used(lab, plan.old_purchases)
+  rows: List<List<Text>> = [
+    ["", "Old", "New"],
+    ["Suppliers", "{old_suppliers.size}", "{suppliers_used(lab, plan.purchases).size}"],
+    ["Goods", money(before.goods), money(after.goods)],
+    ["Shipping", money(before.shipping), money(after.shipping)],
+    ["Chilled shipping", money(before.chilled), money(after.chilled)],
+    ["Total", money(before.total()), money(after.total())],
+  ]
+
+  var out = "Comparison with the old rule (lowest unit price)\n"
+  out.add(indented_table(rows, [:left, :right, :right]))
+  if plan.is_old_valid {
+    return out + "  Saving: {money(before.total() - after.total())}\n"
+  }
+
+  out.add("  The old order isn't valid, so it couldn't have been placed.\n")
+  for supplier in old_suppliers {
+    if not validity.misses_minimum(lab, plan.old_purchases, supplier) { continue }
+    terms = lab.suppliers[supplier]
+    goods = bill.from_supplier(lab, plan.old_purchases, supplier).goods
+    out.add("  It buys {money(goods)} from {safe(terms.name.text)}, ")
+    out.add("whose minimum is {money(terms.minimum)}.\n")
+  }
+
+  out
+}
+
+fn described(item: Name, product: Str) -> Text {
+  if product.is_empty() { item.text } else { "{item.text} ({product})" }
+}
+
+fn indented_table(rows: [List<Text>], alignments: [Align]) -> Text {
+  unicode.format_table(rows, alignments).lines().map(line => "  {line.trim_end()}\n").join("")
+}
+
+fn money(cents: Int) -> Text { Money.units(cents).text() }
+
+fn safe(name: Str) -> Text { printf.replace_control_chars(name) }

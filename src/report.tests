@@ -1,0 +1,79 @@
+import ./fixtures { buy, lab_of }
+import ./old_module
+
+fn report_of(lab: Lab, purchases: List<Purchase>) -> Text {
+  plan = Plan.choose(lab, old_module.shortlists(lab), purchases, old_module.order(lab))
+  text(plan else panic("the test's order is valid"))
+}
+
+test "each supplier gets one order, with one row for each product" {
+  lab = lab_of(
+    ["tips,96,,,,", "serum,1 L,,Gold,,", "tips,100,,,,"],
+    ["A,S-1,serum,Plain,,500 mL,50,3,yes", "B,T-1,tips,,,96,4,1,", "A,T-9,tips,,,960,30,1,"],
+    ["A,10,,,25", "B,9,15,,"],
+  )
+
+  extra = Purchase { ..buy(0, 1, 1), is_extra: true }
+  expect report_of(lab, [buy(0, 1, 1), buy(1, 0, 2), buy(2, 1, 2), extra]) == """
+    Order from A
+      Packs  SKU  Item              Pack     Each  Amount  Arrives     Notes
+          2  S-1  serum (Plain)     500 mL  50.00  100.00  2027-01-10  chilled; in place of Gold
+                  Shipping                          10.00
+                  Chilled shipping                  25.00
+                  Total                            135.00
+
+    Order from B
+      Packs  SKU  Item      Pack  Each  Amount  Arrives     Notes
+          4  T-1  tips      96    4.00   16.00  2027-01-08  1 extra to reach free shipping
+                  Shipping                0.00
+                  Total                  16.00
+
+    Comparison with the old rule (lowest unit price)
+                           Old     New
+      Suppliers              1       2
+      Goods             160.00  116.00
+      Shipping           10.00   10.00
+      Chilled shipping   25.00   25.00
+      Total             195.00  151.00
+      Saving: 44.00
+
+    """
+}
+
+test "an old order that misses a minimum is called invalid, and no saving is given" {
+  lab = lab_of(["tips,1,,,,"], ["A,T,tips,,,1,4,0,"], ["A,0,,10,"])
+  report = report_of(lab, [buy(0, 0, 1), Purchase { ..buy(0, 0, 2), is_extra: true }])
+  expect report.contains("2 extra to reach the minimum order")
+  expect report.ends_with("""
+      Total             4.00  12.00
+      The old order isn't valid, so it couldn't have been placed.
+      It buys 4.00 from A, whose minimum is 10.00.
+
+    """)
+}
+
+test "each unavailable need is listed with its reason" {
+  list = [
+    "agar,1 g,,,,",
+    "serum,1 L,,Silver,yes,",
+    "serum,1 L,,,,sterile",
+    "serum,1 kg,,,,",
+    "serum,1 L,2027-01-09,,,",
+  ]
+
+  lab = lab_of(list, ["A,S,serum,Gold,,1 L,50,3,"], ["A,0,,,"])
+  expect report_of(lab, []).starts_with("""
+    Unavailable
+      agar            1 g   not in the catalog
+      serum (Silver)  1 L   nobody sells this product, and it has no substitute
+      serum           1 L   not sold with these specs: sterile
+      serum           1 kg  not sold by mass
+      serum           1 L   can't arrive by 2027-01-09
+
+    """)
+}
+
+test "a catalog's control characters don't reach the terminal" {
+  lab = lab_of(["tips,1,,,,"], ["A\u{1b}[2J,T\u{1b}[2J,tips,,,1,4,0,"], ["A\u{1b}[2J,0,,10,"])
+  expect not report_of(lab, [buy(0, 0, 3)]).contains("\u{1b}")
+}
