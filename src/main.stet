@@ -57,7 +57,7 @@ fn run(options: Options) -> u8 {
   }
 
   shortlists = old_module.shortlists(lab)
-  proposed = search.propose(lab, shortlists) catch _ {
+  proposed = search.propose(lab, shortlists, 100_000_000) catch _ {
     fail refusal("the list costs ten billion or more, so check its amounts and units")
   }
 

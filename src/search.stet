@@ -1,22 +1,107 @@
-// Proposes an order. For now it takes the cheapest packs for each need, wherever they're sold.
+// Proposes an order, by branch and bound over the suppliers: each is unused, or has one of its
+// deals. Nothing here is proved. Plan checks the answer, and the tests compare it with trying every
+// order.
+import ./bounds { Choice, Relaxed, Terms }
 import ./budget { Budget }
-import ./covers { Offer }
 import ./lab { Lab, Purchase, Shortlist }
-import ./market { Market }
+import ./market { Market, Order }
 
 // Ten billion in money, which keeps the search's arithmetic exact.
 const max_goods = 1_000_000_000_000
 
+const tightening_rounds = 8
+const steps_to_complete = 5000
+
 pub data TooCostly {}
 
-pub fn propose(lab: Lab, shortlists: [Shortlist]) -> List<Purchase> {
-  market = Market(lab, shortlists)
-  var budget = Budget(1_000_000)
-  chosen = market.demands.map(demand => {
-    offers =
-      demand.stock.map(each => Offer { product: each.product, size: each.size, cost: each.price })
-    (covers.cheapest(offers, demand.amount, max_goods, edit budget) else fail TooCostly {}).cover
-  })
+// The orders that make these choices, none of which costs less than the bound.
+type Branch { terms: Terms, bound: Int, spent: List<Int> }
 
-  (market.complete(chosen, max_goods, edit budget) else fail TooCostly {}).purchases
+fn is_sooner(a: Branch, b: Branch) -> Bool { a.bound < b.bound }
+
+type Search { market: Market, best: Order, budget: Budget, waiting: Heap<Branch> }
+
+pub fn propose(lab: Lab, shortlists: [Shortlist], steps: Int) -> List<Purchase> {
+  var search = Search.start(Market(lab, shortlists), steps)
+  while not search.budget.is_spent() { search.descend(search.waiting.pop(is_sooner) else break) }
+
+  take search.best.purchases
+}
+
+// Begins with the cheapest packs for each need, so that there's an order however small the budget.
+fn Search.start(take market: Market, steps: Int) -> Search {
+  terms = Terms {
+    choices: market.deals.map(deals => if deals.is_empty() {
+      Choice.unused
+    } else {
+      Choice.undecided
+    }),
+    discounts: market.deals.map(_ => 0),
+  }
+
+  var budget = Budget(steps_to_complete)
+  root = bounds.relax(market, terms, bounds.limit_to_beat(max_goods), edit budget)
+    else fail TooCostly {}
+  best = market.complete(root.covers, Int.max_value(), edit budget) else panic("there's no limit")
+  var waiting = Heap<Branch>()
+  waiting.push(branch_of(market, root), is_sooner)
+  Search { market, best, budget: Budget(steps), waiting }
+}
+
+fn branch_of(market: Market, relaxed: Relaxed) -> Branch {
+  Branch { terms: relaxed.terms, bound: relaxed.bound, spent: market.spending(relaxed.covers) }
+}
+
+fn Search.limit(self) -> Int { bounds.limit_to_beat(@best.total) }
+
+// Follows the most promising choices until every supplier is decided, and leaves the others
+// waiting. Going all the way down finds good orders early, which matters if the budget runs out.
+fn Search.descend(edit self, take start: Branch) {
+  var branch = start
+  while branch.bound < @limit() and not @budget.is_spent() {
+    supplier = branch.next_supplier() else return
+    var children = @split(branch, supplier)
+    children.sort_by(child => -child.bound)
+    branch = children.pop() else return
+    for child in take children { @waiting.push(child, is_sooner) }
+  }
+}
+
+// Returns the undecided supplier that gets the most business, whose choice tends to matter most.
+fn Branch.next_supplier(self) -> Size? {
+  var found: Size? = none
+  for supplier, choice in @terms.choices {
+    if choice is not :undecided { continue }
+    if found is some(other) and @spent[other] >= @spent[supplier] { continue }
+    found = supplier
+  }
+
+  found
+}
+
+// Returns a branch for each choice about the supplier that might still beat the best order.
+fn Search.split(edit self, branch: Branch, supplier: Size) -> List<Branch> {
+  deals = @market.deals[supplier]
+  var choices = deals.map(deal => Choice.deal(deal))
+  is_free = deals.any(deal => deal.target == 0 and deal.fee == 0)
+  if not is_free { choices.push(:unused) }
+
+  var children = List<Branch>()
+  for choice in choices {
+    var terms = copy branch.terms
+    terms.choices[supplier] = choice
+    relaxed =
+      bounds.tighten(@market, terms, tightening_rounds, @limit(), edit @budget) else continue
+    @try_order(relaxed)
+    children.push(branch_of(@market, relaxed))
+  }
+
+  children
+}
+
+// The covers that gave a bound are often a good order too.
+fn Search.try_order(edit self, relaxed: Relaxed) {
+  var share = Budget(steps_to_complete + 2 * relaxed.covers.size)
+  if @market.complete(relaxed.covers, @best.total, edit share) is some(order) { @best = order }
+  @budget.spend(share.used)
 }
