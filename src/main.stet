@@ -57,11 +57,11 @@ fn run(options: Options) -> u8 {
   }
 
   shortlists = old_module.shortlists(lab)
-  proposed = search.propose(lab, shortlists, 100_000_000) catch _ {
+  proposal = search.propose(lab, shortlists, 100_000_000) catch _ {
     fail refusal("the list costs ten billion or more, so check its amounts and units")
   }
 
-  plan = Plan.choose(lab, shortlists, proposed, old_module.order(lab)) else fail Failure {
+  plan = Plan.choose(lab, shortlists, proposal.purchases, old_module.order(lab)) else fail Failure {
     exit_code: no_order,
     message: "the order failed its check, so it isn't shown. This is a bug",
   }

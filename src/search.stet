@@ -5,27 +5,41 @@ import ./bounds { Choice, Relaxed, Terms }
 import ./budget { Budget }
 import ./lab { Lab, Purchase, Shortlist }
 import ./market { Market, Order }
+import ./mixing
 
 // Ten billion in money, which keeps the search's arithmetic exact.
 const max_goods = 1_000_000_000_000
 
 const tightening_rounds = 8
+const final_rounds = 30
 const steps_to_complete = 5000
+const first_allowance = 100_000
 
 pub data TooCostly {}
 
-// The orders that make these choices, none of which costs less than the bound.
-type Branch { terms: Terms, bound: Int, spent: List<Int> }
+// `is_cheapest` is false if the budget ran out before every other order was ruled out.
+pub data Proposal { purchases: List<Purchase>, is_cheapest: Bool }
 
-fn is_sooner(a: Branch, b: Branch) -> Bool { a.bound < b.bound }
+// The orders that make these choices, none of which costs less than the bound. Once every supplier
+// is decided, mixing covers may take `allowance` steps before the other branches get their turn.
+type Branch { terms: Terms, bound: Int, spent: List<Int>, allowance: Int = first_allowance }
 
-type Search { market: Market, best: Order, budget: Budget, waiting: Heap<Branch> }
+fn is_sooner(a: Branch, b: Branch) -> Bool { (a.allowance, a.bound) < (b.allowance, b.bound) }
 
-pub fn propose(lab: Lab, shortlists: [Shortlist], steps: Int) -> List<Purchase> {
+type Search {
+  market: Market,
+  best: Order,
+  budget: Budget,
+  waiting: Heap<Branch>,
+  gave_up: Bool = false,  // Some branch was dropped unfinished.
+}
+
+pub fn propose(lab: Lab, shortlists: [Shortlist], steps: Int) -> Proposal {
   var search = Search.start(Market(lab, shortlists), steps)
   while not search.budget.is_spent() { search.descend(search.waiting.pop(is_sooner) else break) }
 
-  take search.best.purchases
+  is_cheapest = not search.gave_up and not search.budget.is_spent()
+  Proposal { purchases: search.best.purchases, is_cheapest }
 }
 
 // Begins with the cheapest packs for each need, so that there's an order however small the budget.
@@ -59,7 +73,7 @@ fn Search.limit(self) -> Int { bounds.limit_to_beat(@best.total) }
 fn Search.descend(edit self, take start: Branch) {
   var branch = start
   while branch.bound < @limit() and not @budget.is_spent() {
-    supplier = branch.next_supplier() else return
+    supplier = branch.next_supplier() else return @finish(branch)
     var children = @split(branch, supplier)
     children.sort_by(child => -child.bound)
     branch = children.pop() else return
@@ -104,4 +118,22 @@ fn Search.try_order(edit self, relaxed: Relaxed) {
   var share = Budget(steps_to_complete + 2 * relaxed.covers.size)
   if @market.complete(relaxed.covers, @best.total, edit share) is some(order) { @best = order }
   @budget.spend(share.used)
+}
+
+fn Search.finish(edit self, take branch: Branch) {
+  relaxed = bounds.tighten(@market, branch.terms, final_rounds, @limit(), edit @budget) else return
+  @try_order(relaxed)
+
+  has_all_that_is_left = branch.allowance >= @budget.left()
+  var share = Budget(min(branch.allowance, @budget.left()))
+  is_done = mixing.improve(@market, relaxed, edit @best, edit share)
+  @budget.spend(share.used)
+  if is_done { return }
+  if has_all_that_is_left {
+    @gave_up = true
+    return
+  }
+
+  retry = Branch { ..branch_of(@market, relaxed), allowance: branch.allowance * 4 }
+  @waiting.push(retry, is_sooner)
 }

@@ -3,7 +3,9 @@ import ./fixtures { buy, lab_of }
 import ./old_module
 
 fn proposed(lab: Lab) -> List<Purchase> {
-  propose(lab, old_module.shortlists(lab), 1_000_000).sorted_by(each => (each.need, each.product))
+  proposal = propose(lab, old_module.shortlists(lab), 1_000_000)
+  expect proposal.is_cheapest
+  proposal.purchases.sorted_by(each => (each.need, each.product))
 }
 
 const two_needs: [Str; 2] = ["x,1,,,,", "y,1,,,,"]
@@ -31,4 +33,25 @@ test "chilled products are gathered at one supplier" {
 test "a supplier with a high minimum is avoided" {
   catalog = ["A,x,x,,,1,5,0,", "B,x,x,,,1,25,0,"]
   expect proposed(lab_of(["x,1,,,,"], catalog, ["A,0,,100,", "B,10,,,"])) == [buy(0, 1, 1)]
+}
+
+test "an item moves to a dearer supplier to earn free shipping" {
+  catalog = ["A,x,x,,,1,90,0,", "A,y,y,,,1,22,0,", "B,y,y,,,1,20,0,"]
+  expect proposed(lab_of(two_needs, catalog, ["A,15,100,,", "B,0,,,"]))
+    == [buy(0, 0, 1), buy(1, 1, 1)]
+}
+
+// Only a split of 30 and 30 earns free shipping twice, and there are many splits to list first.
+test "a search that's cut short at any point doesn't claim to have the cheapest order" {
+  catalog = ["A,x,x,,,1,10,0,", "B,x,x,,,1,11,0,", "A,y,y,,,1,50,0,", "B,z,z,,,1,50,0,"]
+  lab = lab_of(["x,60,,,,", "y,1,,,,", "z,1,,,,"], catalog, ["A,200,350,,", "B,200,380,,"])
+  shortlists = old_module.shortlists(lab)
+  for steps in 0..40_000 by 100 {
+    proposal = propose(lab, shortlists, steps)
+    if proposal.is_cheapest {
+      expect bill.from_all(lab, proposal.purchases).total() == 73_000
+    }
+  }
+
+  expect bill.from_all(lab, proposed(lab)).total() == 73_000
 }
