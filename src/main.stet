@@ -1,4 +1,4 @@
-// lab-order LIST CATALOG SUPPLIERS [--date DATE]
+// lab-order LIST CATALOG SUPPLIERS [--date DATE] [--effort N]
 //
 // Splits a lab's shopping list among suppliers, and compares the bill with the old rule's.
 import cli
@@ -17,11 +17,16 @@ data Options {
   list: cli.File,
   catalog: cli.File,
   suppliers: cli.File,
-  date: Date?,  // the day of the order, such as 2027-01-07 (default: today)
+  date: Date?,        // the day of the order, such as 2027-01-07 (default: today)
+  effort: u32 = 500,  // the most steps to search for, in millions
 }
 
 Options is cli.Cli {
-  list as "LIST", catalog as "CATALOG", suppliers as "SUPPLIERS", date as "--date DATE"
+  list as "LIST",
+  catalog as "CATALOG",
+  suppliers as "SUPPLIERS",
+  date as "--date DATE",
+  effort as "--effort N"
 }
 
 const some_unavailable: u8 = 1
@@ -57,7 +62,7 @@ fn run(options: Options) -> u8 {
   }
 
   shortlists = old_module.shortlists(lab)
-  proposal = search.propose(lab, shortlists, 100_000_000) catch _ {
+  proposal = search.propose(lab, shortlists, Int(options.effort) * 1_000_000) catch _ {
     fail refusal("the list costs ten billion or more, so check its amounts and units")
   }
 
@@ -66,7 +71,7 @@ fn run(options: Options) -> u8 {
     message: "the order failed its check, so it isn't shown. This is a bug",
   }
 
-  io.with_stdout(add => add(report.text(plan))) catch e {
+  io.with_stdout(add => add(report.text(plan, proposal.is_cheapest))) catch e {
     fail Failure { exit_code: no_order, message: "the output is incomplete: {e}" }
   }
 

@@ -52,6 +52,18 @@ test "the rest is ordered when something is unavailable, and the exit code is 1"
   })
 }
 
+test "a search that's cut short says so, and still doesn't cost more than the old order"
+    with scenarios {
+  with_list("tips,1,,,,", () => {
+    // The search starts from the cheapest pack, which here is far below its supplier's minimum.
+    write_file("catalog", catalog_header + "A,S,tips,,,1,1,3,\nB,L,tips,,,1000,30,3,\n")
+    write_file("suppliers", suppliers_header + "A,0,,500,\nB,0,,,\n")
+    hurried = run_command("{arguments} --effort 0").stdout
+    expect hurried.starts_with("Order from B") and hurried.contains("Saving: 0.00")
+    expect hurried.contains("there may be a cheaper order")
+  })
+}
+
 test "an empty list costs nothing" with scenarios {
   with_list("", () => {
     result = run_command(arguments)

@@ -8,11 +8,15 @@ import ./validity
 
 type Money = Decimal(2)
 
-pub fn text(plan: Plan) -> Text {
+const cut_short =
+  "The search was cut short, so there may be a cheaper order. Try a higher --effort.\n"
+
+pub fn text(plan: Plan, is_cheapest: Bool) -> Text {
   var sections = List<Text>()
   for supplier in suppliers_used(plan.lab, plan.purchases) { sections.push(order(plan, supplier)) }
   if plan.shortlists.any(each => each.rejection is not none) { sections.push(unavailable(plan)) }
   sections.push(comparison(plan))
+  if not is_cheapest { sections.push(cut_short) }
   sections.join("\n")
 }
 

@@ -3,7 +3,7 @@ import ./old_module
 
 fn report_of(lab: Lab, purchases: List<Purchase>) -> Text {
   plan = Plan.choose(lab, old_module.shortlists(lab), purchases, old_module.order(lab))
-  text(plan else panic("the test's order is valid"))
+  text(plan else panic("the test's order is valid"), true)
 }
 
 test "each supplier gets one order, with one row for each product" {
