@@ -140,3 +140,35 @@ fn check_against_model(lab: Lab) {
     }
   }
 }
+
+// Returns a number from 1 to `most`, of any order of magnitude.
+fn wild(edit rng: Rng, most: Int) -> Int {
+  if rng.below(8) == 0 { most } else { 1 + rng.below(max(most >> rng.below(60), 1)) }
+}
+
+test "amounts and prices of any size give a valid order, or are refused as too costly" (seed: u32) {
+  var rng = random.new(seed)
+  most_cents = 1_000_000_000
+  most_amount = 1_000_000_000_000_000_000
+  for _ in 0..10 {
+    var lab = random_lab(edit rng)
+    for edit terms in lab.suppliers {
+      terms.shipping = wild(edit rng, most_cents)
+      terms.free_from = wild(edit rng, most_cents)
+      terms.minimum = wild(edit rng, most_cents)
+      terms.chilled_fee = wild(edit rng, most_cents)
+    }
+
+    for edit product in lab.products {
+      product.price = wild(edit rng, most_cents)
+      product.pack = count(wild(edit rng, most_amount))
+    }
+
+    for edit need in lab.needs { need.wanted = count(wild(edit rng, most_amount)) }
+    shortlists = old_module.shortlists(lab)
+    proposal = search.propose(lab, shortlists, 200_000) catch search.TooCostly(_) { continue }
+    plan = Plan.choose(lab, shortlists, proposal.purchases, old_module.order(lab))
+    expect plan is not none
+    if proposal.is_cheapest { expect plan?.purchases == proposal.purchases }
+  }
+}
