@@ -71,8 +71,13 @@ fn each_row<Row: csv.Csv + Owned>(sheet: Sheet, text: Str, add: fn(Row) fails Ba
   options = csv.RecordOptions { trim_cells: true }
   {
     var reader = csv.named_reader(text, ',')
-    if reader.names.is_empty() { fail BadSheet { sheet, message: "there's no header row" } }
     reader.rename_columns(heading => heading.trim().lower_ascii())
+    for column in csv.column_names<Row>() {
+      if not reader.names.has(column) {
+        fail BadSheet { sheet, message: "the first row lacks the heading {column}" }
+      }
+    }
+
     while reader.next() {
       if reader.row.all(cell => cell.is_blank()) { continue }
       add(reader.decode<Row>(options)) catch BadCell(cell) {

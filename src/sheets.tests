@@ -72,6 +72,15 @@ test "a misspelled or missing header is refused" {
   ) fails BadSheet { sheet: :list, .. }
 }
 
+test "a list's only row isn't taken for its header" {
+  expect read_lab(
+    "tips,1,2027-01-20,Fine,yes,",
+    catalog_header,
+    suppliers_header,
+    january(7),
+  ) fails BadSheet { sheet: :list, message: "the first row lacks the heading item" }
+}
+
 test "a bad row of the list is refused, with its line" {
   for (row, expected) in [
     (",1,,,,", "item: can't be blank"),
