@@ -26,3 +26,14 @@
 
 ## Other rules
 - Stock is unlimited, all prices are in one currency, and there's no tax.
+- Names of items, products, specs and suppliers match whatever their case and outer spaces.
+- A product that's named without `no_substitute` gets no preference on price. Any other that's
+  bought is marked "in place of" it.
+- One need may be met by several products, from several suppliers.
+- The old rule buys one product for each need, and the first in the catalog wins a tie.
+- If extra packs would cost exactly what they save in a supplier's shipping, the shipping is paid.
+- One bad row refuses the whole run, even a catalog row for an item that isn't on the list. That
+  includes an unknown unit, a comma in a quantity, a price of zero, a supplier that isn't listed, and
+  a supplier or a supplier's SKU that's listed twice.
+- To keep the arithmetic exact, a price or a fee is at most ten million, a quantity is at most 10^18
+  of its smallest unit (a thousand tonnes), and a list whose goods cost ten billion is refused.
