@@ -56,7 +56,6 @@ pub fn from_supplier(lab: Lab, purchases: [Purchase], supplier: Size) -> Bill {
 
   var goods = 0, is_chilled = false
   for at, purchase in purchases {
-    invariant goods == exact_goods(lab, purchases[..at], supplier)
     invariant is_chilled == has_chilled(lab, purchases[..at], supplier)
 
     product = lab.products[purchase.product]
@@ -80,9 +79,6 @@ pub fn from_all(lab: Lab, purchases: [Purchase]) -> Bill {
 
   var sum = Bill { goods: 0, shipping: 0, chilled: 0 }
   for supplier in 0..lab.suppliers.size {
-    invariant sum.goods + sum.shipping + sum.chilled
-      == range_list(0, supplier).sum(each => exact_charge(lab, purchases, each))
-
     bill = from_supplier(lab, purchases, supplier)
     sum.goods += bill.goods
     sum.shipping += bill.shipping

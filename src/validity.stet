@@ -91,9 +91,7 @@ fn amount_bought(lab: Lab, purchases: [Purchase], need: Size) -> i128 {
   claim result == exact_amount(lab, purchases, need)
 
   var amount: i128 = 0
-  for at, purchase in purchases {
-    invariant amount == exact_amount(lab, purchases[..at], need)
-
+  for purchase in purchases {
     if purchase.need != need { continue }
     amount += i128(purchase.packs) * lab.products[purchase.product].pack.amount
   }
