@@ -52,19 +52,19 @@ mol; U and kU; rxn, prep and test; and each, ea, pc, dozen or a bare number. Wri
 
 ## What's proved, checked and tested
 **Proved,** about the data as it was read, whatever the Python and the search return:
-- The totals of both orders are exact: goods, shipping and chilled shipping.
+- Each supplier's total and both grand totals are exact, with shipping and chilled shipping.
 - The new total never exceeds a valid old order's.
 
 **Checked on every run,** by a check that's proved to accept exactly the orders that keep these
 rules, and to be passed by every order that's chosen:
-- Each need is met in whole packs, unless the filter found no product for it.
+- Each need is met in whole packs of its item, from products that passed the filter, unless none did.
 - Nothing arrives after its deadline, and an item that has no substitute is never swapped.
-- Every supplier's minimum is reached.
+- No supplier's order is below its minimum.
 
 **Only tested:**
 - That the search finds a valid order, and the cheapest one unless it says that it was cut short.
   It's compared with a slow model on thousands of small labs.
 - The Python: converting units, matching specs, calling a need unavailable only if nothing will do,
   and making the old order.
-- Reading the files, working out arrival dates, and printing. test/audit.py totals the printed
-  orders again, for lists of up to 1,000 items.
+- Reading the files, working out arrival dates, and printing, with the comparison's subtotals.
+  test/audit.py totals the printed orders again, for lists of up to 1,000 items.
