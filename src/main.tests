@@ -98,6 +98,15 @@ test "no order is printed if the Python filter passes a late product" with scena
   })
 }
 
+test "no order is printed if the Python filter passes a product that lacks a spec" with scenarios {
+  with_list("tips,1,,,,filtered; sterile", () => {
+    write_file("catalog", catalog_header + "A,S,tips,,filtered,100,5,3,\n")
+    OldModule.shortlists.answer_next([Shortlist { products: [0], rejection: none }])
+    result = run_command(arguments)
+    expect result.exit_code == 3 and result.stdout == ""
+  })
+}
+
 test "a reader that goes away ends the tool with 141" with scenarios {
   with_list("tips,1,,,,", () => {
     process = start_command(arguments)

@@ -67,6 +67,13 @@ pub proof fn does_no_harm(plan: Plan) {
       and plan.lab.products[purchase.product].name.key != name.key
   }
 
+  // Nothing lacks a spec that I asked for, such as being sterile.
+  claim not any purchase in plan.purchases {
+    any wanted in plan.lab.needs[purchase.need].specs {
+      not plan.lab.products[purchase.product].specs.has(wanted)
+    }
+  }
+
   // No supplier turns my order down for being too small.
   claim not any at, supplier in plan.lab.suppliers {
     0 < bill.exact_goods(plan.lab, plan.purchases, at) < supplier.minimum

@@ -1,10 +1,11 @@
 // What makes an order valid. Nothing is proved about the Python filter or the search, so the
-// deadlines and the products that have no substitute are checked again here.
+// specs, the deadlines and the products that have no substitute are checked again here.
 import ./bill
 import ./lab { Lab, Need, Product, Purchase, Shortlist }
 
 spec fn may_buy(need: Need, product: Product) -> Bool {
   product.item.key == need.item.key
+    and (every wanted in need.specs { product.specs.has(wanted) })
     and product.pack.dimension == need.wanted.dimension
     and (if need.deadline is some(deadline) { product.arrives <= deadline })
     and (if need.preference is :no_substitute(name) { product.name.key == name.key })
@@ -81,6 +82,7 @@ fn allows(lab: Lab, shortlists: [Shortlist], purchase: Purchase) -> Bool {
   product = lab.products.get(purchase.product) else return false
   shortlist = shortlists.get(purchase.need) else return false
   if product.item.key != need.item.key { return false }
+  if not need.specs.all(wanted => product.specs.has(wanted)) { return false }
   if product.pack.dimension != need.wanted.dimension { return false }
   if need.deadline is some(deadline) and product.arrives > deadline { return false }
   if need.preference is :no_substitute(name) and product.name.key != name.key { return false }
