@@ -16,7 +16,8 @@
   packs of its own.
 
 ## Rules that must always hold
-1. I get at least as much as I asked for, in whole packs, or I'm told that it's unavailable.
+1. I get at least as much as I asked for, in whole packs, or I'm told that it's unavailable. I'm
+   only told so if no product in the catalog will do.
 2. Nothing is ordered that would arrive after I need it, or that lacks a spec that I asked for.
 3. An item that I marked as having no substitute is never swapped.
 4. No supplier is sent an order below its minimum.

@@ -37,6 +37,13 @@ type Failure { exit_code: u8, message: Text }
 
 fn refusal(message: Str) -> Failure { Failure { exit_code: bad_input, message } }
 
+fn failed_check(what: Str) -> Failure {
+  Failure {
+    exit_code: no_order,
+    message: "{what} failed its check, so no order is shown. This is a bug",
+  }
+}
+
 fn read_sheet(file: cli.File) -> Text {
   io.read_text(file.path()) catch e { fail refusal("{e}") }
 }
@@ -61,15 +68,13 @@ fn run(options: Options) -> u8 {
     fail refusal("{file}: {e.message}")
   }
 
-  shortlists = old_module.shortlists(lab)
+  shortlists = old_module.shortlists(lab) catch _ { fail failed_check("the old filter") }
   proposal = search.propose(lab, shortlists, Int(options.effort) * 1_000_000) catch _ {
     fail refusal("the list costs ten billion or more, so check its amounts and units")
   }
 
-  plan = Plan.choose(lab, shortlists, proposal.purchases, old_module.order(lab)) else fail Failure {
-    exit_code: no_order,
-    message: "the order failed its check, so it isn't shown. This is a bug",
-  }
+  plan = Plan.choose(lab, shortlists, proposal.purchases, old_module.order(lab))
+    else fail failed_check("the new order")
 
   io.with_stdout(add => add(report.text(plan, proposal.is_cheapest))) catch e {
     fail Failure { exit_code: no_order, message: "the output is incomplete: {e}" }

@@ -19,6 +19,13 @@ fn refused(message: Str) -> CommandResult {
   CommandResult { exit_code: 2, stderr: "lab-order: {message}\n" }
 }
 
+fn stopped_by(what: Str) -> CommandResult {
+  CommandResult {
+    exit_code: 3,
+    stderr: "lab-order: {what} failed its check, so no order is shown. This is a bug\n",
+  }
+}
+
 test "an order is printed" with scenarios {
   with_list("tips,1100,2027-01-10,,,", () => {
     expect run_command(arguments) == CommandResult {
@@ -104,6 +111,19 @@ test "no order is printed if the Python filter passes a product that lacks a spe
     OldModule.shortlists.answer_next([Shortlist { products: [0], rejection: none }])
     result = run_command(arguments)
     expect result.exit_code == 3 and result.stdout == ""
+  })
+}
+
+test "no order is printed if the Python filter drops a product that would do" with scenarios {
+  with_list("tips,1,,,,", () => {
+    OldModule.shortlists.answer_next([
+      each(
+        Shortlist { products: [], rejection: :other_item },
+        Shortlist { products: [1], rejection: none },
+      ),
+    ])
+
+    expect run_command(arguments) == stopped_by("the old filter")
   })
 }
 

@@ -1,8 +1,10 @@
 // Calls the old Python module, legacy/lab_order.py. old_module.py answers the port.
 import time
+import ./filter
 import ./lab { Lab, Purchase, Quantity, Shortlist }
 
 pub data BadQuantity { reason: Text }
+pub data WrongAnswer {}
 
 // A need and a product as the old module sees them, with keys for names and days for dates.
 pub data OldNeed {
@@ -30,7 +32,11 @@ pub port OldModule {
 
 // Returns the products that pass the old module's filter, for each need.
 pub fn shortlists(lab: Lab) -> List<Shortlist> {
-  OldModule.shortlists(old_needs(lab), old_products(lab))
+  claim if succeeds { filter.is_right(lab, result) }
+
+  answer = OldModule.shortlists(old_needs(lab), old_products(lab))
+  if not filter.confirms(lab, answer) { fail WrongAnswer {} }
+  answer
 }
 
 // Returns what the old module would buy.

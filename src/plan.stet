@@ -1,6 +1,7 @@
 // The order that gets printed. The only way to make one is `Plan.choose`, so no order can skip the
 // check, or the comparison with the old order.
 import ./bill
+import ./filter
 import ./lab { Lab, Purchase, Shortlist }
 import ./validity
 
@@ -11,6 +12,7 @@ pub type Plan {
   pub readonly old_purchases: List<Purchase>,
   pub readonly is_old_valid: Bool,
 }
+  claim filter.is_right(@lab, @shortlists)
   claim validity.is_valid(@lab, @shortlists, @purchases)
   claim @is_old_valid == validity.is_valid(@lab, @shortlists, @old_purchases)
 
@@ -27,6 +29,7 @@ pub fn Plan.choose(
   proposed: List<Purchase>,
   old_purchases: List<Purchase>,
 ) -> Plan? {
+  proved require filter.is_right(lab, shortlists)
   claim (result is not none) == validity.is_valid(lab, shortlists, proposed)
   claim if result is some(plan) {
     plan.lab == lab
@@ -49,6 +52,15 @@ pub proof fn does_no_harm(plan: Plan) {
   claim every at, need in plan.lab.needs {
     if validity.exact_amount(plan.lab, plan.purchases, at) < need.wanted.amount {
       plan.shortlists[at].rejection is not none
+    }
+  }
+
+  // I'm never told that something is unavailable when a product in the catalog would do.
+  claim every at, need in plan.lab.needs {
+    every position, product in plan.lab.products {
+      if validity.may_buy(need, product) {
+        plan.shortlists[at].products.has(position) and plan.shortlists[at].rejection is none
+      }
     }
   }
 

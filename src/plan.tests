@@ -1,4 +1,5 @@
 import ./fixtures { buy, lab_of }
+import ./old_module
 
 fn sample() -> Lab {
   catalog = [
@@ -15,14 +16,14 @@ fn sample() -> Lab {
   lab_of(["serum,1 L,2027-01-10,Gold,yes,"], catalog, ["A,5,,,", "B,5,,80,"])
 }
 
-// Chooses as if a broken filter had passed every product but the last.
 fn choose(proposed: List<Purchase>, old_purchases: List<Purchase>) -> Plan? {
-  shortlist = Shortlist { products: [0, 1, 2, 3, 4, 5, 6], rejection: none }
-  Plan.choose(sample(), [shortlist], proposed, old_purchases)
+  Plan.choose(sample(), old_module.shortlists(sample()), proposed, old_purchases)
 }
 
 test "a late, swapped, mismeasured, unrelated, unlisted or unknown product is refused" {
-  expect choose([buy(0, each(3..9), 1)], []) is none
+  // This is as if a broken filter had passed every product but the last.
+  shortlist = Shortlist { products: [0, 1, 2, 3, 4, 5, 6], rejection: none }
+  expect not validity.accepts(sample(), [shortlist], [buy(0, each(3..9), 1)])
 }
 
 test "an order that falls short is refused" {

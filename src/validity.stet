@@ -1,9 +1,9 @@
-// What makes an order valid. Nothing is proved about the Python filter or the search, so the
-// specs, the deadlines and the products that have no substitute are checked again here.
+// What makes an order valid. Nothing is proved about the search, so all that it buys is checked
+// here.
 import ./bill
 import ./lab { Lab, Need, Product, Purchase, Shortlist }
 
-spec fn may_buy(need: Need, product: Product) -> Bool {
+pub spec fn may_buy(need: Need, product: Product) -> Bool {
   product.item.key == need.item.key
     and (every wanted in need.specs { product.specs.has(wanted) })
     and product.pack.dimension == need.wanted.dimension
