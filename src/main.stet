@@ -69,11 +69,12 @@ fn run(options: Options) -> u8 {
   }
 
   shortlists = old_module.shortlists(lab) catch _ { fail failed_check("the old filter") }
+  old_order = old_module.order(lab, shortlists) catch _ { fail failed_check("the old order") }
   proposal = search.propose(lab, shortlists, Int(options.effort) * 1_000_000) catch _ {
     fail refusal("the list costs ten billion or more, so check its amounts and units")
   }
 
-  plan = Plan.choose(lab, shortlists, proposal.purchases, old_module.order(lab))
+  plan = Plan.choose(lab, shortlists, proposal.purchases, old_order)
     else fail failed_check("the new order")
 
   io.with_stdout(add => add(report.text(plan, proposal.is_cheapest))) catch e {

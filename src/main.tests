@@ -1,7 +1,7 @@
 // These tests run the real main, and the real Python, on a simulated machine.
 import server/scenarios { CommandResult, run_command, start_command, write_file }
-import ./fixtures { catalog_header, list_header, suppliers_header }
-import ./lab { Shortlist }
+import ./fixtures { buy, catalog_header, list_header, suppliers_header }
+import ./lab { Purchase, Shortlist }
 import ./old_module { OldModule }
 
 const arguments = "list catalog suppliers --date 2027-01-07"
@@ -124,6 +124,16 @@ test "no order is printed if the Python filter drops a product that would do" wi
     ])
 
     expect run_command(arguments) == stopped_by("the old filter")
+  })
+}
+
+test "no order is printed if the old order leaves out a need or has a spare pack" with scenarios {
+  with_list("tips,1,,,,", () => {
+    wrong: List<List<Purchase>> = [[], [buy(0, 1, 2)]]
+    for purchases in wrong {
+      OldModule.order.answer_next(purchases)
+      expect run_command(arguments) == stopped_by("the old order")
+    }
   })
 }
 

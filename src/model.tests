@@ -134,7 +134,8 @@ fn check_against_model(lab: Lab) {
   // With any budget the order is valid, and is only called the cheapest if it is.
   for steps in [0, 30, 100, 300, 1000, 3000, 10_000, 100_000_000] {
     hurried = search.propose(lab, shortlists, steps)
-    expect Plan.choose(lab, shortlists, hurried.purchases, old_module.order(lab)) is not none
+    expect Plan.choose(lab, shortlists, hurried.purchases, old_module.order(lab, shortlists))
+      is not none
     if hurried.is_cheapest {
       expect bill.from_all(lab, hurried.purchases).total() == lowest
     }
@@ -167,7 +168,7 @@ test "amounts and prices of any size give a valid order, or are refused as too c
     for edit need in lab.needs { need.wanted = count(wild(edit rng, most_amount)) }
     shortlists = old_module.shortlists(lab)
     proposal = search.propose(lab, shortlists, 200_000) catch search.TooCostly(_) { continue }
-    plan = Plan.choose(lab, shortlists, proposal.purchases, old_module.order(lab))
+    plan = Plan.choose(lab, shortlists, proposal.purchases, old_module.order(lab, shortlists))
     expect plan is not none
     if proposal.is_cheapest { expect plan?.purchases == proposal.purchases }
   }

@@ -2,6 +2,7 @@
 import time
 import ./filter
 import ./lab { Lab, Purchase, Quantity, Shortlist }
+import ./old_rule
 
 pub data BadQuantity { reason: Text }
 pub data WrongAnswer {}
@@ -40,7 +41,14 @@ pub fn shortlists(lab: Lab) -> List<Shortlist> {
 }
 
 // Returns what the old module would buy.
-pub fn order(lab: Lab) -> List<Purchase> { OldModule.order(old_needs(lab), old_products(lab)) }
+pub fn order(lab: Lab, shortlists: [Shortlist]) -> List<Purchase> {
+  proved require filter.is_right(lab, shortlists)
+  claim if succeeds { old_rule.is_old_order(lab, result) }
+
+  answer = OldModule.order(old_needs(lab), old_products(lab))
+  if not old_rule.confirms(lab, shortlists, answer) { fail WrongAnswer {} }
+  answer
+}
 
 fn old_needs(lab: Lab) -> List<OldNeed> {
   lab.needs.map(need => OldNeed {

@@ -3,6 +3,7 @@
 import ./bill
 import ./filter
 import ./lab { Lab, Purchase, Shortlist }
+import ./old_rule
 import ./validity
 
 pub type Plan {
@@ -13,6 +14,7 @@ pub type Plan {
   pub readonly is_old_valid: Bool,
 }
   claim filter.is_right(@lab, @shortlists)
+  claim old_rule.is_old_order(@lab, @old_purchases)
   claim validity.is_valid(@lab, @shortlists, @purchases)
   claim @is_old_valid == validity.is_valid(@lab, @shortlists, @old_purchases)
 
@@ -29,7 +31,7 @@ pub fn Plan.choose(
   proposed: List<Purchase>,
   old_purchases: List<Purchase>,
 ) -> Plan? {
-  proved require filter.is_right(lab, shortlists)
+  proved require filter.is_right(lab, shortlists), old_rule.is_old_order(lab, old_purchases)
   claim (result is not none) == validity.is_valid(lab, shortlists, proposed)
   claim if result is some(plan) {
     plan.lab == lab
@@ -90,4 +92,13 @@ pub proof fn does_no_harm(plan: Plan) {
   claim not any at, supplier in plan.lab.suppliers {
     0 < bill.exact_goods(plan.lab, plan.purchases, at) < supplier.minimum
   }
+}
+
+// The promise about the total is only off when a supplier would have turned the old order down.
+pub proof fn only_a_minimum_voids_the_old_order(plan: Plan) {
+  claim plan.is_old_valid != any at, supplier in plan.lab.suppliers {
+    0 < bill.exact_goods(plan.lab, plan.old_purchases, at) < supplier.minimum
+  }
+
+  old_rule.meets_every_need(plan.lab, plan.shortlists, plan.old_purchases)
 }

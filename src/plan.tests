@@ -16,8 +16,9 @@ fn sample() -> Lab {
   lab_of(["serum,1 L,2027-01-10,Gold,yes,"], catalog, ["A,5,,,", "B,5,,80,"])
 }
 
-fn choose(proposed: List<Purchase>, old_purchases: List<Purchase>) -> Plan? {
-  Plan.choose(sample(), old_module.shortlists(sample()), proposed, old_purchases)
+fn choose(proposed: List<Purchase>, lab: Lab) -> Plan? {
+  shortlists = old_module.shortlists(lab)
+  Plan.choose(lab, shortlists, proposed, old_module.order(lab, shortlists))
 }
 
 test "a late, swapped, mismeasured, unrelated, unlisted or unknown product is refused" {
@@ -27,22 +28,26 @@ test "a late, swapped, mismeasured, unrelated, unlisted or unknown product is re
 }
 
 test "an order that falls short is refused" {
-  expect choose([], []) is none
-  expect choose([buy(0, 0, 1)], []) is none
-  expect choose([buy(0, 0, 2)], []) is not none
+  expect choose([], sample()) is none
+  expect choose([buy(0, 0, 1)], sample()) is none
+  expect choose([buy(0, 0, 2)], sample()) is not none
 }
 
 test "an order has to reach the minimum" {
-  expect choose([buy(0, 2, 1)], []) is none
-  expect choose([buy(0, 2, 2)], []) is not none
+  expect choose([buy(0, 2, 1)], sample()) is none
+  expect choose([buy(0, 2, 2)], sample()) is not none
 }
 
 test "a valid old order replaces a dearer proposal, but not a cheaper one" {
-  expect choose([buy(0, 0, 2)], [buy(0, 1, 1)])?.purchases == [buy(0, 1, 1)]
-  expect choose([buy(0, 1, 1)], [buy(0, 0, 2)])?.purchases == [buy(0, 1, 1)]
+  catalog = ["A,0,serum,,,500 mL,30,3,", "A,1,serum,,,1 L,50,3,"]
+  lab = lab_of(["serum,500 mL,,,,"], catalog, ["A,5,,,"])
+  expect choose([buy(0, 0, 2)], lab)?.purchases == [buy(0, 1, 1)]
+  expect choose([buy(0, 0, 1)], lab)?.purchases == [buy(0, 0, 1)]
 }
 
 test "a cheaper old order that misses a minimum isn't used" {
-  plan = choose([buy(0, 1, 1)], [buy(0, 2, 1)]) else panic("the proposal is valid")
+  catalog = ["B,0,serum,,,1 L,40,3,", "A,1,serum,,,1 L,50,3,"]
+  lab = lab_of(["serum,1 L,,,,"], catalog, ["A,5,,,", "B,5,,80,"])
+  plan = choose([buy(0, 1, 1)], lab) else panic("the proposal is valid")
   expect plan.purchases == [buy(0, 1, 1)] and not plan.is_old_valid
 }

@@ -2,7 +2,8 @@ import ./fixtures { buy, lab_of }
 import ./old_module
 
 fn report_of(lab: Lab, purchases: List<Purchase>) -> Text {
-  plan = Plan.choose(lab, old_module.shortlists(lab), purchases, old_module.order(lab))
+  shortlists = old_module.shortlists(lab)
+  plan = Plan.choose(lab, shortlists, purchases, old_module.order(lab, shortlists))
   text(plan else panic("the test's order is valid"), true)
 }
 

@@ -20,7 +20,7 @@ test "dearer goods from one supplier beat six delivery charges" {
   }
 
   lab = lab_of(list.map(row => row[..]), catalog.map(row => row[..]), suppliers.map(row => row[..]))
-  expect bill.from_all(lab, old_module.order(lab)).total() == 21_000
+  expect bill.from_all(lab, old_module.order(lab, old_module.shortlists(lab))).total() == 21_000
   expect bill.from_all(lab, proposed(lab)).total() == 14_700
 }
 

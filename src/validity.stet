@@ -11,7 +11,7 @@ pub spec fn may_buy(need: Need, product: Product) -> Bool {
     and (if need.preference is :no_substitute(name) { product.name.key == name.key })
 }
 
-spec fn is_allowed(lab: Lab, shortlists: [Shortlist], purchase: Purchase) -> Bool {
+pub spec fn is_allowed(lab: Lab, shortlists: [Shortlist], purchase: Purchase) -> Bool {
   lab.needs.get(purchase.need) is some(need)
     and lab.products.get(purchase.product) is some(product)
     and shortlists.get(purchase.need) is some(shortlist)
@@ -29,7 +29,7 @@ pub spec fn exact_amount(lab: Lab, purchases: [Purchase], need: Int) -> Int {
   })
 }
 
-spec fn meets_needs(lab: Lab, shortlists: [Shortlist], purchases: [Purchase]) -> Bool {
+pub spec fn meets_needs(lab: Lab, shortlists: [Shortlist], purchases: [Purchase]) -> Bool {
   shortlists.size == lab.needs.size and every need in 0..lab.needs.size {
     shortlists[need].rejection is not none
       or exact_amount(lab, purchases, need) >= lab.needs[need].wanted.amount
