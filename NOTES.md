@@ -21,8 +21,9 @@
 2. Nothing is ordered that would arrive after I need it, or that lacks a spec that I asked for.
 3. An item that I marked as having no substitute is never swapped.
 4. No supplier is sent an order below its minimum.
-5. The totals are right to the cent, with shipping and chilled shipping.
-6. I never pay more than a valid old order would have cost.
+5. The totals are right to the cent, and so are their goods, shipping and chilled shipping.
+6. I never pay more than a valid old order would have cost, and the old order that I'm shown is the
+   one that the old rule gives.
 7. An order is only called the cheapest if there is no cheaper one.
 
 ## Other rules

@@ -25,16 +25,22 @@ spec fn has_chilled(lab: Lab, purchases: [Purchase], supplier: Int) -> Bool {
   }
 }
 
-spec fn exact_shipping(terms: Supplier, goods: Int) -> Int {
+spec fn exact_shipping(lab: Lab, purchases: [Purchase], supplier: Int) -> Int {
+  terms = lab.suppliers.get(supplier) else return 0
+  goods = exact_goods(lab, purchases, supplier)
   if goods == 0 or (terms.free_from is some(threshold) and goods >= threshold) { return 0 }
   terms.shipping
 }
 
-spec fn exact_charge(lab: Lab, purchases: [Purchase], supplier: Int) -> Int {
+spec fn exact_chilled(lab: Lab, purchases: [Purchase], supplier: Int) -> Int {
   terms = lab.suppliers.get(supplier) else return 0
-  goods = exact_goods(lab, purchases, supplier)
-  chilled = if has_chilled(lab, purchases, supplier) { terms.chilled_fee } else { 0 }
-  goods + exact_shipping(terms, goods) + chilled
+  if has_chilled(lab, purchases, supplier) { terms.chilled_fee } else { 0 }
+}
+
+spec fn exact_charge(lab: Lab, purchases: [Purchase], supplier: Int) -> Int {
+  exact_goods(lab, purchases, supplier)
+    + exact_shipping(lab, purchases, supplier)
+    + exact_chilled(lab, purchases, supplier)
 }
 
 pub spec fn exact_total(lab: Lab, purchases: [Purchase]) -> Int {
@@ -44,7 +50,8 @@ pub spec fn exact_total(lab: Lab, purchases: [Purchase]) -> Int {
 pub fn from_supplier(lab: Lab, purchases: [Purchase], supplier: Size) -> Bill {
   require supplier < lab.suppliers.size
   claim result.goods == exact_goods(lab, purchases, supplier)
-  claim result.shipping == exact_shipping(lab.suppliers[supplier], result.goods)
+  claim result.shipping == exact_shipping(lab, purchases, supplier)
+  claim result.chilled == exact_chilled(lab, purchases, supplier)
   claim result.goods + result.shipping + result.chilled == exact_charge(lab, purchases, supplier)
 
   // Nobody pays a supplier that they don't buy from.
@@ -75,6 +82,10 @@ pub fn from_supplier(lab: Lab, purchases: [Purchase], supplier: Size) -> Bill {
 
 // Adds up the bills of all the suppliers.
 pub fn from_all(lab: Lab, purchases: [Purchase]) -> Bill {
+  spec suppliers = range_list(0, lab.suppliers.size)
+  claim result.goods == suppliers.sum(supplier => exact_goods(lab, purchases, supplier))
+  claim result.shipping == suppliers.sum(supplier => exact_shipping(lab, purchases, supplier))
+  claim result.chilled == suppliers.sum(supplier => exact_chilled(lab, purchases, supplier))
   claim result.goods + result.shipping + result.chilled == exact_total(lab, purchases)
 
   var sum = Bill { goods: 0, shipping: 0, chilled: 0 }
