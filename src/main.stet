@@ -6,6 +6,7 @@ import io
 import system
 import time { Date }
 import zone
+import ./bill
 import ./old_module
 import ./plan { Plan }
 import ./report
@@ -54,6 +55,17 @@ fn today() -> Date {
 }
 
 fn run(options: Options) -> u8 {
+  // The order is for the lab that was read, and is only called the cheapest if the search says so.
+  claim before report.text(shown, is_cheapest) {
+    (any sheets.read_lab(_, _, _, _) returned given { shown.lab == given })
+      and any search.propose(searched, _, _) returned found {
+        searched == shown.lab
+          and is_cheapest == found.is_cheapest
+          and bill.exact_total(searched, shown.purchases)
+            <= bill.exact_total(searched, found.purchases)
+      }
+  }
+
   list = read_sheet(options.list)
   catalog = read_sheet(options.catalog)
   suppliers = read_sheet(options.suppliers)

@@ -104,6 +104,12 @@ fn SupplierRow.to_supplier(self) -> Supplier {
 }
 
 fn ProductRow.to_product(self, supplier: Size, ordered_on: Date) -> Product {
+  claim if succeeds {
+    time.days_between(ordered_on, result.arrives) == @lead_days
+      and result.price == @price.units
+      and result.is_chilled == (@chilled == true)
+  }
+
   // Catalogs write 0 for "ask for a quote", which mustn't be taken for the best price.
   price = Price.of(cents("price", @price)) else fail bad_cell("price", "can't be zero")
   arrives = ordered_on.plus_days(@lead_days) else fail bad_cell("lead_days", "is too large")
@@ -122,6 +128,12 @@ fn ProductRow.to_product(self, supplier: Size, ordered_on: Date) -> Product {
 }
 
 fn NeedRow.to_need(self) -> Need {
+  // Every later check relies on these, and none could tell that one had been lost.
+  claim if succeeds { result.deadline == @needed_by }
+  claim if succeeds {
+    (result.preference is :no_substitute(_)) == (@no_substitute == true)
+  }
+
   product = name(@product)
   preference: Preference = match (product.key.is_empty(), @no_substitute else false) {
     (true, true) => fail bad_cell("product", "has to be given if there's no substitute")
