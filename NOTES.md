@@ -30,7 +30,7 @@
 - Stock is unlimited, all prices are in one currency, and there's no tax.
 - Names of items, products, specs and suppliers match whatever their case and outer spaces.
 - A product that's named without `no_substitute` gets no preference on price. Any other that's
-  bought is marked "in place of" it.
+  bought to meet that row is marked "in place of" it. An extra pack replaces nothing.
 - One need may be met by several products, from several suppliers.
 - The old rule buys one product for each need, and the first in the catalog wins a tie.
 - If extra packs would cost exactly what they save in a supplier's shipping, the shipping is paid.

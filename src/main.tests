@@ -71,6 +71,16 @@ test "a search that's cut short says so, and still doesn't cost more than the ol
   })
 }
 
+test "an extra pack isn't said to be in place of a product that was bought" with scenarios {
+  with_list("serum,1,,Gold,,\nserum,1,,Plain,yes,", () => {
+    write_file("catalog", catalog_header + "A,G,serum,Gold,,1,3,0,\nA,P,serum,Plain,,1,5,0,\n")
+    write_file("suppliers", suppliers_header + "A,0,,13,\n")
+    printed = run_command(arguments).stdout
+    expect printed.contains("1  G    serum (Gold)") and printed.contains("2  P    serum (Plain)")
+    expect printed.contains("1 extra") and not printed.contains("in place of")
+  })
+}
+
 test "an empty list costs nothing" with scenarios {
   with_list("", () => {
     result = run_command(arguments)

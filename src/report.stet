@@ -62,6 +62,7 @@ fn product_row(lab: Lab, position: Size, purchases: [Purchase], goal: Str) -> Li
   var notes = List<Text>()
   if product.is_chilled { notes.push("chilled") }
   for purchase in purchases {
+    if purchase.is_extra { continue }
     if lab.needs[purchase.need].preference is :preferred(name) and name.key != product.name.key {
       notes.push_unique("in place of {name.text}")
     }
