@@ -39,3 +39,4 @@
   a supplier or a supplier's SKU that's listed twice.
 - To keep the arithmetic exact, a price or a fee is at most ten million, a quantity is at most 10^18
   of its smallest unit (a thousand tonnes), and a list whose goods cost ten billion is refused.
+  One that costs less never is. One that's over by less than a pack for each row may still be ordered.

@@ -2,7 +2,7 @@
 // and calls none of them.
 import random { Rng }
 import ./bill
-import ./fixtures { january }
+import ./fixtures { january, lab_of }
 import ./lab { Lab, Name, Need, Preference, Product, Quantity, Supplier }
 import ./old_module
 import ./plan { Plan }
@@ -147,7 +147,28 @@ fn wild(edit rng: Rng, most: Int) -> Int {
   if rng.below(8) == 0 { most } else { 1 + rng.below(max(most >> rng.below(60), 1)) }
 }
 
-test "amounts and prices of any size give a valid order, or are refused as too costly" (seed: u32) {
+const ten_billion = 1_000_000_000_000
+
+// The least that the goods cost with one product for each need. Mixing products costs no more than
+// this in whole packs, and no less than this in split ones.
+fn goods_without_mixing(lab: Lab, splits_packs: Bool) -> i128 {
+  var goods: i128 = 0
+  for need in lab.needs {
+    costs = lab.products.filter(product => will_do(need, product)).map(product => {
+      size = product.pack.amount
+      amount = if splits_packs { need.wanted.amount } else { need.wanted.amount.round_up(size) }
+      i128(amount) * product.price / size
+    })
+
+    goods += costs.min() else 0
+  }
+
+  goods
+}
+
+test "amounts and prices of any size give a valid order, unless the list is too costly" (
+  seed: u32,
+) {
   var rng = random.new(seed)
   most_cents = 1_000_000_000
   most_amount = 1_000_000_000_000_000_000
@@ -167,9 +188,35 @@ test "amounts and prices of any size give a valid order, or are refused as too c
 
     for edit need in lab.needs { need.wanted = count(wild(edit rng, most_amount)) }
     shortlists = old_module.shortlists(lab)
-    proposal = search.propose(lab, shortlists, 200_000) catch search.TooCostly(_) { continue }
+    proposal = search.propose(lab, shortlists, 200_000) catch search.TooCostly(_) {
+      expect goods_without_mixing(lab, splits_packs: false) >= ten_billion
+      continue
+    }
+
+    expect goods_without_mixing(lab, splits_packs: true) < ten_billion
     plan = Plan.choose(lab, shortlists, proposal.purchases, old_module.order(lab, shortlists))
     expect plan is not none
     if proposal.is_cheapest { expect plan?.purchases == proposal.purchases }
+  }
+}
+
+// Adds a row that costs this many cents, and searches.
+fn propose_with_row(lab: Lab, cents: Int) -> search.Proposal {
+  filler = lab_of(["filler,{cents},,,,"], ["A,F,filler,,,1,0.01,0,"], ["A,0,,,"])
+  full = Lab { ..lab, products: lab.products + filler.products, needs: filler.needs + lab.needs }
+  search.propose(full, old_module.shortlists(full), 1000)
+}
+
+test "a list is refused when its cheapest goods cost ten billion, and not a cent sooner" (
+  seed: u32,
+) {
+  var rng = random.new(seed)
+  for _ in 0..5 {
+    lab = random_lab(edit rng)
+    no_fees =
+      lab.suppliers.map(terms => Supplier { ..terms, shipping: 0, minimum: 0, chilled_fee: 0 })
+    room = ten_billion - lowest_total(Lab { ..lab, suppliers: no_fees })
+    expect propose_with_row(lab, room - 1) succeeds
+    expect propose_with_row(lab, room) fails search.TooCostly {}
   }
 }

@@ -55,3 +55,17 @@ test "a search that's cut short at any point doesn't claim to have the cheapest 
 
   expect bill.from_all(lab, proposed(lab)).total() == 73_000
 }
+
+// The first bound gives up on so many near ties, and so can't show that the list is too costly.
+test "a list at ten billion that isn't refused still gets an exact order" {
+  catalog = [
+    "A,0,x,,,100000000,1000000,0,",
+    "A,1,x,,,99999999,1000000,0,",
+    "A,2,x,,,99999998,1000000,0,",
+  ]
+
+  lab = lab_of(["x,999999000000,,,,"], catalog, ["A,10,,,"])
+  proposal = propose(lab, old_module.shortlists(lab), 100_000)
+  expect proposal.purchases == [buy(0, 0, 10_000)]
+  expect bill.from_all(lab, proposal.purchases).total() == 1_000_000_001_000
+}
