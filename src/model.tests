@@ -8,7 +8,7 @@ import ./old_module
 import ./plan { Plan }
 import ./search
 
-fn will_do(need: Need, product: Product) -> Bool {
+pub fn will_do(need: Need, product: Product) -> Bool {
   if need.preference is :no_substitute(name) and name != product.name { return false }
   if need.deadline is some(deadline) and deadline < product.arrives { return false }
   need.item == product.item and need.specs.all(each => product.specs.has(each))
@@ -63,9 +63,9 @@ fn delivery(lab: Lab, cart: Cart) -> Int? {
   fees
 }
 
-fn named(number: Int) -> Name { Name { text: "{number}", key: "{number}" } }
+pub fn named(number: Int) -> Name { Name { text: "{number}", key: "{number}" } }
 
-fn count(amount: Int) -> Quantity { Quantity { dimension: "count", amount } }
+pub fn count(amount: Int) -> Quantity { Quantity { dimension: "count", amount } }
 
 // Prices are a few cents, so ties, thresholds that are hit exactly and savings of a cent are
 // common.
