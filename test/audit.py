@@ -8,16 +8,19 @@ import os
 import random
 import re
 import subprocess
-from collections import Counter, namedtuple
+from collections import defaultdict, namedtuple
 from datetime import date, timedelta
 from fractions import Fraction
 
 TODAY = date(2027, 1, 7)
 PACKS = {"100 mL": 100, "0.25 L": 250, "500 mL": 500, "4 x 250 mL": 1000, "2.5 L": 2500}
+CUT_SHORT = "The search was cut short, so there may be a cheaper order. Try a higher --effort."
 
 Supplier = namedtuple("Supplier", "name shipping free_from minimum chilled_fee")
 Product = namedtuple("Product", "supplier sku item maker pack price arrives is_chilled")
 Need = namedtuple("Need", "item ml deadline only_maker")
+Line = namedtuple("Line", "product packs")
+Bill = namedtuple("Bill", "goods shipping chilled")
 
 
 def money(cents):
@@ -68,65 +71,129 @@ def will_do(need, product):
     return product.arrives <= need.deadline and need.only_maker in ("", product.maker)
 
 
-def bills(purchases):
-    """Returns each supplier's total by name, and whether every minimum is reached."""
-    totals, is_valid = {}, True
-    for supplier in {product.supplier for product, _ in purchases}:
-        own = [(product, packs) for product, packs in purchases if product.supplier == supplier]
-        goods = sum(product.price * packs for product, packs in own)
+def why_unavailable(need, products):
+    if not any(need.only_maker in ("", product.maker) for product in products):
+        return "nobody sells this product, and it has no substitute"
+    return f"can't arrive by {need.deadline}"
+
+
+def grouped(things, key):
+    groups = defaultdict(list)
+    for thing in things:
+        groups[key(thing)].append(thing)
+    return groups
+
+
+def described(item, maker):
+    return f"{item} ({maker})" if maker else item
+
+
+def bills(lines):
+    """Returns the bill of each supplier that's used."""
+    result = {}
+    for supplier, own in grouped(lines, lambda line: line.product.supplier).items():
+        goods = sum(line.product.price * line.packs for line in own)
         is_free = supplier.free_from is not None and goods >= supplier.free_from
-        is_chilled = any(product.is_chilled for product, _ in own)
-        totals[supplier.name] = goods + supplier.shipping * (not is_free) + supplier.chilled_fee * is_chilled
-        is_valid &= goods >= supplier.minimum
-    return totals, is_valid
+        is_chilled = any(line.product.is_chilled for line in own)
+        result[supplier] = Bill(goods, supplier.shipping * (not is_free), supplier.chilled_fee * is_chilled)
+    return result
 
 
-def audit(seed, need_count, supplier_count):
-    """Returns whether the search finished."""
-    suppliers, products, needs = generate(random.Random(seed), need_count, supplier_count)
+def total(lines):
+    return sum(map(sum, bills(lines).values()))
+
+
+def read_sections(output):
+    """Returns the rows under each heading, as lists of their cells that aren't empty."""
+    sections = {}
+    for section in output.split("\n\n"):
+        heading, *rows = section.splitlines()
+        assert heading not in sections, heading
+        sections[heading] = [re.split(r"  +", row.strip()) for row in rows]
+    return sections
+
+
+def audit_order(supplier, rows, by_sku):
+    """Returns the lines of one supplier's order."""
+    lines = [Line(by_sku[row[1]], int(row[0])) for row in rows if row[0].isdigit()]
+    assert len({line.product for line in lines}) == len(lines)
+    assert rows[0] == ["Packs", "SKU", "Item", "Pack", "Each", "Amount", "Arrives", "Notes"]
+    for line, row in zip(lines, rows[1:]):
+        product = line.product
+        assert product.supplier == supplier and line.packs > 0, row
+        assert row[2:7] == [
+            described(product.item, product.maker), product.pack, money(product.price),
+            money(product.price * line.packs), str(product.arrives),
+        ], row
+
+    bill = bills(lines)[supplier]
+    chilled = [["Chilled shipping", money(bill.chilled)]] if bill.chilled else []
+    charges = [["Shipping", money(bill.shipping)], *chilled, ["Total", money(sum(bill))]]
+    assert rows[1 + len(lines):] == charges and bill.goods >= supplier.minimum, rows
+    return lines
+
+
+def audit_item(needs, lines):
+    [need] = needs
+    assert all(will_do(need, line.product) for line in lines), lines
+    assert sum(line.packs * PACKS[line.product.pack] for line in lines) >= need.ml, need
+
+
+def old_line(need, choices):
+    best = min(choices, key=lambda product: Fraction(product.price, PACKS[product.pack]))
+    return Line(best, -(-need.ml // PACKS[best.pack]))
+
+
+def comparison(suppliers, old_lines, new_lines):
+    old, new = bills(old_lines), bills(new_lines)
+    rows = [["Old", "New"], ["Suppliers", str(len(old)), str(len(new))]]
+    for part, label in enumerate(["Goods", "Shipping", "Chilled shipping"]):
+        rows.append([label, *(money(sum(bill[part] for bill in side.values())) for side in (old, new))])
+    rows.append(["Total", money(total(old_lines)), money(total(new_lines))])
+    too_small = [
+        [f"It buys {money(old[s].goods)} from {s.name}, whose minimum is {money(s.minimum)}."]
+        for s in suppliers if s in old and old[s].goods < s.minimum
+    ]
+    if too_small:
+        return [*rows, ["The old order isn't valid, so it couldn't have been placed."], *too_small]
+    assert total(new_lines) <= total(old_lines)
+    return [*rows, [f"Saving: {money(total(old_lines) - total(new_lines))}"]]
+
+
+def audit(suppliers, products, needs):
+    """Returns the order's total, or None if the search was cut short."""
     result = run(suppliers, products, needs)
     assert not result.stderr, result.stderr
+    sections = read_sections(result.stdout)
     by_sku = {product.sku: product for product in products}
-    by_item = {need.item: need for need in needs}
+    lines = []
+    for supplier in suppliers:
+        if (heading := f"Order from {supplier.name}") in sections:
+            lines += audit_order(supplier, sections.pop(heading), by_sku)
 
-    purchases, printed_totals, bought = [], {}, Counter()
-    for name, body in re.findall(r"^Order from (\S+)\n((?:  .*\n)+)", result.stdout, re.M):
-        assert name not in printed_totals
-        printed_totals[name] = re.search(r"Total +(\S+)", body)[1]
-        for packs, sku in re.findall(r"^ +(\d+)  (K\d+)", body, re.M):
-            product = by_sku[sku]
-            assert product.supplier.name == name and will_do(by_item[product.item], product)
-            purchases.append((product, int(packs)))
-            bought[product.item] += int(packs) * PACKS[product.pack]
-
-    choices = {need.item: [] for need in needs}
-    for product in products:
-        if will_do(by_item[product.item], product):
-            choices[product.item].append(product)
-    unavailable = re.findall(r"^  (item\d+) ", result.stdout, re.M)
-    assert unavailable == [need.item for need in needs if not choices[need.item]]
+    sold = grouped(products, lambda product: product.item)
+    available, unavailable, old_lines = [], [], []
+    for need in needs:
+        if choices := [product for product in sold[need.item] if will_do(need, product)]:
+            available.append(need)
+            old_lines.append(old_line(need, choices))
+        else:
+            reason = why_unavailable(need, sold[need.item])
+            unavailable.append([described(need.item, need.only_maker), f"{need.ml} mL", reason])
+    assert sections.pop("Unavailable", []) == unavailable
     assert result.returncode == (1 if unavailable else 0)
 
-    old_purchases = []
-    for need in needs:
-        if choices[need.item]:
-            assert bought[need.item] >= need.ml
-            best = min(choices[need.item], key=lambda p: Fraction(p.price, PACKS[p.pack]))
-            old_purchases.append((best, -(-need.ml // PACKS[best.pack])))
+    wanted, bought = grouped(available, lambda need: need.item), grouped(lines, lambda line: line.product.item)
+    for item in {*wanted, *bought}:
+        audit_item(wanted[item], bought[item])
 
-    totals, is_valid = bills(purchases)
-    old_totals, is_old_valid = bills(old_purchases)
-    new, old = sum(totals.values()), sum(old_totals.values())
-    assert is_valid and printed_totals == {name: money(cents) for name, cents in totals.items()}
-    assert re.search(r"^  Total +(\S+) +(\S+)$", result.stdout, re.M).groups() == (money(old), money(new))
-    if is_old_valid:
-        assert new <= old and f"Saving: {money(old - new)}\n" in result.stdout
-    else:
-        assert "The old order isn't valid" in result.stdout
-    return "cut short" not in result.stdout
+    printed = sections.pop("Comparison with the old rule (lowest unit price)")
+    assert printed == comparison(suppliers, old_lines, lines), printed
+    assert sections in ({}, {CUT_SHORT: []}), sections
+    return None if sections else total(lines)
 
 
 for seed in range(10):
-    for need_count, supplier_count in [(5, 6), (30, 6), (60, 10)]:
-        assert audit(seed, need_count, supplier_count), (seed, need_count, supplier_count)
-audit(0, 1000, 30)
+    for size in [(5, 6), (30, 6), (60, 10)]:
+        assert audit(*generate(random.Random(seed), *size)) is not None, (seed, size)
+audit(*generate(random.Random(0), 1000, 30))
