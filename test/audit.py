@@ -65,6 +65,13 @@ def complicate(rng, suppliers, products, needs):
     return suppliers, [product._replace(specs=specs(0.6)) for product in products], rows
 
 
+def disguise(rng, suppliers, products, needs, factor):
+    """Returns the same lab, with its rows shuffled and every sum of money multiplied by `factor`."""
+    scaled = {s: Supplier(s.name, *(cents and cents * factor for cents in s[1:])) for s in suppliers}
+    products = [p._replace(supplier=scaled[p.supplier], price=p.price * factor) for p in products]
+    return [rng.sample(rows, len(rows)) for rows in (list(scaled.values()), products, needs)]
+
+
 def run(suppliers, products, needs, options):
     sheets = {
         "list.csv": ["item,amount,needed_by,product,no_substitute,specs"] + [
@@ -269,7 +276,13 @@ def audit(suppliers, products, needs, options=()):
 
 for seed in range(10):
     for size in [(5, 6), (30, 6), (60, 10)]:
-        assert audit(*generate(random.Random(seed), *size)) is not None, (seed, size)
+        rng = random.Random(seed)
+        lab = generate(rng, *size)
+        lowest = audit(*lab)
+        assert lowest is not None, (seed, size)
+
+        # No model is fast enough at this size, but the lowest total can't depend on the search's path.
+        assert audit(*disguise(rng, *lab, factor=997)) == 997 * lowest, (seed, size)
 audit(*generate(random.Random(0), 1000, 30))
 
 # Short lists are the likeliest to need extra packs. Lab 51 is too hard to settle, even with fifty
