@@ -29,6 +29,21 @@ class Conversion(unittest.TestCase):
         self.assertEqual(convert("1 mL"), Quantity("volume", 10**6))
         self.assertEqual(convert("1 mg"), Quantity("mass", 10**6))
 
+    def test_every_unit_has_its_size(self):
+        """Nothing checks a conversion when the command runs, so each unit is given here."""
+        cubic_inch, grain = 254**3, 64_798_910
+        for dimension, sizes in {
+            "volume": {"nL": 1, "µL": 1e3, "mL": 1e6, "L": 1e9, "gal": 231 * cubic_inch},
+            "mass": {"ng": 1, "µg": 1e3, "mg": 1e6, "g": 1e9, "kg": 1e12,
+                     "lb": 7000 * grain, "oz": 437.5 * grain},
+            "moles": {"pmol": 1, "nmol": 1e3, "µmol": 1e6, "mmol": 1e9, "mol": 1e12},
+            "activity": {"U": 1e3, "kU": 1e6},
+            "reactions": {"rxn": 1, "rxns": 1, "prep": 1, "preps": 1, "test": 1, "tests": 1},
+            "count": {"": 1, "each": 1, "ea": 1, "pc": 1, "pcs": 1, "dozen": 12},
+        }.items():
+            for unit, size in sizes.items():
+                self.assertEqual(convert(f"1 {unit}"), Quantity(dimension, size), unit)
+
     def test_unclear_quantities_are_refused(self):
         for text in ["", "mL", "1,500 mL", "-1 L", "0 g", "0 x 5 g", "1.5 each", "3 jars", "1e3 g"]:
             with self.assertRaises(ValueError, msg=text):
