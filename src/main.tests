@@ -107,6 +107,16 @@ test "bad input is refused" with scenarios {
   })
 }
 
+test "a refusal names the file that has the bad row" with scenarios {
+  with_list("tips,1,,,,", () => {
+    write_file("catalog", catalog_header + "A,S,tips,,,100,0,3,\n")
+    expect run_command(arguments) == refused("catalog: line 2: price: can't be zero")
+
+    write_file("suppliers", suppliers_header + "A,10,,,\na,10,,,\n")
+    expect run_command(arguments) == refused("suppliers: line 3: supplier: is listed twice")
+  })
+}
+
 test "no order is printed if the Python filter passes a late product" with scenarios {
   with_list("tips,1,2027-01-09,,,", () => {
     OldModule.shortlists.answer_next([Shortlist { products: [0], rejection: none }])
