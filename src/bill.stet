@@ -62,9 +62,7 @@ pub fn from_supplier(lab: Lab, purchases: [Purchase], supplier: Size) -> Bill {
   }
 
   var goods = 0, is_chilled = false
-  for at, purchase in purchases {
-    invariant is_chilled == has_chilled(lab, purchases[..at], supplier)
-
+  for purchase in purchases {
     product = lab.products[purchase.product]
     if product.supplier != supplier { continue }
     goods += purchase.packs * product.price

@@ -91,6 +91,8 @@ fn confirms_one(lab: Lab, need: Need, candidates: [Size], shortlist: Shortlist) 
   prove passed == acceptable(lab, need, lab.products.size)
   if shortlist.products != passed { return false }
   reason = shortlist.rejection else return true
+
+  // A product of another item can't be the one that came closest.
   prove every at, product in lab.products { candidates.has(at) or tests_passed(need, product) == 0 }
   candidates.all(at => rejection(need, lab.products[at]) is some(each) and Int(each) <= Int(reason))
     and (reason is :other_item or candidates.any(at => rejection(need, lab.products[at]) == reason))

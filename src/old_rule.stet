@@ -49,8 +49,6 @@ pub fn confirms(lab: Lab, shortlists: [Shortlist], purchases: [Purchase]) -> Boo
   }
 
   for at, shortlist in shortlists {
-    proof filter.lists_what_will_do(lab, shortlists, at)
-    prove shortlist.products.is_empty() != is_available(lab, lab.needs[at])
     expected = if shortlist.products.is_empty() { 0 } else { 1 }
     if picks[at] != expected { return false }
   }
@@ -91,9 +89,6 @@ pub proof fn meets_every_need(lab: Lab, shortlists: [Shortlist], purchases: [Pur
       validity.exact_amount(lab, purchases, at) >= need.wanted.amount
     }
   } by {
-    filter.lists_what_will_do(lab, shortlists, at)
-    prove validity.may_buy(need, lab.products[shortlists[at].products[0]])
-    prove is_available(lab, need)
     one_pick_is_enough(lab, purchases, at)
   }
 }
