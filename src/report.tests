@@ -53,6 +53,19 @@ test "an old order that misses a minimum is called invalid, and no saving is giv
     """)
 }
 
+test "extra packs are only for free shipping if it saves something and takes more than the minimum" {
+  for (terms, goal) in [
+    ("A,5,12,10,", "free shipping"),
+    ("A,5,13,10,", "the minimum order"),
+    ("A,5,10,10,", "the minimum order"),
+    ("A,0,12,10,", "the minimum order"),
+  ] {
+    lab = lab_of(["tips,1,,,,"], ["A,T,tips,,,1,4,0,"], [terms])
+    report = report_of(lab, [buy(0, 0, 1), Purchase { ..buy(0, 0, 2), is_extra: true }])
+    expect report.contains("2 extra to reach {goal}\n")
+  }
+}
+
 test "each unavailable need is listed with its reason" {
   list = [
     "agar,1 g,,,,",
