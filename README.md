@@ -17,11 +17,11 @@ for 1191.70.
 - `--date` is the day of the order, and is today by default.
 - `--effort` limits the search, in millions of steps. The default of 500 takes under ten seconds. A
   list of 60 items and 10 suppliers is usually settled within a second. With hundreds of items and
-  ten or more suppliers the search may be cut short. It then prints the best order that it found,
-  and says so.
+  ten or more suppliers the search may be cut short, and now and then it is on a shorter list. It
+  then prints the best order that it found, and says so.
 
 The exit code is 0 if everything is ordered, 1 if something is unavailable (the rest is still
-ordered), 2 for bad input, and 3 if the order failed its check or couldn't be written.
+ordered), 2 for bad input, and 3 if a check below failed or the order couldn't be written.
 
 ## The files
 Each is CSV with all of these headings. Cells marked * may be empty.
@@ -52,19 +52,35 @@ mol; U and kU; rxn, prep and test; and each, ea, pc, dozen or a bare number. Wri
 
 ## What's proved, checked and tested
 **Proved,** about the data as it was read, whatever the Python and the search return:
-- Each supplier's total and both grand totals are exact, with shipping and chilled shipping.
-- The new total never exceeds a valid old order's.
+- The goods, the shipping, the chilled shipping and the total are each exact, for every supplier and
+  for both sides of the comparison.
+- The new total never exceeds a valid old order's, and the old order only counts as invalid if it
+  misses a supplier's minimum.
+- The order that goes to be printed is for the lab that was read. It costs no more than the search's,
+  and is marked as cut short whenever the search says that it was.
+- Once a row's cells are parsed, its deadline, no_substitute, price and chilled mark are kept as
+  they are, and a product arrives its lead time after the day of the order.
 
-**Checked on every run,** by a check that's proved to accept exactly the orders that keep these
-rules, and to be passed by every order that's chosen:
-- Each need is met in whole packs of its item, from products that passed the filter, unless none did.
-- Nothing arrives after its deadline, and an item that has no substitute is never swapped.
+**Checked on every run,** by checks that are proved to accept exactly the right answers. If one
+fails, no order is printed.
+- The Python filter passes every product that will do for a need, and no other. So a need is only
+  unavailable if nothing will do, and its reason is that of the product that came closest.
+- The old order has just enough packs of the acceptable product with the lowest unit price, for each
+  need that can be met, and nothing else.
+- The new order meets each of those needs, in whole packs of its item.
+- Nothing in it arrives after its deadline or lacks a spec, and an item that has no substitute is
+  never swapped.
 - No supplier's order is below its minimum.
 
 **Only tested:**
-- That the search finds a valid order, and the cheapest one unless it says that it was cut short.
-  It's compared with a slow model on thousands of small labs.
-- The Python: converting units, matching specs, calling a need unavailable only if nothing will do,
-  and making the old order.
-- Reading the files, working out arrival dates, and printing, with the comparison's subtotals.
-  test/audit.py totals the printed orders again, for lists of up to 1,000 items.
+- That the Python and the search pass those checks, and that the program finishes without a panic.
+- That the order is the cheapest, unless the search says that it was cut short. It's compared with
+  two slow models: one for 3 suppliers, up to 6 rows and prices of a few cents, and one for up to 12
+  suppliers, 4 rows and prices from 3.00 into the millions. For up to 60 rows and 10 suppliers, the
+  lowest total has to hold when the rows are shuffled and the money is scaled.
+- That a list is only refused as too costly if its goods cost ten billion.
+- Converting units. No check would notice a wrong conversion, so every unit has a test.
+- The rest of reading the files, such as the suppliers' terms and which names and specs match.
+- Printing, with the "extra" and "in place of" notes, and the exit code. test/audit.py works out
+  every printed figure again, for lists of up to 1,000 items. Its shorter lists have specs, preferred
+  products and several rows for an item.
