@@ -53,6 +53,7 @@ pub fn from_supplier(lab: Lab, purchases: [Purchase], supplier: Size) -> Bill {
   claim result.shipping == exact_shipping(lab, purchases, supplier)
   claim result.chilled == exact_chilled(lab, purchases, supplier)
   claim result.goods + result.shipping + result.chilled == exact_charge(lab, purchases, supplier)
+  claim result.total() == exact_charge(lab, purchases, supplier)
 
   // Nobody pays a supplier that they don't buy from.
   claim if every purchase in purchases {
@@ -85,6 +86,7 @@ pub fn from_all(lab: Lab, purchases: [Purchase]) -> Bill {
   claim result.shipping == suppliers.sum(supplier => exact_shipping(lab, purchases, supplier))
   claim result.chilled == suppliers.sum(supplier => exact_chilled(lab, purchases, supplier))
   claim result.goods + result.shipping + result.chilled == exact_total(lab, purchases)
+  claim result.total() == exact_total(lab, purchases)
 
   var sum = Bill { goods: 0, shipping: 0, chilled: 0 }
   for supplier in 0..lab.suppliers.size {
