@@ -69,3 +69,18 @@ test "a list at ten billion that isn't refused still gets an exact order" {
   expect proposal.purchases == [buy(0, 0, 10_000)]
   expect bill.from_all(lab, proposal.purchases).total() == 1_000_000_001_000
 }
+
+// A's round prices give a vast number of ways to just miss its minimum. B is 15.00 short of its
+// own.
+test "one supplier's hard minimum doesn't make another's be met with its dearest pack" {
+  var list: List<Text> = ["tips,1,,,,", "antibody,1,,,,"]
+  var catalog: List<Text> = ["B,T,tips,,,1,5,0,", "B,Y,antibody,,,1,480,0,"]
+  for n, price in "4 11 3 6 3 9 9 9 12 8 5 3 9 2 8 19.99".words().list() {
+    list.push("item {n},1,,,,")
+    catalog.push("A,{n},item {n},,,1,{price},0,")
+  }
+
+  lab = lab_of(list.map(row => row[..]), catalog.map(row => row[..]), ["A,0,,250,", "B,0,,500,"])
+  proposal = propose(lab, old_module.shortlists(lab), 1_000_000)
+  expect bill.from_supplier(lab, proposal.purchases, 1).total() == 50_000
+}
