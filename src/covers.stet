@@ -15,7 +15,8 @@ pub data Cheapest { cover: Cover, floor: Int }
 // Charging for the covers that are kept makes the budget limit memory too.
 const steps_to_keep = 100
 
-// Returns none only if no cover costs less than `limit`.
+// Returns none only if no cover costs less than `limit`. Even if the budget runs out, every cover
+// of a single offer is tried.
 pub fn cheapest(
   take offers: List<Offer>,
   amount: Amount,
@@ -31,6 +32,7 @@ pub fn cheapest(
   first = Cover { packs: [Packs { product: best.product, count }], cost: count * best.cost }
   var walk = Walk { limit: min(limit, first.cost), keeps_all: false, found: [first] }
   walk.extend(offers, wanted, 0, Int.max_value(), edit budget)
+  if budget.is_spent() { walk.try_each_alone(offers, wanted, edit budget) }
   floor = if budget.is_spent() { Int(i128(wanted) * best.cost / best.size) } else { walk.limit }
   Cheapest { cover: walk.found.remove(0), floor }
 }
@@ -93,6 +95,17 @@ fn Walk.extend(
       @chosen.push(Packs { product: offer.product, count })
       @extend(offers[at + 1..], rest, so_far, min(smallest, offer.size), edit budget)
       _ = @chosen.pop()
+    }
+  }
+}
+
+fn Walk.try_each_alone(edit self, offers: [Offer], wanted: Int, edit budget: Budget) {
+  for offer in offers {
+    if not could_cost_under(offer, wanted, @limit) { return }
+    count = wanted.ceil_div(offer.size)
+    cost = count * offer.cost
+    if cost < @limit {
+      @keep(Packs { product: offer.product, count }, cost, edit budget)
     }
   }
 }

@@ -53,12 +53,12 @@ test "a large pack and a small one beat two large ones" {
   expect best.map(found => counts(found.cover)) == [1, 1, 0]
 }
 
-test "with no budget there's still a cover, and the floor is still true" {
+test "with no budget there's still the best single offer, and the floor is still true" {
   var budget = Budget(0)
   best = cheapest(offers_of([(500, 30), (1000, 50)]), 1400, 1000, edit budget)
 
   // The packs come in 500s, so the floor is 1,500 at the best unit cost.
-  expect best?.cover.cost == 100 and best?.floor == 75
+  expect best?.cover.cost == 90 and best?.floor == 75
 }
 
 test "tiny packs of a huge amount don't overflow" {

@@ -133,6 +133,9 @@ pub fn Market.complete(self, chosen: [Cover], limit: Int, edit budget: Budget) -
   Order { purchases, total }
 }
 
+// Every target gets this many steps, even if a harder one before it has used up the budget.
+const least_steps_for_extras = 2000
+
 // What a supplier's fees and extra packs add to the goods that are needed.
 type Surcharge { cents: Int, extras: List<Packs> }
 
@@ -158,8 +161,10 @@ fn Market.least_surcharge(
     offers = @sold_by[supplier]
       .filter(stock => deal.allows(stock))
       .map(stock => Offer { product: stock.product, size: stock.price, cost: stock.price })
-    extras = covers.cheapest(offers.sorted_by(offer => -offer.cost), shortfall, room, edit budget)
-      else continue
+    var share = Budget(max(budget.left(), least_steps_for_extras + 2 * offers.size))
+    found = covers.cheapest(offers.sorted_by(offer => -offer.cost), shortfall, room, edit share)
+    budget.spend(share.used)
+    extras = found else continue
     if extras.cover.cost < room {
       best = Surcharge { cents: deal.fee + extras.cover.cost, extras: extras.cover.packs }
     }
