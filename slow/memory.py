@@ -1,0 +1,48 @@
+#!/usr/bin/env python3
+"""Measures the program's memory on labs that it can't settle. The gate doesn't run this.
+
+    stet build && slow/memory.py tmp/main
+"""
+import os
+import random
+import subprocess
+import sys
+import tempfile
+from pathlib import Path
+
+MOST_MB = 600
+HEADINGS = {
+    "list": "item,amount,needed_by,product,no_substitute,specs",
+    "catalog": "supplier,sku,item,product,specs,pack,price,lead_days,chilled",
+    "suppliers": "supplier,shipping,free_from,minimum_order,chilled_shipping",
+}
+
+
+def many_supplier_sets(rng, count):
+    """Ten items, of which each supplier sells three."""
+    return (
+        [f"{item},1,,,," for item in range(10)],
+        [f"{n},{item},{item},,,1,{rng.uniform(20, 26):.2f},0,"
+         for n in range(count) for item in rng.sample(range(10), 3)],
+        [f"{n},{rng.randint(10, 25)},200,," for n in range(count)],
+    )
+
+
+def peak_mb(lab, effort):
+    with tempfile.TemporaryDirectory() as folder:
+        paths = [Path(folder, name) for name in HEADINGS]
+        for path, rows in zip(paths, lab):
+            path.write_text("\n".join([HEADINGS[path.name], *rows]))
+        child = subprocess.Popen([sys.argv[1], *paths, "--effort", str(effort)], stdout=subprocess.DEVNULL)
+        _, status, usage = os.wait4(child.pid, 0)
+    assert status == 0, status
+    return usage.ru_maxrss // 1024
+
+
+def fits(kind, count, effort):
+    peak = peak_mb(kind(random.Random(count), count), effort)
+    print(f"{kind.__name__}, {count} suppliers, --effort {effort}: {peak} MB", flush=True)
+    return peak <= MOST_MB
+
+
+assert fits(many_supplier_sets, 100, 3000)
