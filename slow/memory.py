@@ -28,6 +28,15 @@ def many_supplier_sets(rng, count):
     )
 
 
+def many_mixes(rng, count):
+    """300 packs, which five of the suppliers sell at almost the same price."""
+    return (
+        ["bulk,300,,,,", *(f"{n},1,,,," for n in range(5))],
+        [row for n in range(5) for row in (f"{n},B,bulk,,,1,10.0{n},0,", f"{n},S,{n},,,1,5,0,")],
+        [f"{n},{rng.randint(20, 25)},500,," for n in range(count)],
+    )
+
+
 def peak_mb(lab, effort):
     with tempfile.TemporaryDirectory() as folder:
         paths = [Path(folder, name) for name in HEADINGS]
@@ -45,4 +54,7 @@ def fits(kind, count, effort):
     return peak <= MOST_MB
 
 
-assert fits(many_supplier_sets, 100, 3000)
+assert all([
+    fits(kind, count, effort)
+    for kind in (many_supplier_sets, many_mixes) for count in (5, 100, 1000) for effort in (500, 3000)
+])
