@@ -12,7 +12,6 @@ pub data Cover { packs: List<Packs>, cost: Int }
 // limit, or the budget ran out.
 pub data Cheapest { cover: Cover, floor: Int }
 
-// Charging for the covers that are kept makes the budget limit memory too.
 const steps_to_keep = 100
 
 // Returns none only if no cover costs less than `limit`. Even if the budget runs out, every cover
@@ -37,15 +36,17 @@ pub fn cheapest(
   Cheapest { cover: walk.found.remove(0), floor }
 }
 
-// Returns every cover that costs less than `limit`, or only some if the budget runs out.
+// Returns every cover that costs less than `limit`, or only some if it finds `most` of them or the
+// budget runs out.
 pub fn all_under(
   take offers: List<Offer>,
   amount: Amount,
   limit: Int,
+  most: Int,
   edit budget: Budget,
 ) -> List<Cover> {
   wanted = prepare(edit offers, amount)
-  var walk = Walk { limit, keeps_all: true, found: [] }
+  var walk = Walk { limit, keeps_all: true, most, found: [] }
   walk.extend(offers, wanted, 0, Int.max_value(), edit budget)
   take walk.found
 }
@@ -64,7 +65,15 @@ fn could_cost_under(offer: Offer, amount: Int, limit: Int) -> Bool {
   i128(amount) * offer.cost <= i128(limit - 1) * offer.size
 }
 
-type Walk { limit: Int, keeps_all: Bool, found: List<Cover>, chosen: List<Packs> = [] }
+type Walk {
+  limit: Int,
+  keeps_all: Bool,
+  most: Int = Int.max_value(),
+  found: List<Cover>,
+  chosen: List<Packs> = [],
+}
+
+fn Walk.must_stop(self, budget: Budget) -> Bool { budget.is_spent() or @found.size >= @most }
 
 // Tries each way to add `wanted` to the packs chosen so far, which cost `cost` and of which the
 // smallest has the size `smallest`.
@@ -78,7 +87,7 @@ fn Walk.extend(
 ) {
   for at, offer in offers {
     budget.spend(1)
-    if budget.is_spent() or not could_cost_under(offer, wanted, @limit - cost) { return }
+    if @must_stop(budget) or not could_cost_under(offer, wanted, @limit - cost) { return }
 
     enough = wanted.ceil_div(offer.size)
     total = cost + enough * offer.cost
@@ -91,7 +100,7 @@ fn Walk.extend(
     for count in reverse 1..enough {
       rest = wanted - count * offer.size
       so_far = cost + count * offer.cost
-      if budget.is_spent() or not could_cost_under(next, rest, @limit - so_far) { break }
+      if @must_stop(budget) or not could_cost_under(next, rest, @limit - so_far) { break }
       @chosen.push(Packs { product: offer.product, count })
       @extend(offers[at + 1..], rest, so_far, min(smallest, offer.size), edit budget)
       _ = @chosen.pop()

@@ -33,7 +33,8 @@ test "both searches agree with trying every count" (
   offers = offers_of(pairs.map(pair => (Int(pair.0), Int(pair.1))))
   expected = plain_covers(offers, amount)
   var budget = Budget(1_000_000)
-  found = all_under(offers, amount, limit, edit budget).map(cover => (cover.cost, counts(cover)))
+  found =
+    all_under(offers, amount, limit, 1000, edit budget).map(cover => (cover.cost, counts(cover)))
   expect found.sorted() == expected.filter(cover => cover.0 < limit)
 
   least = expected[0].0

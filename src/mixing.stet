@@ -15,18 +15,27 @@ type Level { demand: Size, options: List<Option> }
 type Reach { least: Int, most: Int }
 
 // Replaces `best` with the cheapest order on these terms, if that's cheaper. Returns false if the
-// budget ran out before every combination was tried or ruled out.
-pub fn improve(market: Market, relaxed: Relaxed, edit best: Order, edit budget: Budget) -> Bool {
+// budget or the capacity ran out before every combination was tried or ruled out.
+pub fn improve(
+  market: Market,
+  relaxed: Relaxed,
+  capacity: Int,
+  edit best: Order,
+  edit budget: Budget,
+) -> Bool {
   room = bounds.limit_to_beat(best.total) - relaxed.bound
   steps_each = budget.left() / (market.demands.size + 1)
-  var levels = List<Level>(), has_every_option = true
+  var levels = List<Level>(), has_every_option = true, kept = 0
   for demand in 0..market.demands.size {
+    // One demand may fill the capacity, and those after it still get an equal part each.
+    most = max(capacity - kept, capacity / market.demands.size)
     var share = Budget(steps_each)
-    options = options_for(market, relaxed, demand, room, edit share)
-      .filter(option => option.spent.sum() < best.total)
+    (found, is_all) = options_for(market, relaxed, demand, room, most, edit share)
+    options = found.filter(option => option.spent.sum() < best.total)
+    kept += options.size
     budget.spend(share.used + (options.size + 10) * market.deals.size)
-    if share.is_spent() { has_every_option = false }
-    if options.is_empty() { return not share.is_spent() }
+    if not is_all { has_every_option = false }
+    if options.is_empty() { return is_all }
     levels.push(Level { demand, options })
   }
 
@@ -36,20 +45,27 @@ pub fn improve(market: Market, relaxed: Relaxed, edit best: Order, edit budget: 
   has_every_option and not budget.is_spent()
 }
 
+// Also returns whether these are all of the options.
 fn options_for(
   market: Market,
   relaxed: Relaxed,
   at: Size,
   room: Int,
+  most: Int,
   edit budget: Budget,
-) -> List<Option> {
+) -> (List<Option>, Bool) {
   demand = market.demands[at]
   floor = relaxed.floors[at]
   var found =
-    covers.all_under(relaxed.terms.offers(demand), demand.amount, floor + room, edit budget)
-  if budget.is_spent() { found.push(relaxed.covers[at]) }
+    covers.all_under(relaxed.terms.offers(demand), demand.amount, floor + room, most, edit budget)
+  is_all = found.size < most and not budget.is_spent()
+  if not is_all { found.push(relaxed.covers[at]) }
   found.sort_by(cover => cover.cost)
-  found.map(cover => Option { cover, excess: cover.cost - floor, spent: market.spending([cover]) })
+  options = found.map(cover => {
+    Option { cover, excess: cover.cost - floor, spent: market.spending([cover]) }
+  })
+
+  (options, is_all)
 }
 
 // Returns, for each depth, the reach at each supplier of the levels from there on.

@@ -15,9 +15,14 @@ const final_rounds = 30
 const steps_to_complete = 5000
 const first_allowance = 100_000
 
+// Memory is counted in entries of some 30 bytes. A waiting branch, or a cover that's being mixed,
+// takes one for each supplier and a few besides.
+const default_entries = 8_000_000
+const entries_besides = 10
+
 pub data TooCostly {}
 
-// `is_cheapest` is false if the budget ran out before every other order was ruled out.
+// `is_cheapest` is false if steps or memory ran out before every other order was ruled out.
 pub data Proposal { purchases: List<Purchase>, is_cheapest: Bool }
 
 // The orders that make these choices, none of which costs less than the bound. Once every supplier
@@ -30,12 +35,19 @@ type Search {
   market: Market,
   best: Order,
   budget: Budget,
+  capacity: Int,  // How many branches may wait, and about how many covers may be mixed.
   waiting: Heap<Branch>,
   gave_up: Bool = false,  // Some branch was dropped unfinished.
 }
 
-pub fn propose(lab: Lab, shortlists: [Shortlist], steps: Int) -> Proposal {
-  var search = Search.start(Market(lab, shortlists), steps)
+pub fn propose(
+  lab: Lab,
+  shortlists: [Shortlist],
+  steps: Int,
+  entries: Size = default_entries,
+) -> Proposal {
+  capacity = entries / (lab.suppliers.size + entries_besides)
+  var search = Search.start(Market(lab, shortlists), steps, capacity)
   while not search.budget.is_spent() { search.descend(search.waiting.pop(is_sooner) else break) }
 
   is_cheapest = not search.gave_up and not search.budget.is_spent()
@@ -43,7 +55,7 @@ pub fn propose(lab: Lab, shortlists: [Shortlist], steps: Int) -> Proposal {
 }
 
 // Begins with the cheapest packs for each need, so that there's an order however small the budget.
-fn Search.start(take market: Market, steps: Int) -> Search {
+fn Search.start(take market: Market, steps: Int, capacity: Int) -> Search {
   terms = Terms {
     choices: market.deals.map(deals => if deals.is_empty() {
       Choice.unused
@@ -59,7 +71,7 @@ fn Search.start(take market: Market, steps: Int) -> Search {
   best = market.complete(root.covers, Int.max_value(), edit budget) else panic("there's no limit")
   var waiting = Heap<Branch>()
   waiting.push(branch_of(market, root), is_sooner)
-  Search { market, best, budget: Budget(steps), waiting }
+  Search { market, best, budget: Budget(steps), capacity, waiting }
 }
 
 fn branch_of(market: Market, relaxed: Relaxed) -> Branch {
@@ -77,8 +89,18 @@ fn Search.descend(edit self, take start: Branch) {
     var children = @split(branch, supplier)
     children.sort_by(child => -child.bound)
     branch = children.pop() else return
-    for child in take children { @waiting.push(child, is_sooner) }
+    for child in take children { @postpone(child) }
   }
+}
+
+// If too many branches are waiting, drops the less promising half.
+fn Search.postpone(edit self, take branch: Branch) {
+  @waiting.push(branch, is_sooner)
+  if @waiting.size <= @capacity { return }
+
+  median = @waiting.unordered().map(each => each.bound).sorted()[@waiting.size / 2]
+  @waiting.retain(each => each.bound < median, is_sooner)
+  if median < @limit() { @gave_up = true }
 }
 
 // Returns the undecided supplier that gets the most business, whose choice tends to matter most.
@@ -126,7 +148,7 @@ fn Search.finish(edit self, take branch: Branch) {
 
   has_all_that_is_left = branch.allowance >= @budget.left()
   var share = Budget(min(branch.allowance, @budget.left()))
-  is_done = mixing.improve(@market, relaxed, edit @best, edit share)
+  is_done = mixing.improve(@market, relaxed, @capacity, edit @best, edit share)
   @budget.spend(share.used)
   if is_done { return }
   if has_all_that_is_left {
@@ -135,5 +157,5 @@ fn Search.finish(edit self, take branch: Branch) {
   }
 
   retry = Branch { ..branch_of(@market, relaxed), allowance: branch.allowance * 4 }
-  @waiting.push(retry, is_sooner)
+  @postpone(retry)
 }

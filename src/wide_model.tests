@@ -134,6 +134,22 @@ fn random_lab(edit rng: Rng) -> Lab {
   Lab { ordered_on: january(7), suppliers, products, needs }
 }
 
+test "with little memory the order is valid, and is only called the cheapest if it is" (seed: u32) {
+  var rng = random.new(seed)
+  for _ in 0..10 {
+    lab = random_lab(edit rng)
+    shortlists = old_module.shortlists(lab)
+    lowest = lowest_total(lab)
+    for entries in [0, 25, 50, 100, 400] {
+      proposal = search.propose(lab, shortlists, 1_000_000, entries)
+      expect validity.accepts(lab, shortlists, proposal.purchases)
+      if proposal.is_cheapest {
+        expect bill.from_all(lab, proposal.purchases).total() == lowest
+      }
+    }
+  }
+}
+
 test "the search finds the lowest total with up to 12 suppliers, at any price" (seed: u32) {
   var rng = random.new(seed)
   for _ in 0..10 {
