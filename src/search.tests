@@ -1,5 +1,7 @@
 import ./bill
 import ./fixtures { buy, lab_of }
+import ./lab { Need, Product }
+import ./model { named }
 import ./old_module
 
 fn proposed(lab: Lab) -> List<Purchase> {
@@ -90,4 +92,31 @@ test "one supplier's hard minimum doesn't make another's be met with its dearest
   lab = lab_of(list.map(row => row[..]), catalog.map(row => row[..]), ["A,0,,250,", "B,0,,500,"])
   proposal = propose(lab, old_module.shortlists(lab), 1_000_000)
   expect bill.from_supplier(lab, proposal.purchases, 1).total() == 50_000
+}
+
+// Proposes an order for one chilled item at 1.00 from each of `count` suppliers, and totals it.
+fn total_from_each_of(count: Size, terms: Str) -> Int {
+  one = lab_of(["x,1,,,,"], ["A,x,x,,,1,1,0,yes"], ["A,{terms}"])
+  lab = Lab {
+    ..one,
+    suppliers: List.filled(count, one.suppliers[0]),
+    products: List.filled_by(count, at => Product {
+      ..one.products[0],
+      supplier: at,
+      item: named(at),
+    }),
+    needs: List.filled_by(count, at => Need { ..one.needs[0], item: named(at) }),
+  }
+
+  shortlists = List.filled_by(count, at => Shortlist { products: [at], rejection: none })
+  var by_supplier = List.filled(count, List<Purchase>())
+  for purchase in propose(lab, shortlists, 1000).purchases {
+    by_supplier[purchase.product].push(purchase)
+  }
+
+  List.filled_by(count, at => bill.from_supplier(lab, by_supplier[at], at).total()).sum()
+}
+
+test "cheap goods with vast fees don't overflow" {
+  expect total_from_each_of(32_000, "10000000,,10000000,10000000") == 32_000 * 3_000_000_000
 }
