@@ -120,3 +120,9 @@ fn total_from_each_of(count: Size, terms: Str) -> Int {
 test "cheap goods with vast fees don't overflow" {
   expect total_from_each_of(32_000, "10000000,,10000000,10000000") == 32_000 * 3_000_000_000
 }
+
+test "the highest fee of each kind is totaled exactly, from any number of suppliers" {
+  count = each(9_999, 10_000, 50_000, 100_000)
+  terms = each("9999999,,,", "0,,10000000,", "0,,,9999999", "10000000,10000000,,")
+  expect total_from_each_of(count, terms) == count * 1_000_000_000
+}
