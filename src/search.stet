@@ -10,6 +10,9 @@ import ./mixing
 // Ten billion in money, which keeps the search's arithmetic exact.
 const max_goods = 1_000_000_000_000
 
+// Fees and minimum orders can take a total far past its goods. Above this, bounds could overflow.
+const max_total_to_improve = 10 * max_goods
+
 const tightening_rounds = 8
 const final_rounds = 30
 const steps_to_complete = 5000
@@ -22,7 +25,7 @@ const entries_besides = 10
 
 pub data TooCostly {}
 
-// `is_cheapest` is false if steps or memory ran out before every other order was ruled out.
+// `is_cheapest` is false if the search stopped before every other order was ruled out.
 pub data Proposal { purchases: List<Purchase>, is_cheapest: Bool }
 
 // The orders that make these choices, none of which costs less than the bound. Once every supplier
@@ -48,6 +51,10 @@ pub fn propose(
 ) -> Proposal {
   capacity = entries / (lab.suppliers.size + entries_besides)
   var search = Search.start(Market(lab, shortlists), steps, capacity)
+  if search.best.total > max_total_to_improve {
+    return Proposal { purchases: search.best.purchases, is_cheapest: false }
+  }
+
   while not search.budget.is_spent() { search.descend(search.waiting.pop(is_sooner) else break) }
 
   is_cheapest = not search.gave_up and not search.budget.is_spent()
