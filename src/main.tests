@@ -81,6 +81,16 @@ test "an extra pack isn't said to be in place of a product that was bought" with
   })
 }
 
+test "extra packs that the minimum order takes aren't put down to free shipping alone"
+    with scenarios {
+  with_list("tips,1,,,,", () => {
+    write_file("catalog", catalog_header + "A,S,tips,,,100,40,3,\n")
+    write_file("suppliers", suppliers_header + "A,5,120,100,\n")
+    printed = run_command(arguments).stdout
+    expect printed.contains("2 extra to reach the minimum order and free shipping\n")
+  })
+}
+
 test "an empty list costs nothing" with scenarios {
   with_list("", () => {
     result = run_command(arguments)
