@@ -30,10 +30,10 @@ def money(cents):
     return "" if cents is None else f"{cents // 100}.{cents % 100:02}"
 
 
-def generate(rng, need_count, supplier_count, shipping=(800, 2500)):
+def generate(rng, need_count, supplier_count, shipping=(800, 2500), minimums=(0, 0, 2500, 10000)):
     suppliers = [
         Supplier(f"S{n}", rng.randint(*shipping), rng.choice([None, 10000, 25000, 50000]),
-                 rng.choice([0, 0, 2500, 10000]), rng.choice([2000, 4500]))
+                 rng.choice(minimums), rng.choice([2000, 4500]))
         for n in range(supplier_count)
     ]
     needs, products = [], []
@@ -158,12 +158,17 @@ def read_line(row, by_sku):
 
 
 def audit_extras(supplier, lines, goods):
-    """Each extra pack is needed for the goal that's named, and isn't bought unless it pays."""
+    """Each extra pack is needed for the goal that's named, and isn't bought unless it pays.
+
+    They can be struck out of the order unless their note names the minimum.
+    """
+    targets = {"free shipping": supplier.free_from, "the minimum order": supplier.minimum}
     extra_cost = sum(line.extra * line.product.price for line in lines)
     for line in lines:
         if line.extra:
             seen[line.goal] += 1
-            target = {"free shipping": supplier.free_from, "the minimum order": supplier.minimum}[line.goal]
+            assert ("minimum" in line.goal) == (goods - extra_cost < supplier.minimum), line
+            target = max(targets[goal] for goal in line.goal.split(" and "))
             assert goods - line.product.price < target <= goods, line
             assert goods - extra_cost < supplier.minimum or extra_cost < supplier.shipping, line
 
@@ -297,5 +302,12 @@ for seed in range(20):
     rng = random.Random(seed)
     assert audit(*complicate(rng, *generate(rng, 3, 3, shipping=(4000, 9000)))) is not None, seed
 
-for case in ["free shipping", "the minimum order", "a line for several rows", "in place of two products"]:
+# Packs that reach a minimum just below the threshold often earn free shipping too.
+for seed in range(40):
+    assert audit(*generate(random.Random(seed), 2, 3, minimums=[9500, 24500])) is not None, seed
+
+for case in [
+    "free shipping", "the minimum order", "the minimum order and free shipping",
+    "a line for several rows", "in place of two products",
+]:
     assert seen[case] > 0, case
