@@ -2,7 +2,7 @@
 import printf
 import unicode { Align }
 import ./bill { Bill }
-import ./lab { Lab, Name, Need, Purchase, Rejection }
+import ./lab { Lab, Name, Need, Purchase, Rejection, Supplier }
 import ./plan { Plan }
 import ./validity
 
@@ -30,12 +30,8 @@ fn order(plan: Plan, supplier: Size) -> Text {
   lab = plan.lab
   terms = lab.suppliers[supplier]
   charges = bill.from_supplier(lab, plan.purchases, supplier)
-  ships_free = terms.shipping > 0 and charges.shipping == 0
-  goal = if ships_free and terms.free_from is some(threshold) and threshold > terms.minimum {
-    "free shipping"
-  } else {
-    "the minimum order"
-  }
+  needed = bill.from_supplier(lab, plan.purchases.filter(each => not each.is_extra), supplier)
+  goal = goal_of_extras(terms, needed, charges)
 
   // A product has one row, even if it's bought for several needs.
   var by_product = Map<Size, List<Purchase>>()
@@ -53,6 +49,15 @@ fn order(plan: Plan, supplier: Size) -> Text {
   rows.push(total_row("Total", charges.total()))
   "Order from {safe(terms.name.text)}\n"
     + indented_table(rows, [:right, :left, :left, :left, :right, :right])
+}
+
+// What a supplier's extra packs achieve, given its bill without them and with them.
+fn goal_of_extras(terms: Supplier, needed: Bill, charges: Bill) -> Text {
+  if needed.goods >= terms.minimum { return "free shipping" }
+  earns_free_shipping = charges.shipping < terms.shipping
+    and terms.free_from is some(threshold)
+    and threshold > terms.minimum
+  if earns_free_shipping { "the minimum order and free shipping" } else { "the minimum order" }
 }
 
 fn product_row(lab: Lab, position: Size, purchases: [Purchase], goal: Str) -> List<Text> {

@@ -55,7 +55,9 @@ test "an old order that misses a minimum is called invalid, and no saving is giv
 
 test "extra packs are only for free shipping if it saves something and takes more than the minimum" {
   for (terms, goal) in [
-    ("A,5,12,10,", "free shipping"),
+    ("A,9,12,4,", "free shipping"),
+    ("A,9,12,4.01,", "the minimum order and free shipping"),
+    ("A,5,12,10,", "the minimum order and free shipping"),
     ("A,5,13,10,", "the minimum order"),
     ("A,5,10,10,", "the minimum order"),
     ("A,0,12,10,", "the minimum order"),
