@@ -45,7 +45,7 @@ class Conversion(unittest.TestCase):
                 self.assertEqual(convert(f"1 {unit}"), Quantity(dimension, size), unit)
 
     def test_unclear_quantities_are_refused(self):
-        for text in ["", "mL", "1,500 mL", "-1 L", "0 g", "0 x 5 g", "1.5 each", "3 jars", "1e3 g"]:
+        for text in ["", "mL", "1,500 mL", "-1 L", "0 g", "0 x 5 g", "1.5 each", "3 jars", "1e3 g", "500 µ"]:
             with self.assertRaises(ValueError, msg=text):
                 convert(text)
 
