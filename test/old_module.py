@@ -2,8 +2,11 @@
 """Tests the old Python module by itself."""
 import sys
 import unittest
+from contextlib import suppress
 from dataclasses import replace
+from itertools import product
 from pathlib import Path
+from string import ascii_lowercase
 
 sys.dont_write_bytecode = True
 sys.path.insert(0, str(Path(__file__).resolve().parent.parent / "legacy"))
@@ -43,6 +46,15 @@ class Conversion(unittest.TestCase):
         }.items():
             for unit, size in sizes.items():
                 self.assertEqual(convert(f"1 {unit}"), Quantity(dimension, size), unit)
+
+    def test_the_micro_sign_only_ever_means_a_millionth(self):
+        accepted = set()
+        for micro, before, after in product("µμ", ["", *ascii_lowercase], ["", "mol", *ascii_lowercase]):
+            with suppress(ValueError):
+                quantity = convert(f"1000000 {before}{micro}{after}")
+                accepted.add(f"{before}µ{after}")
+                self.assertEqual(quantity, convert(f"1 {after}"), before + micro + after)
+        self.assertEqual(accepted, {"µl", "µg", "µmol"})
 
     def test_unclear_quantities_are_refused(self):
         for text in ["", "mL", "1,500 mL", "-1 L", "0 g", "0 x 5 g", "1.5 each", "3 jars", "1e3 g", "500 µ"]:
