@@ -67,7 +67,8 @@ class Rejection(IntEnum):
 def convert(text):
     """Reads a quantity such as "2.5 L" or "6 x 500 mL" exactly, or raises ValueError."""
     # casefold turns the micro sign into the Greek mu, so that one replacement covers both.
-    match = QUANTITY.fullmatch(text.strip().casefold().replace("μ", "u"))
+    # It's only a prefix, since a u with nothing after it is the enzyme unit.
+    match = QUANTITY.fullmatch(re.sub("μ(?=[a-z])", "u", text.strip().casefold()))
     if not match:
         raise ValueError("expected a quantity such as 2.5 L or 6 x 500 mL")
     multiple, number, unit = match.groups()
