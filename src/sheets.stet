@@ -94,6 +94,14 @@ fn each_row<Row: csv.Csv + Owned>(sheet: Sheet, text: Str, add: fn(Row) fails Ba
 }
 
 fn SupplierRow.to_supplier(self) -> Supplier {
+  // Every bill relies on these, and none could tell that two had been mixed up.
+  claim if succeeds {
+    result.shipping == @shipping.units
+      and result.free_from == @free_from?.units
+      and result.minimum == (@minimum_order?.units else 0)
+      and result.chilled_fee == (@chilled_shipping?.units else 0)
+  }
+
   Supplier {
     name: required_name("supplier", @supplier),
     shipping: cents("shipping", @shipping),
@@ -108,6 +116,7 @@ fn ProductRow.to_product(self, supplier: Size, ordered_on: Date) -> Product {
     time.days_between(ordered_on, result.arrives) == @lead_days
       and result.price == @price.units
       and result.is_chilled == (@chilled == true)
+      and result.name == name(@product)
   }
 
   // Catalogs write 0 for "ask for a quote", which mustn't be taken for the best price.
@@ -132,6 +141,10 @@ fn NeedRow.to_need(self) -> Need {
   claim if succeeds { result.deadline == @needed_by }
   claim if succeeds {
     (result.preference is :no_substitute(_)) == (@no_substitute == true)
+  }
+
+  claim if succeeds {
+    if result.preference is :no_substitute(insisted) { insisted == name(@product) }
   }
 
   product = name(@product)
