@@ -13,7 +13,15 @@
 - **Does free shipping cover chilled shipping?** Decided no. The chilled fee is charged once on any
   order that has a chilled product.
 - **May two rows of the list share a pack?** Decided no, as in the old module. Each row gets whole
-  packs of its own.
+  packs of its own. So two rows for 1 L each buy two 4 L bottles, if that's the only size.
+- **Should a preferred product win when it costs nothing more?** Decided no. It can be replaced by
+  another at the same price, and can even be bought as an extra pack while another is marked "in
+  place of" it. The alternative is to break ties in its favor.
+- **Does the order have to be the cheapest?** Decided no, as long as it says when it may not be.
+  Some lists aren't settled at ten times the default effort. The alternative is a stronger solver.
+- **Does the limit of ten billion have to be exact?** Decided no. A list that's at it, or over by
+  less than a pack for each row, may get a valid order and not be refused. The alternative is also
+  to refuse by the order that was found, which could refuse a list that's just under.
 
 ## Rules that must always hold
 1. I get at least as much as I asked for, in whole packs, or I'm told that it's unavailable. I'm
@@ -34,9 +42,11 @@
 - One need may be met by several products, from several suppliers.
 - The old rule buys one product for each need, and the first in the catalog wins a tie.
 - If extra packs would cost exactly what they save in a supplier's shipping, the shipping is paid.
+- An extra pack's note names the minimum order whenever the order would miss it without its extras.
 - One bad row refuses the whole run, even a catalog row for an item that isn't on the list. That
   includes an unknown unit, a comma in a quantity, a price of zero, a supplier that isn't listed, and
   a supplier or a supplier's SKU that's listed twice.
 - To keep the arithmetic exact, a price or a fee is at most ten million, a quantity is at most 10^18
   of its smallest unit (a thousand tonnes), and a list whose goods cost ten billion is refused.
-  One that costs less never is. One that's over by less than a pack for each row may still be ordered.
+  One that costs less never is. If fees and minimums take the first order that's found over a hundred
+  billion, the search stops there, and is said to be cut short.

@@ -16,9 +16,10 @@ for 1191.70.
 
 - `--date` is the day of the order, and is today by default.
 - `--effort` limits the search, in millions of steps. The default of 500 takes under ten seconds. A
-  list of 60 items and 10 suppliers is usually settled within a second. With hundreds of items and
-  ten or more suppliers the search may be cut short, and now and then it is on a shorter list. It
-  then prints the best order that it found, and says so.
+  list of 60 items and 10 suppliers is usually settled within a second. With hundreds of items, or
+  25 suppliers, the search is often cut short, and now and then it is on a list of any size. It then
+  prints the best order that it found, and says so. A higher effort doesn't settle every list. At
+  any effort, the search keeps to a few hundred MB.
 
 The exit code is 0 if everything is ordered, 1 if something is unavailable (the rest is still
 ordered), 2 for bad input, and 3 if a check below failed or the order couldn't be written.
@@ -58,8 +59,8 @@ mol; U and kU; rxn, prep and test; and each, ea, pc, dozen or a bare number. Wri
   misses a supplier's minimum.
 - The order that goes to be printed is for the lab that was read. It costs no more than the search's,
   and is marked as cut short whenever the search says that it was.
-- Once a row's cells are parsed, its deadline, no_substitute, price and chilled mark are kept as
-  they are, and a product arrives its lead time after the day of the order.
+- Converting a parsed row keeps a need's deadline and the product that it insists on, a product's
+  name, price, lead time and chilled mark, and a supplier's four terms.
 
 **Checked on every run,** by checks that are proved to accept exactly the right answers. If one
 fails, no order is printed.
@@ -78,9 +79,12 @@ fails, no order is printed.
   two slow models: one for 3 suppliers, up to 6 rows and prices of a few cents, and one for up to 12
   suppliers, 4 rows and prices from 3.00 into the millions. For up to 60 rows and 10 suppliers, the
   lowest total has to hold when the rows are shuffled and the money is scaled.
+- That even a search that's cut short buys extra packs for no more than any one product would cost.
+- That memory doesn't grow with the effort. slow/memory.py measures it, and is run by hand.
 - That a list is only refused as too costly if its goods cost ten billion.
 - Converting units. No check would notice a wrong conversion, so every unit has a test.
-- The rest of reading the files, such as the suppliers' terms and which names and specs match.
+- The rest of reading the files: that every good row is accepted and reaches the lab unchanged, with
+  the right supplier and day of the order, and which names and specs match.
 - Printing, with the "extra" and "in place of" notes, and the exit code. test/audit.py works out
   every printed figure again, for lists of up to 1,000 items. Its shorter lists have specs, preferred
   products and several rows for an item.
