@@ -1,31 +1,11 @@
 # Notes
 
 ## Open questions about the spec
-- **May the order hold packs that nobody needs?** Decided yes, when extra packs of something on the
-  list are the cheapest way to reach a minimum order or free shipping. They're marked as extra. So
-  one cheap item from a supplier with a high minimum is bought many times over, and isn't called
-  unavailable.
-- **What is a "valid" old order?** Decided: one that passes the same check as the new order. The old
-  rule ignores minimum orders, so its order can be one that a supplier would refuse. It's then
-  shown as invalid, and the new order may cost more.
-- **Does a slow product hold up the rest of its order?** Decided no. Each product arrives after its
-  own lead time, and shipping is charged once for each supplier.
-- **Does free shipping cover chilled shipping?** Decided no. The chilled fee is charged once on any
-  order that has a chilled product.
-- **May two rows of the list share a pack?** Decided no, as in the old module. Each row gets whole
-  packs of its own. So two rows for 1 L each buy two 4 L bottles, if that's the only size.
-- **Should a preferred product win when it costs nothing more?** Decided no. It can be replaced by
-  another at the same price, and can even be bought as an extra pack while another is marked "in
-  place of" it. The alternative is to break ties in its favor.
-- **Does the order have to be the cheapest?** Decided no, as long as it says when it may not be.
-  Some lists aren't settled at ten times the default effort. The alternative is a stronger solver.
-- **Does the limit of ten billion have to be exact?** Decided no. A list that's at it, or over by
-  less than a pack for each row, may get a valid order and not be refused. The alternative is also
-  to refuse by the order that was found, which could refuse a list that's just under.
+None.
 
 ## Rules that must always hold
-1. I get at least as much as I asked for, in whole packs, or I'm told that it's unavailable. I'm
-   only told so if no product in the catalog will do.
+1. I get at least as much as I asked for, in whole packs, for every row, even one that repeats
+   another. Or else I'm told why it's unavailable, and only if no product in the catalog will do.
 2. Nothing is ordered that would arrive after I need it, or that lacks a spec that I asked for.
 3. An item that I marked as having no substitute is never swapped.
 4. No supplier is sent an order below its minimum.
@@ -40,6 +20,18 @@
 - A product that's named without `no_substitute` gets no preference on price. Any other that's
   bought to meet that row is marked "in place of" it. An extra pack replaces nothing.
 - One need may be met by several products, from several suppliers.
+- Rows don't share a pack. Two rows for 1 L each buy two 4 L bottles, if that's the only size.
+- Without `--date`, the order is placed on the user's local date.
+- Each product arrives after its own lead time, and doesn't hold up the rest of its order. Shipping
+  is charged once for each supplier.
+- Free shipping doesn't cover chilled shipping.
+- The order may hold extra packs of something on the list, when they're the cheapest way to reach a
+  minimum order or free shipping. They're marked as extra. So one cheap item from a supplier with a
+  high minimum is bought many times over, and isn't called unavailable.
+- The order needn't be the cheapest, as long as it says when it may not be. No stronger solver is
+  wanted.
+- An old order is valid if it passes the same check as the new one. The old rule ignores minimum
+  orders, so its order may be shown as invalid, and the new order may then cost more.
 - The old rule buys one product for each need, and the first in the catalog wins a tie.
 - If extra packs would cost exactly what they save in a supplier's shipping, the shipping is paid.
 - An extra pack's note names the minimum order whenever the order would miss it without its extras.
@@ -48,5 +40,6 @@
   a supplier or a supplier's SKU that's listed twice.
 - To keep the arithmetic exact, a price or a fee is at most ten million, a quantity is at most 10^18
   of its smallest unit (a thousand tonnes), and a list whose goods cost ten billion is refused.
-  One that costs less never is. If fees and minimums take the first order that's found over a hundred
-  billion, the search stops there, and is said to be cut short.
+  One that costs less never is. One that's at the limit, or over by less than a pack for each row,
+  may get a valid order instead. If fees and minimums take the first order that's found over a
+  hundred billion, the search stops there, and is said to be cut short.
