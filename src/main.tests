@@ -117,6 +117,38 @@ test "bad input is refused" with scenarios {
   })
 }
 
+test "a strength such as 10X isn't taken for a count of bottles" with scenarios {
+  advice = "an x that touches its number may be a strength. "
+    + "Write 10 x 500 mL for ten, or put a strength in specs"
+  with_list("PBS,2 L,,,,", () => {
+    write_file("catalog", catalog_header + "A,F-1,PBS,,,10X 500 mL,30.00,2,\n")
+    expect run_command(arguments) == refused("catalog: line 2: pack: {advice}")
+
+    write_file("catalog", catalog_header + "A,F-1,PBS,,,500 mL,30.00,2,\n")
+    write_file("list", list_header + "PBS,10x 500 mL,,,,")
+    expect run_command(arguments) == refused("list: line 2: amount: {advice}")
+  })
+}
+
+test "a count that's spaced on both sides or neither is read, and a strength goes in specs"
+    with scenarios {
+  with_list("PBS,2 x 2 L,,,,10X\nsaline,4X1L,,,,", () => {
+    catalog = "Fenn,F-1,PBS,,10X,6 X 500 mL,30.00,2,\nFenn,F-2,saline,,,6x500 mL,20.00,2,\n"
+    write_file("catalog", catalog_header + catalog)
+    write_file("suppliers", suppliers_header + "Fenn,10.00,,,\n")
+    result = run_command(arguments)
+    expect result.exit_code == 0 and result.stdout.starts_with("""
+      Order from Fenn
+        Packs  SKU  Item      Pack         Each  Amount  Arrives     Notes
+            2  F-1  PBS       6 X 500 mL  30.00   60.00  2027-01-09
+            2  F-2  saline    6x500 mL    20.00   40.00  2027-01-09
+                    Shipping                      10.00
+                    Total                        110.00
+
+      """)
+  })
+}
+
 test "a refusal names the file that has the bad row" with scenarios {
   with_list("tips,1,,,,", () => {
     write_file("catalog", catalog_header + "A,S,tips,,,100,0,3,\n")
