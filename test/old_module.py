@@ -10,10 +10,11 @@ from string import ascii_lowercase
 
 sys.dont_write_bytecode = True
 sys.path.insert(0, str(Path(__file__).resolve().parent.parent / "legacy"))
-from lab_order import Need, Product, Quantity, Rejection, convert, pick, rejection
+from lab_order import UNITS, Need, Product, Quantity, Rejection, convert, pick, rejection
 
 ETHANOL = Product("ethanol", "pure", frozenset({"acs"}), convert("1 L"), price=2000, lead_days=3)
 NEED = Need("ethanol", convert("2.5 L"))
+STRENGTH_ADVICE = "10 x 500 mL for ten, or put a strength in specs"
 
 
 class Conversion(unittest.TestCase):
@@ -55,6 +56,27 @@ class Conversion(unittest.TestCase):
                 accepted.add(f"{before}µ{after}")
                 self.assertEqual(quantity, convert(f"1 {after}"), before + micro + after)
         self.assertEqual(accepted, {"µl", "µg", "µmol"})
+
+    def test_an_x_is_a_count_unless_it_is_spaced_like_a_strength(self):
+        spaces = ["", " ", "  ", "\t", "\N{NO-BREAK SPACE}", "\N{THIN SPACE}"]
+        for count, before, x, after, (number, unit) in product(
+            [1, 6, 10, 1000], spaces, "xX×", spaces, product([1, 500], [*UNITS, " mL", " µL", "ML"])
+        ):
+            text = f"{count}{before}{x}{after}{number}{unit}"
+            if after and not before:
+                with self.assertRaisesRegex(ValueError, STRENGTH_ADVICE, msg=text):
+                    convert(text)
+            else:
+                self.assertEqual(convert(text), convert(f"{count * number}{unit}"), text)
+
+    def test_a_strength_gets_the_advice_whatever_surrounds_it(self):
+        for start, number, x, rest in product(
+            ["", "6 x ", "PBS "], ["0", "10", "0.5", ".5", "2.", "1,000"], "xX×",
+            ["500 mL", "0 g", "3 jars", "6 x 1 L", "stock"],
+        ):
+            text = f"{start}{number}{x} {rest}"
+            with self.assertRaisesRegex(ValueError, STRENGTH_ADVICE, msg=text):
+                convert(text)
 
     def test_unclear_quantities_are_refused(self):
         for text in ["", "mL", "1,500 mL", "-1 L", "0 g", "0 x 5 g", "1.5 each", "3 jars", "1e3 g", "500 µ"]:
