@@ -51,6 +51,10 @@ Each is CSV with all of these headings. Cells marked * may be empty.
 The units are nL, µL, mL, L and gal (US); ng, µg, mg, g, kg, oz and lb; pmol, nmol, µmol, mmol and
 mol; U and kU; rxn, prep and test; and each, ea, pc, dozen or a bare number. Write u for µ if you like.
 
+A pack or an amount is refused if an x, X or × touches the number before it and has a space after it,
+since `10X 500 mL` may be one bottle at tenfold strength. Write `10 x 500 mL` for ten, or put the
+strength in specs. With no spaces, as in `10X500ML`, the x is read as a count.
+
 ## What's proved, checked and tested
 **Proved,** about the data as it was read, whatever the Python and the search return:
 - The goods, the shipping, the chilled shipping and the total are each exact, for every supplier and

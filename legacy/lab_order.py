@@ -27,6 +27,8 @@ UNITS = {
     for unit, size in units.items()
 }
 QUANTITY = re.compile(r"(?:([0-9]+)\s*[x×]\s*)?([0-9]+(?:\.[0-9]+)?|\.[0-9]+)\s*([a-z]*)")
+# "10X 500 mL" may be ten bottles, or one at tenfold strength.
+STRENGTH = re.compile(r"[0-9]\.?[xX×]\s")
 
 
 @dataclass(frozen=True)
@@ -66,6 +68,11 @@ class Rejection(IntEnum):
 
 def convert(text):
     """Reads a quantity such as "2.5 L" or "6 x 500 mL" exactly, or raises ValueError."""
+    if STRENGTH.search(text):
+        raise ValueError(
+            "an x that touches its number may be a strength. "
+            "Write 10 x 500 mL for ten, or put a strength in specs"
+        )
     # casefold turns the micro sign into the Greek mu, so that one replacement covers both.
     # It's only a prefix, since a u with nothing after it is the enzyme unit.
     match = QUANTITY.fullmatch(re.sub("μ(?=[a-z])", "u", text.strip().casefold()))
