@@ -91,6 +91,80 @@ test "extra packs that the minimum order takes aren't put down to free shipping 
   })
 }
 
+// Returns what's printed for a list that asks for 500 U of ColdTaq, and allows substitutes.
+fn taq_order(catalog: [Str], suppliers: [Str], options: Str = "") -> Text {
+  write_file("list", list_header + "Taq,500 U,,ColdTaq,no,")
+  write_file("catalog", catalog_header + catalog.join("\n"))
+  write_file("suppliers", suppliers_header + suppliers.join("\n"))
+  result = run_command(arguments + options)
+  expect result.exit_code == 0
+  result.stdout
+}
+
+test "my product wins a tie on price, and loses by a cent" with scenarios {
+  with_list("", () => {
+    cold = "Fenn,F-2,Taq,ColdTaq,,500 U,80.00,2,"
+    options = each("", " --effort 0")
+    tied = taq_order(["Fenn,F-1,Taq,SwiftTaq,,500 U,80.00,2,", cold], ["Fenn,10.00,,,"], options)
+    expect tied.starts_with("""
+      Order from Fenn
+        Packs  SKU  Item           Pack    Each  Amount  Arrives     Notes
+            1  F-2  Taq (ColdTaq)  500 U  80.00   80.00  2027-01-09
+                    Shipping                      10.00
+                    Total                         90.00
+
+      """)
+
+    lost = taq_order(["Fenn,F-1,Taq,SwiftTaq,,500 U,79.99,2,", cold], ["Fenn,10.00,,,"], options)
+    expect lost.starts_with("""
+      Order from Fenn
+        Packs  SKU  Item            Pack    Each  Amount  Arrives     Notes
+            1  F-1  Taq (SwiftTaq)  500 U  79.99   79.99  2027-01-09  in place of ColdTaq
+                    Shipping                       10.00
+                    Total                          89.99
+
+      """)
+  })
+}
+
+test "my product wins a tie from another supplier, and the old rule's column stays" with scenarios {
+  with_list("", () => {
+    catalog = ["Fenn,F-1,Taq,SwiftTaq,,500 U,75.00,2,", "Polar,P-1,Taq,ColdTaq,,250 U,40.00,2,"]
+    expect taq_order(catalog, ["Fenn,15.00,,,", "Polar,10.00,,,"]) == """
+      Order from Polar
+        Packs  SKU  Item           Pack    Each  Amount  Arrives     Notes
+            2  P-1  Taq (ColdTaq)  250 U  40.00   80.00  2027-01-09
+                    Shipping                      10.00
+                    Total                         90.00
+
+      Comparison with the old rule (lowest unit price)
+                            Old    New
+        Suppliers             1      1
+        Goods             75.00  80.00
+        Shipping          15.00  10.00
+        Chilled shipping   0.00   0.00
+        Total             90.00  90.00
+        Saving: 0.00
+
+      """
+  })
+}
+
+test "my product wins a tie when the old order beats a search that's cut short" with scenarios {
+  with_list("", () => {
+    // The search starts from A's pack, which is far below A's minimum.
+    catalog = [
+      "A,1,Taq,QuickTaq,,500 U,50,2,",
+      "B,2,Taq,SwiftTaq,,1 kU,80,2,",
+      "B,3,Taq,ColdTaq,,500 U,80,2,",
+    ]
+
+    printed = taq_order(catalog, ["A,0,,500,", "B,0,,,"], " --effort 0")
+    expect printed.starts_with("Order from B") and printed.contains("Saving: 0.00")
+    expect printed.contains("(ColdTaq)") and not printed.contains("SwiftTaq")
+  })
+}
+
 test "an empty list costs nothing" with scenarios {
   with_list("", () => {
     result = run_command(arguments)
