@@ -69,7 +69,7 @@ pub fn count(amount: Int) -> Quantity { Quantity { dimension: "count", amount } 
 
 // Prices are a few cents, so ties, thresholds that are hit exactly and savings of a cent are
 // common.
-fn random_lab(edit rng: Rng) -> Lab {
+pub fn random_lab(edit rng: Rng) -> Lab {
   items = 1 + rng.below(4)
   suppliers = List.filled_by(3, at => Supplier {
     name: named(at),

@@ -65,6 +65,11 @@ def complicate(rng, suppliers, products, needs):
     return suppliers, [product._replace(specs=specs(0.6)) for product in products], rows
 
 
+def with_ties(suppliers, products, needs):
+    """Rounds the prices up to multiples of 25.00, so that many are the same."""
+    return suppliers, [p._replace(price=-(-p.price // 2500) * 2500) for p in products], needs
+
+
 def disguise(rng, suppliers, products, needs, factor):
     """Returns the same lab, with its rows shuffled and every sum of money multiplied by `factor`."""
     scaled = {s: Supplier(s.name, *(cents and cents * factor for cents in s[1:])) for s in suppliers}
@@ -209,8 +214,23 @@ def sharings(needs, products, packs):
             yield from ([taken, *rest] for rest in sharings(needs[1:], products, left))
 
 
-def audit_item(needs, lines):
-    """The order doesn't say which row a pack is for, so some way to share them has to fit its notes."""
+def is_needless_swap(need, taken, order, sold):
+    """Whether the need has a substitute that it should do without. `taken` is its packs, by product."""
+    if not need.preferred_maker or all(product.maker == need.preferred_maker for product in +taken):
+        return False
+    named = [product for product in sold if product.maker == need.preferred_maker and will_do(need, product)]
+    rest = [Line(line.product, left) for line in order if (left := line.packs - taken[line.product])]
+    for product in named:
+        swapped = [*rest, old_line(need, [product])]
+        if total(swapped) <= total(order) and all(b.goods >= s.minimum for s, b in bills(swapped).items()):
+            return True
+    return False
+
+
+def audit_item(needs, lines, order, sold):
+    """The order doesn't say which row a pack is for, so some way to share them has to fit its notes,
+    and have no needless substitute.
+    """
     def replaced(sharing, at):
         preferred = {need.preferred_maker for need, taken in zip(needs, sharing) if taken[at]}
         return sorted(preferred - {"", lines[at].product.maker})
@@ -219,6 +239,10 @@ def audit_item(needs, lines):
     products, packs = [line.product for line in lines], [line.packs - line.extra for line in lines]
     assert any(
         all(line.in_place_of == replaced(sharing, at) for at, line in enumerate(lines))
+        and not any(
+            is_needless_swap(need, Counter(dict(zip(products, taken))), order, sold)
+            for need, taken in zip(needs, sharing)
+        )
         for sharing in sharings(needs, products, packs)
     ), (needs, lines)
     seen["a line for several rows"] += len(needs) > len(lines)
@@ -271,7 +295,7 @@ def audit(suppliers, products, needs, options=()):
 
     wanted, bought = grouped(available, lambda need: need.item), grouped(lines, lambda line: line.product.item)
     for item in {*wanted, *bought}:
-        audit_item(wanted[item], bought[item])
+        audit_item(wanted[item], bought[item], lines, sold[item])
 
     printed = sections.pop("Comparison with the old rule (lowest unit price)")
     assert printed == comparison(suppliers, old_lines, lines), printed
@@ -305,6 +329,13 @@ for seed in range(20):
 # Packs that reach a minimum just below the threshold often earn free shipping too.
 for seed in range(40):
     assert audit(*generate(random.Random(seed), 2, 3, minimums=[9500, 24500])) is not None, seed
+
+# A named product wins ties, whether or not the search is cut short.
+for seed in range(40):
+    rng = random.Random(seed)
+    lab = with_ties(*complicate(rng, *generate(rng, 3, 3, minimums=(0, 10000, 25000))))
+    for effort in ["0", "10"]:
+        audit(*lab, ["--effort", effort])
 
 for case in [
     "free shipping", "the minimum order", "the minimum order and free shipping",
