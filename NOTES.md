@@ -13,12 +13,19 @@ None.
 6. I never pay more than a valid old order would have cost, and the old order that I'm shown is the
    one that the old rule gives.
 7. An order is only called the cheapest if there is no cheaper one.
+8. Breaking a tie for my product never raises the total, or takes an order below a minimum.
 
 ## Other rules
 - Stock is unlimited, all prices are in one currency, and there's no tax.
 - Names of items, products, specs and suppliers match whatever their case and outer spaces.
-- A product that's named without `no_substitute` gets no preference on price. Any other that's
-  bought to meet that row is marked "in place of" it. An extra pack replaces nothing.
+- A product that's named without `no_substitute` wins ties, even when the search is cut short. A
+  substitute that saves a cent still wins, and is marked "in place of" it. An extra pack replaces
+  nothing. The old rule's order isn't affected.
+  - A row gets no substitute if just enough packs of one acceptable catalog entry of its product,
+    from any supplier, could replace all of its packs, with the rest of the order unchanged, no
+    minimum missed and the total no higher.
+  - Extra packs that a swap leaves with nothing to reach are dropped, and that saving counts toward
+    the swap.
 - One need may be met by several products, from several suppliers.
 - Rows don't share a pack. Two rows for 1 L each buy two 4 L bottles, if that's the only size.
 - Without `--date`, the order is placed on the user's local date.

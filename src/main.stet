@@ -12,6 +12,7 @@ import ./plan { Plan }
 import ./report
 import ./search
 import ./sheets
+import ./ties
 
 // Splits a lab's shopping list among suppliers, for the lowest total with shipping.
 data Options {
@@ -66,6 +67,13 @@ fn run(options: Options) -> u8 {
       }
   }
 
+  // Breaking ties never raises the total.
+  claim before report.text(shown, _) {
+    any Plan.choose(_, _, _, _) returned some(first) {
+      bill.exact_total(shown.lab, shown.purchases) <= bill.exact_total(first.lab, first.purchases)
+    }
+  }
+
   list = read_sheet(options.list)
   catalog = read_sheet(options.catalog)
   suppliers = read_sheet(options.suppliers)
@@ -86,7 +94,9 @@ fn run(options: Options) -> u8 {
     fail refusal("the list costs ten billion or more, so check its amounts and units")
   }
 
-  plan = Plan.choose(lab, shortlists, proposal.purchases, old_order)
+  chosen = Plan.choose(lab, shortlists, proposal.purchases, old_order)
+    else fail failed_check("the new order")
+  plan = chosen.revise(ties.favor_named_products(lab, shortlists, chosen.purchases))
     else fail failed_check("the new order")
 
   io.with_stdout(add => add(report.text(plan, proposal.is_cheapest))) catch e {

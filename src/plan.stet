@@ -1,5 +1,5 @@
-// The order that gets printed. The only way to make one is `Plan.choose`, so no order can skip the
-// check, or the comparison with the old order.
+// The order that gets printed. Only `Plan.choose` makes one, and only `Plan.revise` changes it, so
+// no order can skip the check, or the comparison with the old order.
 import ./bill
 import ./filter
 import ./lab { Lab, Purchase, Shortlist }
@@ -46,6 +46,27 @@ pub fn Plan.choose(
     and bill.from_all(lab, old_purchases).total() < bill.from_all(lab, proposed).total()
   purchases = if is_old_better { old_purchases } else { proposed }
   Plan { lab, shortlists, purchases, old_purchases, is_old_valid }
+}
+
+// Returns the plan with other purchases, or none if they break a rule or cost more.
+pub fn Plan.revise(self, purchases: List<Purchase>) -> Plan? {
+  claim (result is not none)
+    == (validity.is_valid(@lab, @shortlists, purchases)
+      and bill.exact_total(@lab, purchases) <= bill.exact_total(@lab, @purchases))
+  claim if result is some(plan) {
+    plan.lab == @lab
+      and plan.shortlists == @shortlists
+      and plan.old_purchases == @old_purchases
+      and plan.purchases == purchases
+  }
+
+  if purchases == @purchases { return self }
+  if not validity.accepts(@lab, @shortlists, purchases) { return none }
+  if bill.from_all(@lab, purchases).total() > bill.from_all(@lab, @purchases).total() {
+    return none
+  }
+
+  Plan { ..self, purchases }
 }
 
 // The harms that a technician fears, whatever the Python and the search return.

@@ -51,3 +51,12 @@ test "a cheaper old order that misses a minimum isn't used" {
   plan = choose([buy(0, 1, 1)], lab) else panic("the proposal is valid")
   expect plan.purchases == [buy(0, 1, 1)] and not plan.is_old_valid
 }
+
+test "a revision has to be valid, and cost no more" {
+  catalog = ["A,0,x,,,1,40,3,", "A,1,x,,,1,40,3,", "A,2,x,,,1,40.01,3,", "B,3,x,,,1,40,3,"]
+  lab = lab_of(["x,1,,,,"], catalog, ["A,5,,,", "B,5,,80,"])
+  plan = choose([buy(0, 0, 1)], lab) else panic("the proposal is valid")
+  expect plan.revise([buy(0, 1, 1)])?.purchases == [buy(0, 1, 1)]
+  expect plan.revise([buy(0, each(2, 3), 1)]) is none
+  expect plan.revise([]) is none
+}

@@ -1,8 +1,7 @@
 // Checks the rules about ties on drawn labs, by making each swap by hand and billing the result.
 import random { Rng }
 import ./bill
-import ./fixtures { buy }
-import ./lab { Lab, Purchase }
+import ./fixtures { buy, lab_of }
 import ./model { named, will_do }
 import ./old_module
 import ./plan { Plan }
@@ -48,8 +47,10 @@ fn expect_no_needless_substitute(plan: Plan) {
 
 fn plan_for(lab: Lab, proposed: List<Purchase>) -> Plan {
   shortlists = old_module.shortlists(lab)
-  Plan.choose(lab, shortlists, proposed, old_module.order(lab, shortlists))
+  chosen = Plan.choose(lab, shortlists, proposed, old_module.order(lab, shortlists))
     else panic("the proposed order is valid")
+  chosen.revise(favor_named_products(lab, shortlists, chosen.purchases))
+    else panic("breaking ties keeps an order valid, and never raises its total")
 }
 
 test "with any budget, a row only gets a substitute that saves something" (seed: u32) {
@@ -61,4 +62,47 @@ test "with any budget, a row only gets a substitute that saves something" (seed:
       expect_no_needless_substitute(plan_for(lab, proposal.purchases))
     }
   }
+}
+
+fn extra(need: Size, product: Size, packs: Int) -> Purchase {
+  Purchase { need, product, packs, is_extra: true }
+}
+
+fn favored(lab: Lab, purchases: [Purchase]) -> List<Purchase> {
+  favor_named_products(lab, old_module.shortlists(lab), purchases)
+}
+
+test "a tie isn't broken with a late product, or by missing either supplier's minimum" {
+  list = ["Taq,1,2027-01-09,Cold,,", "tips,1,,,,"]
+  order = [buy(0, 0, 1), buy(1, 2, 1)]
+  for (lead_days, a_minimum, b_minimum, product) in [
+    (2, "5", "80", 1),
+    (3, "5", "80", 0),
+    (2, "5.01", "80", 0),
+    (2, "5", "80.01", 0),
+  ] {
+    catalog = ["A,0,Taq,Swift,,1,80,2,", "B,1,Taq,Cold,,1,80,{lead_days},", "A,2,tips,,,1,5,2,"]
+    lab = lab_of(list, catalog, ["A,0,,{a_minimum},", "B,0,,{b_minimum},"])
+    expect favored(lab, order) == [buy(0, product, 1), buy(1, 2, 1)]
+  }
+}
+
+test "a later row's swap can make an earlier row's free" {
+  catalog = [
+    "A,0,x,Swift,,1,9,0,", "B,1,x,Cold,,1,9,0,", "C,2,y,Swift,,1,9,0,", "B,3,y,Cold,,1,9,0,",
+  ]
+  lab = lab_of(["x,1,,Cold,,", "y,1,,Cold,,"], catalog, ["A,0,,,", "B,5,,,", "C,5,,,"])
+  expect favored(lab, [buy(0, 0, 1), buy(1, 2, 1)]) == [buy(0, 1, 1), buy(1, 3, 1)]
+}
+
+test "extra packs go when a swap leaves them nothing to reach" {
+  catalog = ["A,0,Taq,Swift,,1,50,0,", "{each("A", "B")},1,Taq,Cold,,1,100,0,"]
+  lab = lab_of(["Taq,1,,Cold,,"], catalog, ["A,0,,100,", "B,0,,,"])
+  expect favored(lab, [buy(0, 0, 1), extra(0, 0, 1)]) == [buy(0, 1, 1)]
+}
+
+test "a named product that would cost more than an Int holds is passed over" {
+  catalog = ["A,0,salt,Plain,,1000000 kg,1,0,", "A,1,salt,Pure,,1 ng,10000000,0,"]
+  lab = lab_of(["salt,1000000 kg,,Pure,,"], catalog, ["A,0,,,"])
+  expect favored(lab, [buy(0, 0, 1)]) == [buy(0, 0, 1)]
 }

@@ -1,0 +1,138 @@
+// Gives a row the product that it names, wherever a substitute saves nothing. This works on a
+// finished order, so it also covers a search that's cut short, and an old order that beats one.
+// Nothing here is proved. Plan checks the answer.
+import ./lab { Cents, Lab, Purchase, Shortlist, Supplier }
+
+// What's bought from one supplier. Running totals let a swap be priced without going through the
+// whole order.
+type Basket {
+  needed: i128 = 0,  // The cost of the packs that aren't extra.
+  chilled: Int = 0,  // How many of the purchases that aren't extra are chilled.
+  extras: List<Purchase> = [],
+}
+
+// A row's new packs, and the baskets that they change, by supplier.
+type Swap { packs: List<Purchase>, baskets: Map<Size, Basket>, saving: i128 }
+
+// An order that's being revised. `rows` has the packs that aren't extra, by need.
+type Draft { lab: read Lab, rows: List<List<Purchase>>, baskets: List<Basket> }
+
+pub fn favor_named_products(
+  lab: Lab,
+  shortlists: [Shortlist],
+  purchases: [Purchase],
+) -> List<Purchase> {
+  var draft = Draft {
+    lab,
+    rows: List.filled(lab.needs.size, List<Purchase>()),
+    baskets: List.filled(lab.suppliers.size, Basket {}),
+  }
+
+  for purchase in purchases {
+    if not purchase.is_extra { draft.rows[purchase.need].push(purchase) }
+    draft.baskets[lab.products[purchase.product].supplier].add(lab, purchase)
+  }
+
+  // One swap can make another free. Each leaves one row fewer with a substitute, so this ends.
+  var has_changed = true
+  while has_changed {
+    has_changed = false
+    for row, shortlist in shortlists {
+      swap = draft.best_swap(row, shortlist) else continue
+      draft.rows[row] = swap.packs
+      for supplier, basket in swap.baskets { draft.baskets[supplier] = basket }
+      has_changed = true
+    }
+  }
+
+  draft.rows.flat_map(packs => packs) + draft.baskets.flat_map(basket => basket.extras)
+}
+
+// Returns none if the row has no substitute, or can't do without it for the same total.
+fn Draft.best_swap(self, row: Size, shortlist: Shortlist) -> Swap? {
+  need = @lab.needs[row]
+  :preferred(name) = need.preference else return none
+  if @rows[row].all(each => @lab.products[each.product].name.key == name.key) { return none }
+
+  named = shortlist.products.filter(at => @lab.products[at].name.key == name.key)
+  swaps = named.filter_map(product => {
+    packs = need.wanted.amount.ceil_div(@lab.products[product].pack.amount)
+    @swap(@rows[row], [Purchase { need: row, product, packs }])
+  })
+
+  swaps.max_by(each => each.saving)
+}
+
+// Returns none if the swap would miss a minimum or raise the total.
+fn Draft.swap(self, removed: [Purchase], added: [Purchase]) -> Swap? {
+  var baskets = Map<Size, Basket>()
+  for purchase in removed {
+    supplier = @lab.products[purchase.product].supplier
+    baskets.get_or_insert_by(supplier, () => @baskets[supplier]).remove(@lab, purchase)
+  }
+
+  for purchase in added {
+    supplier = @lab.products[purchase.product].supplier
+    baskets.get_or_insert_by(supplier, () => @baskets[supplier]).add(@lab, purchase)
+  }
+
+  var saving: i128 = 0
+  for supplier, edit basket in baskets {
+    terms = @lab.suppliers[supplier]
+    basket.drop_idle_extras(@lab, terms)
+    if 0 < basket.goods(@lab) < terms.minimum { return none }
+    saving += @baskets[supplier].charge(@lab, terms) - basket.charge(@lab, terms)
+  }
+
+  if saving < 0 { return none }
+  Swap { packs: added.filter(each => not each.is_extra), baskets, saving }
+}
+
+fn Basket.add(edit self, lab: Lab, purchase: Purchase) {
+  if purchase.is_extra { return @extras.push(purchase) }
+  @needed += cost(lab, purchase)
+  if lab.products[purchase.product].is_chilled { @chilled += 1 }
+}
+
+fn Basket.remove(edit self, lab: Lab, purchase: Purchase) {
+  @needed -= cost(lab, purchase)
+  if lab.products[purchase.product].is_chilled { @chilled -= 1 }
+}
+
+fn Basket.goods(self, lab: Lab) -> i128 { @needed + @extras.sum(each => cost(lab, each)) }
+
+fn Basket.charge(self, lab: Lab, terms: Supplier) -> i128 {
+  goods = @goods(lab)
+  ships_free = goods == 0 or (terms.free_from is some(threshold) and goods >= threshold)
+  is_chilled = @chilled > 0 or @extras.any(each => lab.products[each.product].is_chilled)
+  goods
+    + (if ships_free { 0 } else { terms.shipping })
+    + (if is_chilled { terms.chilled_fee } else { 0 })
+}
+
+// A swap can leave extra packs that no longer reach anything, or that no longer pay for
+// themselves. Dropping them never raises the charge.
+fn Basket.drop_idle_extras(edit self, lab: Lab, terms: Supplier) {
+  if @needed == 0 { @extras.clear() }
+  @trim_extras(lab, max(terms.minimum, terms.free_from else 0))
+  var paying_shipping = copy self
+  paying_shipping.trim_extras(lab, terms.minimum)
+  if paying_shipping.charge(lab, terms) <= @charge(lab, terms) { self = paying_shipping }
+}
+
+// Drops the extra packs that the goods can reach `target` without, dearest first.
+fn Basket.trim_extras(edit self, lab: Lab, target: Cents) {
+  var surplus = @goods(lab) - target, kept = List<Purchase>()
+  for extra in @extras.sorted_by(each => -lab.products[each.product].price) {
+    price = lab.products[extra.product].price
+    spare = Int(min(max(surplus, 0) / price, i128(extra.packs)))
+    surplus -= i128(spare) * price
+    if spare < extra.packs { kept.push(Purchase { ..extra, packs: extra.packs - spare }) }
+  }
+
+  @extras = kept
+}
+
+fn cost(lab: Lab, purchase: Purchase) -> i128 {
+  i128(purchase.packs) * lab.products[purchase.product].price
+}
