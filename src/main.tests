@@ -165,6 +165,21 @@ test "my product wins a tie when the old order beats a search that's cut short" 
   })
 }
 
+test "when both products are bought to reach a minimum, the other is the extra" with scenarios {
+  with_list("", () => {
+    catalog = ["Fenn,F-1,Taq,SwiftTaq,,500 U,30.00,2,", "Fenn,F-2,Taq,ColdTaq,,500 U,70.00,2,"]
+    expect taq_order(catalog, ["Fenn,10.00,,100.00,"], each("", " --effort 0")).starts_with("""
+      Order from Fenn
+        Packs  SKU  Item            Pack    Each  Amount  Arrives     Notes
+            1  F-1  Taq (SwiftTaq)  500 U  30.00   30.00  2027-01-09  1 extra to reach the minimum order
+            1  F-2  Taq (ColdTaq)   500 U  70.00   70.00  2027-01-09
+                    Shipping                       10.00
+                    Total                         110.00
+
+      """)
+  })
+}
+
 test "an empty list costs nothing" with scenarios {
   with_list("", () => {
     result = run_command(arguments)
