@@ -28,12 +28,21 @@ fn is_for(purchase: Purchase, row: Size) -> Bool { purchase.need == row and not 
 
 fn total(plan: Plan) -> Int { bill.from_all(plan.lab, plan.purchases).total() }
 
+fn amount(lab: Lab, purchases: [Purchase]) -> Int {
+  purchases.sum(each => each.packs * lab.products[each.product].pack.amount)
+}
+
 fn expect_no_needless_substitute(plan: Plan) {
   lab = plan.lab
   for row, need in lab.needs {
     if need.preference is not :preferred(_) { continue }
     own = plan.purchases.filter(each => is_for(each, row))
     if own.all(each => is_named_by(lab, row, each.product)) { continue }
+
+    at_hand = (own + plan.purchases.filter(each => each.is_extra)).filter(
+      each => is_named_by(lab, row, each.product)
+    )
+    expect amount(lab, at_hand) < need.wanted.amount
 
     for at, product in lab.products {
       if not is_named_by(lab, row, at) { continue }
@@ -61,6 +70,41 @@ test "with any budget, a row only gets a substitute that saves something" (seed:
       proposal = search.propose(lab, old_module.shortlists(lab), steps)
       expect_no_needless_substitute(plan_for(lab, proposal.purchases))
     }
+  }
+}
+
+// Buys any acceptable packs until each row is met, and then any extras until each minimum is.
+fn random_order(edit rng: Rng, lab: Lab) -> List<Purchase> {
+  var order = List<Purchase>(), extras = List<Purchase>()
+  for row, shortlist in old_module.shortlists(lab) {
+    var own = List<Purchase>()
+    while amount(lab, own) < lab.needs[row].wanted.amount {
+      own.push(buy(row, rng.choice(shortlist.products) else break, 1))
+    }
+
+    order.append(own)
+    extras.append(shortlist.products.map(product => extra(row, product, 1 + rng.below(2))))
+  }
+
+  for supplier in 0..lab.suppliers.size {
+    sold = extras.filter(each => lab.products[each.product].supplier == supplier)
+    while validity.misses_minimum(lab, order, supplier) {
+      order.push(rng.choice(sold) else panic("something was bought here"))
+    }
+  }
+
+  order
+}
+
+test "whatever valid order is proposed, a row only gets a substitute that saves something" (
+  seed: u32,
+) {
+  var rng = random.new(seed)
+  for _ in 0..50 {
+    // High minimums call for extras, and often void the old order, which would be cheaper.
+    var lab = tied_lab(edit rng)
+    for edit terms in lab.suppliers { terms.minimum = rng.below(40) }
+    expect_no_needless_substitute(plan_for(lab, random_order(edit rng, lab)))
   }
 }
 

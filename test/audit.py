@@ -219,6 +219,9 @@ def is_needless_swap(need, taken, order, sold):
     if not need.preferred_maker or all(product.maker == need.preferred_maker for product in +taken):
         return False
     named = [product for product in sold if product.maker == need.preferred_maker and will_do(need, product)]
+    at_hand = [(line.product, taken[line.product] + line.extra) for line in order]
+    if sum(packs * PACKS[product.pack] for product, packs in at_hand if product in named) >= need.ml:
+        return True
     rest = [Line(line.product, left) for line in order if (left := line.packs - taken[line.product])]
     for product in named:
         swapped = [*rest, old_line(need, [product])]
@@ -333,9 +336,10 @@ for seed in range(40):
 # A named product wins ties, whether or not the search is cut short.
 for seed in range(40):
     rng = random.Random(seed)
-    lab = with_ties(*complicate(rng, *generate(rng, 3, 3, minimums=(0, 10000, 25000))))
+    lab = complicate(rng, *generate(rng, 3, 3, minimums=(0, 10000, 25000)))
+    audit(*lab, ["--effort", "0"])
     for effort in ["0", "10"]:
-        audit(*lab, ["--effort", effort])
+        audit(*with_ties(*lab), ["--effort", effort])
 
 for case in [
     "free shipping", "the minimum order", "the minimum order and free shipping",
