@@ -24,6 +24,9 @@ None.
   - A row gets no substitute if just enough packs of one acceptable catalog entry of its product,
     from any supplier, could replace all of its packs, with the rest of the order unchanged, no
     minimum missed and the total no higher.
+  - If the order's acceptable extra packs of its product, with any that the row already has, would
+    meet the row, as many as it takes count for it. The other product's packs are then the extras.
+    A pack only counts for one row.
   - Extra packs that a swap leaves with nothing to reach are dropped, and that saving counts toward
     the swap.
 - One need may be met by several products, from several suppliers.

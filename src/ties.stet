@@ -55,12 +55,35 @@ fn Draft.best_swap(self, row: Size, shortlist: Shortlist) -> Swap? {
   if @rows[row].all(each => @lab.products[each.product].name.key == name.key) { return none }
 
   named = shortlist.products.filter(at => @lab.products[at].name.key == name.key)
+  if @count_extras(row, named) is some(swap) { return swap }
+
   swaps = named.filter_map(product => {
     packs = need.wanted.amount.ceil_div(@lab.products[product].pack.amount)
     @swap(@rows[row], [Purchase { need: row, product, packs }])
   })
 
   swaps.max_by(each => each.saving)
+}
+
+// Meets the row with packs of the named products that the order already has, as its own or as
+// extras. Those that it can do without become extras, and so do its substitutes.
+fn Draft.count_extras(self, row: Size, named: [Size]) -> Swap? {
+  extras = named.flat_map(product => {
+    @baskets[@lab.products[product].supplier].extras.filter(each => each.product == product)
+  })
+
+  // The largest extras are the first to be spared, since another row may want them.
+  at_hand = extras.sorted_by(each => -pack_size(@lab, each))
+    + @rows[row].filter(each => named.has(each.product))
+  amount = at_hand.sum(each => i128(each.packs) * pack_size(@lab, each))
+  surplus = amount - @lab.needs[row].wanted.amount
+  if surplus < 0 { return none }
+
+  (kept, spare) = split_off_spare(at_hand, surplus, each => pack_size(@lab, each))
+  substitutes = @rows[row].filter(each => not named.has(each.product))
+  counted = kept.map(each => Purchase { ..each, need: row, is_extra: false })
+  left_over = (spare + substitutes).map(each => Purchase { ..each, is_extra: true })
+  @swap(@rows[row] + extras, counted + left_over)
 }
 
 // Returns none if the swap would miss a minimum or raise the total.
@@ -95,6 +118,11 @@ fn Basket.add(edit self, lab: Lab, purchase: Purchase) {
 }
 
 fn Basket.remove(edit self, lab: Lab, purchase: Purchase) {
+  if purchase.is_extra {
+    @extras.remove(@extras.find(purchase) else panic("only what's in a basket is removed"))
+    return
+  }
+
   @needed -= cost(lab, purchase)
   if lab.products[purchase.product].is_chilled { @chilled -= 1 }
 }
@@ -122,17 +150,33 @@ fn Basket.drop_idle_extras(edit self, lab: Lab, terms: Supplier) {
 
 // Drops the extra packs that the goods can reach `target` without, dearest first.
 fn Basket.trim_extras(edit self, lab: Lab, target: Cents) {
-  var surplus = @goods(lab) - target, kept = List<Purchase>()
-  for extra in @extras.sorted_by(each => -lab.products[each.product].price) {
-    price = lab.products[extra.product].price
-    spare = Int(min(max(surplus, 0) / price, i128(extra.packs)))
-    surplus -= i128(spare) * price
-    if spare < extra.packs { kept.push(Purchase { ..extra, packs: extra.packs - spare }) }
+  @extras.sort_by(each => -price(lab, each))
+  @extras = split_off_spare(@extras, @goods(lab) - target, each => price(lab, each)).0
+}
+
+// Goes through the purchases in order, sparing as many packs as fit in what's left of the surplus.
+// Returns the packs that are kept, and the spare ones.
+fn split_off_spare(
+  purchases: [Purchase],
+  surplus: i128,
+  worth_of_pack: fn(Purchase) -> Int,
+) -> (List<Purchase>, List<Purchase>) {
+  var left = max(surplus, 0), kept = List<Purchase>(), spare = List<Purchase>()
+  for purchase in purchases {
+    worth = worth_of_pack(purchase)
+    packs = Int(min(left / worth, i128(purchase.packs)))
+    left -= i128(packs) * worth
+    if packs > 0 { spare.push(Purchase { ..purchase, packs }) }
+    if packs < purchase.packs {
+      kept.push(Purchase { ..purchase, packs: purchase.packs - packs })
+    }
   }
 
-  @extras = kept
+  (kept, spare)
 }
 
-fn cost(lab: Lab, purchase: Purchase) -> i128 {
-  i128(purchase.packs) * lab.products[purchase.product].price
-}
+fn pack_size(lab: Lab, purchase: Purchase) -> Int { lab.products[purchase.product].pack.amount }
+
+fn price(lab: Lab, purchase: Purchase) -> Int { lab.products[purchase.product].price }
+
+fn cost(lab: Lab, purchase: Purchase) -> i128 { i128(purchase.packs) * price(lab, purchase) }

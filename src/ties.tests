@@ -32,11 +32,13 @@ fn amount(lab: Lab, purchases: [Purchase]) -> Int {
   purchases.sum(each => each.packs * lab.products[each.product].pack.amount)
 }
 
+// Each row is met without the extras, and has no substitute that it could do without.
 fn expect_no_needless_substitute(plan: Plan) {
   lab = plan.lab
   for row, need in lab.needs {
-    if need.preference is not :preferred(_) { continue }
     own = plan.purchases.filter(each => is_for(each, row))
+    expect amount(lab, own) >= need.wanted.amount or plan.shortlists[row].rejection is not none
+    if need.preference is not :preferred(_) { continue }
     if own.all(each => is_named_by(lab, row, each.product)) { continue }
 
     at_hand = (own + plan.purchases.filter(each => each.is_extra)).filter(
@@ -149,4 +151,26 @@ test "a named product that would cost more than an Int holds is passed over" {
   catalog = ["A,0,salt,Plain,,1000000 kg,1,0,", "A,1,salt,Pure,,1 ng,10000000,0,"]
   lab = lab_of(["salt,1000000 kg,,Pure,,"], catalog, ["A,0,,,"])
   expect favored(lab, [buy(0, 0, 1)]) == [buy(0, 0, 1)]
+}
+
+test "extras count with the row's own packs, and only as many as it takes" {
+  catalog = ["A,0,Taq,Swift,,1,10,0,", "A,1,Taq,Cold,,1,20,0,", "A,2,Taq,Cold,,2,45,0,"]
+  lab = lab_of(["Taq,3,,Cold,,"], catalog, ["A,0,,130,"])
+  expect favored(lab, [buy(0, 0, 2), buy(0, 1, 1), extra(0, 2, 2)])
+    == [buy(0, 2, 1), buy(0, 1, 1), extra(0, 2, 1), extra(0, 0, 2)]
+}
+
+test "an extra pack counts for one row, and not for one that it's too late for" {
+  list = ["Taq,1,2027-01-08,Cold,,", "Taq,1,,Cold,,", "Taq,1,,Cold,,"]
+  lab = lab_of(list, ["A,0,Taq,Swift,,1,10,0,", "A,1,Taq,Cold,,1,70,2,"], ["A,0,,100,"])
+  expect favored(lab, [buy(0, 0, 1), buy(1, 0, 1), buy(2, 0, 1), extra(2, 1, 1)])
+    == [buy(0, 0, 1), buy(1, 1, 1), buy(2, 0, 1), extra(1, 0, 1)]
+}
+
+test "a substitute that becomes an extra only stays if it saves more than it costs" {
+  catalog = ["A,0,Taq,Swift,,1,30,0,", "A,1,Taq,Cold,,1,70,0,"]
+  order = [buy(0, 0, 1), extra(0, 1, 1)]
+  expect favored(lab_of(["Taq,1,,Cold,,"], catalog, ["A,30.01,100,,"]), order)
+    == [buy(0, 1, 1), extra(0, 0, 1)]
+  expect favored(lab_of(["Taq,1,,Cold,,"], catalog, ["A,30,100,,"]), order) == [buy(0, 1, 1)]
 }
