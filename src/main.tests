@@ -180,6 +180,24 @@ test "when both products are bought to reach a minimum, the other is the extra" 
   })
 }
 
+test "a row that repeats another gets packs of its own, or is listed again" with scenarios {
+  with_list("gloves,100,,,,\ngloves,100,,,,", () => {
+    expect run_command(arguments).stdout.count("gloves  100  not in the catalog") == 2
+
+    write_file("catalog", catalog_header + "Fenn,F-1,gloves,,,100 each,9.00,2,\n")
+    write_file("suppliers", suppliers_header + "Fenn,10.00,,,\n")
+    result = run_command(arguments)
+    expect result.exit_code == 0 and result.stdout.starts_with("""
+      Order from Fenn
+        Packs  SKU  Item      Pack      Each  Amount  Arrives     Notes
+            2  F-1  gloves    100 each  9.00   18.00  2027-01-09
+                    Shipping                   10.00
+                    Total                      28.00
+
+      """)
+  })
+}
+
 test "an empty list costs nothing" with scenarios {
   with_list("", () => {
     result = run_command(arguments)

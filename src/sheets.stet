@@ -46,6 +46,9 @@ ProductRow is csv.Csv
 NeedRow is csv.Csv
 
 pub fn read_lab(list: Str, catalog: Str, suppliers: Str, ordered_on: Date) -> Lab {
+  // No row is lost once it's converted, even if it repeats another.
+  claim if succeeds { result.needs.size == NeedRow.to_need.calls.size }
+
   var lab = Lab { ordered_on, suppliers: [], products: [], needs: [] }
   var positions = Map<Text, Size>(), skus = Set<(Size, Text)>()
   each_row<SupplierRow>(:suppliers, suppliers, row => {

@@ -62,6 +62,22 @@ test "empty cells mean no deadline, no free shipping and no fee, and empty rows 
   ]
 }
 
+type SampleRow = gloves | more_gloves | named_gloves | tips
+
+table row_text(row: SampleRow) -> Str {
+  :gloves       => "gloves,100,,,,"
+  :more_gloves  => "gloves,200,,,,"
+  :named_gloves => "gloves,100,2027-01-20,Fine,yes,sterile"
+  :tips         => "tips,100,,,,"
+}
+
+test "each row of a list is read as it would be alone, however often it's repeated" (
+  rows: List<SampleRow>,
+) {
+  list = rows.map(row => row_text(row))
+  expect lab_of(list, [], []).needs == list.map(row => lab_of([row], [], []).needs[0])
+}
+
 test "a misspelled or missing header is refused" {
   misspelled = list_header.replace("no_substitute", "no_subsitute") + "tips,1,,Fine,yes,"
   expect read_lab(
