@@ -1,5 +1,5 @@
 // These tests run the real main, and the real Python, on a simulated machine.
-import server/scenarios { CommandResult, run_command, start_command, write_file }
+import server/scenarios { CommandResult, move_clock, run_command, start_command, write_file }
 import ./fixtures { buy, catalog_header, list_header, suppliers_header }
 import ./lab { Purchase, Shortlist }
 import ./old_module { OldModule }
@@ -209,6 +209,40 @@ test "the order is placed today unless a date is given" with scenarios {
   with_list("tips,1,,,,", () => {
     arrives = time.date(Clock.now() + 72h)
     expect run_command("list catalog suppliers").stdout.contains("{arrives}")
+  })
+}
+
+// The simulated machine has no zone files. This is a TZif file with one offset, of nine hours.
+fn tokyo_file() -> List<u8> {
+  var file = concat(["TZif", List.filled(32, u8(0))])
+  for number in [u32(1), 4, 9 * 3600] { file.put_be32(number) }
+  concat([file, [0, 0], "JST", [0]])
+}
+
+fn in_zone(name: Str, now: Str, scene: fn()) {
+  tokyo = tokyo_file()
+  zones = [("/usr/share/zoneinfo/Asia/Tokyo", tokyo[..])]
+  scenarios.run(main, autostart: false, settings: ["TZ={name}"], files: zones, () => {
+    move_clock((time.parse(now) else panic("that's not a time")) - Clock.now())
+    scene()
+  })
+}
+
+test "without a date, the order is placed on the local date, and not on UTC's" with scenarios {
+  (name, now, last_too_soon, arrives) = each(
+    ("Asia/Tokyo", "2027-01-07T22:24:00Z", "2027-01-12", "2027-01-13"),
+    ("Asia/Tokyo", "2027-01-07T14:59:00Z", "2027-01-11", "2027-01-12"),
+    ("PST8", "2027-01-07T07:59:00Z", "2027-01-10", "2027-01-11"),
+    ("PST8", "2027-01-07T08:00:00Z", "2027-01-11", "2027-01-12"),
+  )
+
+  in_zone(name, now, () => {
+    write_file("list", list_header + "tips,1,,,,\ntips,2,{last_too_soon},,,")
+    write_file("catalog", catalog_header + "A,S,tips,,,100,5,5,\n")
+    write_file("suppliers", suppliers_header + "A,10,,,\n")
+    result = run_command("list catalog suppliers")
+    expect result.exit_code == 1 and result.stdout.contains("5.00  {arrives}\n")
+    expect result.stdout.contains("tips  2  can't arrive by {last_too_soon}\n")
   })
 }
 
