@@ -1,7 +1,10 @@
 # Notes
 
 ## Open questions about the spec
-None.
+- **Should two rows trade packs, so that a named product wins?** Decided no, since neither of the
+  rules about ties asks for it. If one row names ColdTaq, another takes any Taq, and a minimum makes
+  one SwiftTaq and one ColdTaq the cheapest order, the SwiftTaq may still be marked "in place of"
+  ColdTaq. The alternative is to share out an item's packs among its rows again.
 
 ## Rules that must always hold
 1. I get at least as much as I asked for, in whole packs, for every row, even one that repeats

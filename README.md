@@ -14,7 +14,7 @@ Building needs Python 3.11 or later and a C compiler. Keep tmp/main.foreign besi
 That prints [example/order.txt](example/order.txt): two orders for 808.30, where the old rule has six
 for 1191.70.
 
-- `--date` is the day of the order, and is today by default.
+- `--date` is the day of the order, and is today in your time zone by default.
 - `--effort` limits the search, in millions of steps. The default of 500 takes under ten seconds. A
   list of 60 items and 10 suppliers is usually settled within a second. With hundreds of items, or
   25 suppliers, the search is often cut short, and now and then it is on a list of any size. It then
@@ -48,6 +48,10 @@ Each is CSV with all of these headings. Cells marked * may be empty.
 | minimum_order* | The least that an order's goods may be worth |
 | chilled_shipping* | Added once to an order that has a chilled product |
 
+A product that you name wins ties. You get no substitute if just enough packs of one of its catalog
+entries could replace the row's for no higher total, or if the order's extra packs of it would meet
+the row. A substitute that saves a cent still wins.
+
 The units are nL, µL, mL, L and gal (US); ng, µg, mg, g, kg, oz and lb; pmol, nmol, µmol, mmol and
 mol; U and kU; rxn, prep and test; and each, ea, pc, dozen or a bare number. Write u for µ if you like.
 
@@ -65,6 +69,7 @@ strength in specs. With no spaces, as in `10X500ML`, the x is read as a count.
   and is marked as cut short whenever the search says that it was.
 - Converting a parsed row keeps a need's deadline and the product that it insists on, a product's
   name, price, lead time and chilled mark, and a supplier's four terms.
+- The lab has as many needs as there were rows of the list converted, even if some are the same.
 
 **Checked on every run,** by checks that are proved to accept exactly the right answers. If one
 fails, no order is printed.
@@ -76,19 +81,26 @@ fails, no order is printed.
 - Nothing in it arrives after its deadline or lacks a spec, and an item that has no substitute is
   never swapped.
 - No supplier's order is below its minimum.
+- Breaking ties for your products keeps to those rules, and doesn't raise the total.
 
 **Only tested:**
-- That the Python and the search pass those checks, and that the program finishes without a panic.
+- That the Python, the search and the breaking of ties pass those checks, and that the program
+  finishes without a panic.
 - That the order is the cheapest, unless the search says that it was cut short. It's compared with
   two slow models: one for 3 suppliers, up to 6 rows and prices of a few cents, and one for up to 12
   suppliers, 4 rows and prices from 3.00 into the millions. For up to 60 rows and 10 suppliers, the
   lowest total has to hold when the rows are shuffled and the money is scaled.
-- That even a search that's cut short buys extra packs for no more than any one product would cost.
+- That even a search that's cut short buys extra packs for no more than any one product would cost,
+  before ties are broken.
+- That a named product wins its ties, at any effort. Every swap is tried by hand, on labs of up to 6
+  rows and by test/audit.py.
 - That memory doesn't grow with the effort. slow/memory.py measures it, and is run by hand.
 - That a list is only refused as too costly if its goods cost ten billion.
-- Converting units. No check would notice a wrong conversion, so every unit has a test.
+- Converting units. No check would notice a wrong conversion, so every unit has a test, and so does
+  each spacing of an x.
 - The rest of reading the files: that every good row is accepted and reaches the lab unchanged, with
-  the right supplier and day of the order, and which names and specs match.
+  the right supplier and day of the order, that today is the local date, and which names and specs
+  match.
 - Printing, with the "extra" and "in place of" notes, and the exit code. test/audit.py works out
   every printed figure again, for lists of up to 1,000 items. Its shorter lists have specs, preferred
   products and several rows for an item.
