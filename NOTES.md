@@ -1,14 +1,14 @@
 # Notes
 
 ## Open questions about the spec
-- **Should two rows trade packs, so that a named product wins?** Decided no, since neither of the
-  rules about ties asks for it. If one row names ColdTaq, another takes any Taq, and a minimum makes
-  one SwiftTaq and one ColdTaq the cheapest order, the SwiftTaq may still be marked "in place of"
-  ColdTaq. The alternative is to share out an item's packs among its rows again.
+- **With `--share`, is an item's only row also one of its "rows that share"?** Decided yes, so both
+  pairs of rules about ties hold for it. If it names ColdTaq, and an extra pack of ColdTaq would meet
+  half of it, it draws that half. The alternative leaves the pack extra, as it is without `--share`.
 
 ## Rules that must always hold
-1. I get at least as much as I asked for, in whole packs, for every row, even one that repeats
-   another. Or else I'm told why it's unavailable, and only if no product in the catalog will do.
+1. I get at least as much as I asked for, for every row, even one that repeats another. That's in
+   whole packs, unless the row shares. Or else I'm told why it's unavailable, and only if no product
+   in the catalog will do.
 2. Nothing is ordered that would arrive after I need it, or that lacks a spec that I asked for.
 3. An item that I marked as having no substitute is never swapped.
 4. No supplier is sent an order below its minimum.
@@ -17,6 +17,12 @@
    one that the old rule gives.
 7. An order is only called the cheapest if there is no cheaper one.
 8. Breaking a tie for my product never raises the total, or takes an order below a minimum.
+9. With `--share`, nothing is handed out twice or lost: for each catalog entry, the shares and what's
+   left over add up to exactly what's ordered.
+10. With `--share`, every available row gets its full amount, only from products that it accepts, and
+    nobody else draws on its own packs.
+11. I never pay more with `--share` than without it at the same effort, even when the search is cut
+    short.
 
 ## Other rules
 - Stock is unlimited, all prices are in one currency, and there's no tax.
@@ -33,7 +39,21 @@
   - Extra packs that a swap leaves with nothing to reach are dropped, and that saving counts toward
     the swap.
 - One need may be met by several products, from several suppliers.
-- Rows don't share a pack. Two rows for 1 L each buy two 4 L bottles, if that's the only size.
+- Without `--share`, rows don't share a pack. Two rows for 1 L each buy two 4 L bottles, if that's
+  the only size. Nor do they trade packs so that a named product wins.
+- With `--share`, a pack may be divided among any rows that accept it, and each gets exactly its
+  amount. An `own_pack` row shares nothing, and gets whole packs with all that's in them.
+  - Rows finish one pack of an entry before opening another. A pack is extra only if no row draws on
+    it, and a line says "in place of" only if a row draws a substitute from it.
+  - The rules about ties above hold for an `own_pack` row, and for one with nobody to share with.
+  - What an item's sharing rows get in place of products that they name, added up, can't be lowered
+    by sharing out their packs and the extra ones differently. Nor can it by replacing all of their
+    packs of one entry with just enough of one other that the rows drawing on it accept, with the
+    other shares unchanged, no minimum missed and the total no higher. That holds whether or not
+    "just enough" counts what the order already has to spare of the other entry.
+  - Among rows that accept and name the same products, the earlier row draws on the earlier entry.
+  - A list may lack `who`, `own_pack` or both, so a misspelled heading counts as a missing one.
+  - The limit of ten billion, below, is on what the goods cost when they're shared.
 - Without `--date`, the order is placed on the user's local date.
 - Each product arrives after its own lead time, and doesn't hold up the rest of its order. Shipping
   is charged once for each supplier.
