@@ -37,7 +37,7 @@ pub data Product {
 
 pub type Preference = any_product | preferred(Name) | no_substitute(Name)
 
-// One row of the shopping list.
+// One row of the shopping list. The last three fields only matter when rows share packs.
 pub data Need {
   item: Name,
   wanted: Quantity,
@@ -45,6 +45,9 @@ pub data Need {
   deadline: Date?,
   preference: Preference,
   specs: List<Text>,
+  line: Size = 0,
+  who: Text = "",
+  wants_own_pack: Bool = false,
 }
 
 pub data Lab {

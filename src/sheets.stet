@@ -1,5 +1,6 @@
 // Reads the three CSV files. Every column has to be there, even if its cells are empty, since a
-// misspelled no_substitute heading would otherwise allow every swap.
+// misspelled no_substitute heading would otherwise allow every swap. Only the list's two columns
+// about sharing may be left out.
 import csv
 import time { Date }
 import unicode
@@ -41,24 +42,33 @@ data NeedRow {
   specs: Text,
 }
 
+data SharingCells { who: Text = "", own_pack: Bool? = none }
+
 SupplierRow is csv.Csv
 ProductRow is csv.Csv
 NeedRow is csv.Csv
+SharingCells is csv.Csv
 
-pub fn read_lab(list: Str, catalog: Str, suppliers: Str, ordered_on: Date) -> Lab {
+pub fn read_lab(
+  list: Str,
+  catalog: Str,
+  suppliers: Str,
+  ordered_on: Date,
+  is_sharing: Bool = false,
+) -> Lab {
   // No row is lost once it's converted, even if it repeats another.
   claim if succeeds { result.needs.size == NeedRow.to_need.calls.size }
 
   var lab = Lab { ordered_on, suppliers: [], products: [], needs: [] }
   var positions = Map<Text, Size>(), skus = Set<(Size, Text)>()
-  each_row<SupplierRow>(:suppliers, suppliers, row => {
+  each_row<SupplierRow>(:suppliers, suppliers, (row, _) => {
     supplier = row.to_supplier()
     if positions.has(supplier.name.key) { fail bad_cell("supplier", "is listed twice") }
     positions[supplier.name.key] = lab.suppliers.size
     lab.suppliers.push(supplier)
   })
 
-  each_row<ProductRow>(:catalog, catalog, row => {
+  each_row<ProductRow>(:catalog, catalog, (row, _) => {
     supplier = positions.get(name(row.supplier).key)
       else fail bad_cell("supplier", "isn't in the suppliers file")
     product = row.to_product(supplier, ordered_on)
@@ -66,11 +76,20 @@ pub fn read_lab(list: Str, catalog: Str, suppliers: Str, ordered_on: Date) -> La
     lab.products.push(product)
   })
 
-  each_row<NeedRow>(:list, list, row => lab.needs.push(row.to_need()))
+  each_row<NeedRow>(:list, list, (row, reader) => {
+    options = csv.RecordOptions { trim_cells: true, allow_missing: ["who", "own_pack"] }
+    cells = if is_sharing { reader.decode<SharingCells>(options) } else { SharingCells {} }
+    lab.needs.push(row.to_need(reader.line, cells))
+  })
+
   lab
 }
 
-fn each_row<Row: csv.Csv + Owned>(sheet: Sheet, text: Str, add: fn(Row) fails BadCell) {
+fn each_row<Row: csv.Csv + Owned>(
+  sheet: Sheet,
+  text: Str,
+  add: fn(Row, csv.Reader) fails BadCell | csv.RecordError,
+) {
   options = csv.RecordOptions { trim_cells: true }
   {
     var reader = csv.named_reader(text, ',')
@@ -83,7 +102,7 @@ fn each_row<Row: csv.Csv + Owned>(sheet: Sheet, text: Str, add: fn(Row) fails Ba
 
     while reader.next() {
       if reader.row.all(cell => cell.is_blank()) { continue }
-      add(reader.decode<Row>(options)) catch BadCell(cell) {
+      add(reader.decode<Row>(options), reader) catch BadCell(cell) {
         fail BadSheet { sheet, message: "line {reader.line}: {cell.column}: {cell.reason}" }
       }
     }
@@ -139,9 +158,10 @@ fn ProductRow.to_product(self, supplier: Size, ordered_on: Date) -> Product {
   }
 }
 
-fn NeedRow.to_need(self) -> Need {
+fn NeedRow.to_need(self, line: Size, sharing: SharingCells) -> Need {
   // Every later check relies on these, and none could tell that one had been lost.
   claim if succeeds { result.deadline == @needed_by }
+  claim if succeeds { result.wants_own_pack == (sharing.own_pack == true) }
   claim if succeeds {
     (result.preference is :no_substitute(_)) == (@no_substitute == true)
   }
@@ -165,6 +185,9 @@ fn NeedRow.to_need(self) -> Need {
     deadline: @needed_by,
     preference,
     specs: spec_keys(@specs),
+    line,
+    who: unicode.trim(sharing.who),
+    wants_own_pack: sharing.own_pack else false,
   }
 }
 

@@ -48,6 +48,7 @@ test "every column is read" {
       deadline: january(20),
       preference: :no_substitute(gold),
       specs: ["sterile"],
+      line: 2,
     },
   ]
 }
@@ -75,7 +76,37 @@ test "each row of a list is read as it would be alone, however often it's repeat
   rows: List<SampleRow>,
 ) {
   list = rows.map(row => row_text(row))
-  expect lab_of(list, [], []).needs == list.map(row => lab_of([row], [], []).needs[0])
+  expect lab_of(list, [], []).needs
+    == List.filled_by(list.size, at => Need { ..lab_of([list[at]], [], []).needs[0], line: at + 2 })
+}
+
+// Reads a list that has more columns, and returns each row's line, who and own_pack.
+fn sharing_cells(headings: Str, rows: [Str], is_sharing: Bool = true) -> List<(Int, Text, Bool)> {
+  list = "{list_header.trim()}{headings}\n{rows.join("\n")}"
+  lab = read_lab(list, catalog_header, suppliers_header, january(7), is_sharing)
+  lab.needs.map(need => (Int(need.line), need.who, need.wants_own_pack))
+}
+
+test "who and own_pack are read for sharing, and either may be left out" {
+  expect sharing_cells(", Who ,OWN_PACK", [
+    "x,1,,,,, RNA bench , yes",
+    "x,1,,,,,,no",
+    "x,1,,,,,Al,",
+  ]) == [(2, "RNA bench", true), (3, "", false), (4, "Al", false)]
+  expect sharing_cells(",who", ["x,1,,,,,Al"]) == [(2, "Al", false)]
+  expect sharing_cells(",own_pack", ["x,1,,,,,yes"]) == [(2, "", true)]
+  expect sharing_cells("", ["x,1,,,,"]) == [(2, "", false)]
+}
+
+test "a bad own_pack is only refused for sharing" {
+  rows: List<Str> = ["x,1,,,,,Al,yes", "x,1,,,,,Bo,maybe"]
+  expect sharing_cells(",who,own_pack", rows) fails BadSheet { sheet: :list, .. }
+  expect sharing_cells(",who,own_pack", rows, is_sharing: false) == [(2, "", false), (3, "", false)]
+}
+
+test "a row's line counts blank lines, empty rows and line breaks in cells" {
+  rows: List<Str> = ["", "x,1,,,,,\"Al\nBo\"", ",,,,,,", "x,1,,,,,"]
+  expect sharing_cells(",who", rows) == [(3, "Al\nBo", false), (6, "", false)]
 }
 
 test "a misspelled or missing header is refused" {
