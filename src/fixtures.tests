@@ -4,6 +4,7 @@ import ./lab { Amount, Lab, Purchase }
 import ./sheets
 
 pub const list_header = "item,amount,needed_by,product,no_substitute,specs\n"
+pub const sharing_header = "item,amount,needed_by,product,no_substitute,specs,who,own_pack\n"
 pub const catalog_header = "supplier,sku,item,product,specs,pack,price,lead_days,chilled\n"
 pub const suppliers_header = "supplier,shipping,free_from,minimum_order,chilled_shipping\n"
 
@@ -16,6 +17,17 @@ pub fn lab_of(list: [Str], catalog: [Str], suppliers: [Str]) -> Lab {
     catalog_header + catalog.join("\n"),
     suppliers_header + suppliers.join("\n"),
     january(7),
+  )
+}
+
+// The list's rows end with who and own_pack.
+pub fn sharing_lab_of(list: [Str], catalog: [Str], suppliers: [Str]) -> Lab {
+  sheets.read_lab(
+    sharing_header + list.join("\n"),
+    catalog_header + catalog.join("\n"),
+    suppliers_header + suppliers.join("\n"),
+    january(7),
+    is_sharing: true,
   )
 }
 
