@@ -9,6 +9,8 @@ pub type Fit = refused | substitute | welcome
 pub data Want { amount: Amount, fits: List<Fit> }
 pub data Supply { entry: Size, amount: i128 }
 
+pub fn Want.accepts(self, entry: Size) -> Bool { @fits[entry] is not :refused }
+
 // How a path reaches a supply: `want` draws on it, and gives up as much of the supply `released`.
 // `cost` is how much more substitute the whole path hands out, for each unit that it carries.
 type Link { want: Size, released: Size?, cost: Int }

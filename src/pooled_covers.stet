@@ -1,0 +1,249 @@
+// Finds combinations of whole packs that can be divided so that all of a pool's rows are met. It
+// makes the same promises as covers, which is quicker, but needs every row to accept every offer.
+import ./budget { Budget }
+import ./covers { Cheapest, Cover, Offer, Packs }
+import ./flow { Flow, Supply, Want }
+import ./pools { Pool }
+
+const steps_to_keep = 100
+
+// An offer whose size is cut down to what the rows that accept it want in all. That changes no
+// cover, and keeps a large pack from looking cheap for a small want.
+type Candidate { entry: Size, offer: Offer }
+
+// Some packs of the candidate at a position.
+type Pick { at: Size, count: Int }
+
+// Returns none only if no cover costs less than `limit`.
+pub fn cheapest(
+  offers: [Offer],
+  pool: Pool,
+  wants: [Want],
+  limit: Int,
+  edit budget: Budget,
+) -> Cheapest? {
+  candidates = undominated(candidates_of(offers, pool, wants, edit budget), wants, edit budget)
+  var walk = Walk(candidates, wants, limit, keeps_all: false, most: Int.max_value())
+  split_cost = try walk.bound(0, 0, edit budget)
+
+  first = walk.rounded_up()
+  walk.limit = min(limit, first.cost)
+  walk.found.push(first)
+  walk.extend(0, 0, total_of(wants), edit budget)
+  floor = if budget.is_spent() { split_cost } else { walk.limit }
+  Cheapest { cover: walk.found.remove(0), floor }
+}
+
+// Returns every cover that costs less than `limit`, or only some if it finds `most` of them or the
+// budget runs out.
+pub fn all_under(
+  offers: [Offer],
+  pool: Pool,
+  wants: [Want],
+  limit: Int,
+  most: Int,
+  edit budget: Budget,
+) -> List<Cover> {
+  candidates = candidates_of(offers, pool, wants, edit budget)
+  var walk = Walk(candidates, wants, limit, keeps_all: true, most: most)
+  if walk.bound(0, 0, edit budget) is not none { walk.extend(0, 0, total_of(wants), edit budget) }
+  take walk.found
+}
+
+fn total_of(wants: [Want]) -> i128 { wants.sum(want => i128(want.amount)) }
+
+// Returns them in order of unit cost.
+fn candidates_of(
+  offers: [Offer],
+  pool: Pool,
+  wants: [Want],
+  edit budget: Budget,
+) -> List<Candidate> {
+  budget.spend(offers.size * (4 + wants.size))
+  var candidates = offers.map(offer => {
+    entry = pool.entry(offer.product)
+    wanted = wants.sum(want => i128(if want.accepts(entry) { want.amount } else { 0 }))
+    Candidate { entry, offer: Offer { ..offer, size: Int(min(i128(offer.size), wanted)) } }
+  })
+
+  candidates.sort_with(
+    (a, b) => i128(a.offer.cost) * b.offer.size < i128(b.offer.cost) * a.offer.size
+  )
+  candidates
+}
+
+// Leaves out a candidate if an earlier one is as large, as cheap and as widely accepted.
+fn undominated(candidates: [Candidate], wants: [Want], edit budget: Budget) -> List<Candidate> {
+  var kept = List<Candidate>()
+  for candidate in candidates {
+    budget.spend(1 + kept.size / 4)
+    is_dominated = kept.any(other => {
+      other.offer.size >= candidate.offer.size
+        and other.offer.cost <= candidate.offer.cost
+        and wants.all(want => want.accepts(other.entry) or not want.accepts(candidate.entry))
+    })
+
+    if not is_dominated { kept.push(candidate) }
+  }
+
+  kept
+}
+
+// A want, and the position of the cheapest remaining candidate that it accepts, if there is one.
+type Turn { want: Size, cheapest: Size? }
+
+type Walk {
+  candidates: [Candidate],
+  wants: [Want],
+  turns: List<Turn>,
+  flow: Flow,
+  limit: Int,
+  keeps_all: Bool,
+  most: Int,
+  found: List<Cover> = [],
+  chosen: List<Pick> = [],
+}
+
+fn Walk.new(
+  candidates: [Candidate],
+  wants: [Want],
+  limit: Int,
+  keeps_all: Bool,
+  most: Int,
+) -> Walk {
+  var turns = List.filled_by(wants.size, want => Turn { want, cheapest: none })
+  turns.reserve(candidates.size * wants.size)
+  for at, candidate in reverse candidates {
+    start = turns.size - wants.size
+    for is_accepted in [false, true] {
+      for position in start..start + wants.size {
+        turn = turns[position]
+        if wants[turn.want].accepts(candidate.entry) != is_accepted { continue }
+        turns.push(if is_accepted { Turn { ..turn, cheapest: at } } else { turn })
+      }
+    }
+  }
+
+  Walk { candidates, wants, turns, flow: Flow(wants), limit, keeps_all, most }
+}
+
+// When only the candidates from `from` on remain, the wants that would pay the most come first.
+fn Walk.turn(self, from: Size, position: Size) -> Turn {
+  @turns[(@candidates.size - from) * @wants.size + position]
+}
+
+fn Walk.must_stop(self, budget: Budget) -> Bool { budget.is_spent() or @found.size >= @most }
+
+// Buys each want's cheapest candidate, in whole packs.
+fn Walk.rounded_up(self) -> Cover {
+  var amounts = List.filled(@candidates.size, i128(0)), cover = Cover { packs: [], cost: 0 }
+  for position in 0..@wants.size {
+    turn = @turn(0, position)
+    amounts[turn.cheapest else panic("there's a bound")] += @wants[turn.want].amount
+  }
+
+  for at, amount in amounts {
+    if amount == 0 { continue }
+    offer = @candidates[at].offer
+    count = Int((amount + offer.size - 1) / offer.size)
+    cover.packs.push(Packs { product: offer.product, count })
+    cover.cost += count * offer.cost
+  }
+
+  cover
+}
+
+// Tries each way to complete the chosen packs, which cost `cost` and fall `short` of the wants,
+// with the candidates from `from` on. The caller has checked the bound.
+fn Walk.extend(edit self, from: Size, cost: Int, short: i128, edit budget: Budget) {
+  for at in from..@candidates.size {
+    budget.spend(1)
+    offer = @candidates[at].offer
+    if offer.cost >= @limit - cost { continue }
+    if @must_stop(budget) or (at > from and @bound(at, cost, edit budget) is none) { return }
+
+    useful = short - @shortfall(Supply { entry: @candidates[at].entry, amount: short }, edit budget)
+    enough = (useful + offer.size - 1) / offer.size
+    affordable = (@limit - 1 - cost) / offer.cost
+    for count in reverse 1..=Int(min(enough, i128(affordable))) {
+      so_far = cost + count * offer.cost
+      rest = short - min(useful, i128(count) * offer.size)
+      @chosen.push(Pick { at, count })
+      could_win = if rest == 0 {
+        so_far < @limit
+      } else {
+        @bound(at + 1, so_far, edit budget) is not none
+      }
+
+      if could_win and rest == 0 { @keep(so_far, edit budget) }
+      if could_win and rest > 0 { @extend(at + 1, so_far, rest, edit budget) }
+      _ = @chosen.pop()
+
+      // Each pack fewer moves more of the wants to dearer candidates, so a miss ends the loop.
+      if @must_stop(budget) or (not could_win and count < enough) { break }
+    }
+  }
+}
+
+fn Walk.supply_chosen(edit self) {
+  @flow.clear()
+  for pick in @chosen {
+    candidate = @candidates[pick.at]
+    @flow.add(Supply { entry: candidate.entry, amount: i128(pick.count) * candidate.offer.size })
+  }
+}
+
+// Returns the least that a cover could cost if the chosen packs, which cost `cost`, were completed
+// with split packs of the candidates from `from` on. Returns none if that reaches the limit.
+fn Walk.bound(edit self, from: Size, cost: Int, edit budget: Budget) -> Int? {
+  @supply_chosen()
+  var total: i128 = cost
+  for position in 0..@wants.size {
+    if total >= @limit { break }
+    turn = @turn(from, position)
+    short = @flow.fill(turn.want)
+    if short == 0 { continue }
+    total += match turn.cheapest {
+      some(at) => i128(short) * @candidates[at].offer.cost / @candidates[at].offer.size
+      none => @limit
+    }
+  }
+
+  budget.spend(@flow.steps / 3)
+  if total < @limit { Int(total) } else { none }
+}
+
+// Returns how far the chosen packs and any other supply fall short of the wants.
+fn Walk.shortfall(edit self, other: Supply?, edit budget: Budget) -> i128 {
+  @supply_chosen()
+  if other is some(supply) { @flow.add(supply) }
+  var short: i128 = 0
+  for want in 0..@wants.size { short += @flow.fill(want) }
+  budget.spend(@flow.steps / 3)
+  short
+}
+
+fn Walk.has_spare_pack(edit self, edit budget: Budget) -> Bool {
+  for position in 0..@chosen.size - 1 {
+    @chosen[position].count -= 1
+    short = @shortfall(none, edit budget)
+    @chosen[position].count += 1
+    if short == 0 { return true }
+  }
+
+  false
+}
+
+fn Walk.keep(edit self, cost: Int, edit budget: Budget) {
+  if @keeps_all {
+    if @has_spare_pack(edit budget) { return }
+    budget.spend(steps_to_keep)
+  } else {
+    @found.clear()
+    @limit = cost
+  }
+
+  packs =
+    @chosen.map(pick => Packs { product: @candidates[pick.at].offer.product, count: pick.count })
+  @found.push(Cover { packs, cost })
+}
