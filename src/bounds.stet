@@ -26,9 +26,6 @@ pub data Relaxed {
   floors: List<Int>,    // by demand: its part of the bound
 }
 
-// One hard need mustn't use up the whole search. Stopping early only weakens the bound.
-const steps_for_a_cover = 2000
-
 // Returns the bound at which an order can't be a whole cent cheaper than `total`.
 pub fn limit_to_beat(total: Int) -> Int { (total - 1) * scale + 1 }
 
@@ -61,10 +58,7 @@ pub fn relax(market: Market, take terms: Terms, limit: Int, edit budget: Budget)
   }
 
   for demand in market.demands {
-    var share = Budget(steps_for_a_cover + 2 * demand.stock.size)
-    found = covers.cheapest(terms.offers(demand), demand.amount, limit - bound, edit share)
-    budget.spend(share.used)
-    cheapest = try take found
+    cheapest = try demand.cheapest(terms.offers(demand), limit - bound, edit budget)
     bound += cheapest.floor
     floors.push(cheapest.floor)
     chosen.push(take cheapest.cover)

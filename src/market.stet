@@ -1,8 +1,11 @@
 // The search's view of the suppliers: the deals that each offers, and the cheapest way to turn
 // packs that cover the needs into orders that the suppliers accept.
 import ./budget { Budget }
-import ./covers { Cover, Offer, Packs }
-import ./lab { Cents, Lab, Purchase, Shortlist, Supplier }
+import ./covers { Cheapest, Cover, Offer, Packs }
+import ./flow { Want }
+import ./lab { Amount, Cents, Lab, Purchase, Shortlist, Supplier }
+import ./pooled_covers
+import ./pools { Pool }
 
 // One way to buy from a supplier: spend at least `target` on goods, and pay `fee` for delivery. The
 // real charge for an order is the lowest fee among the deals that it qualifies for.
@@ -11,8 +14,11 @@ pub data Deal { target: Cents, fee: Int, allows_chilled: Bool }
 // What the search needs to know of a product that's on some shortlist.
 pub data Stock { product: Size, supplier: Size, size: Int, price: Int, is_chilled: Bool }
 
-// A need that can be met. `need` is its position in the shopping list.
-pub data Demand { need: Size, amount: Int, stock: List<Stock> }
+// Rows that all accept the same products are as simple to meet as one row.
+pub type Wanted = amount(Amount) | pooled(Pool, List<Want>)
+
+// A need that can be met, or a pool of them. `need` is the first one's position in the list.
+pub data Demand { need: Size, wanted: Wanted, stock: List<Stock> }
 
 pub data Order { purchases: List<Purchase>, total: Int }
 
@@ -24,8 +30,9 @@ pub type Market {
   sold_by: List<List<Stock>>,  // by supplier
 }
 
-pub fn Market.new(lab: Lab, shortlists: [Shortlist]) -> Market {
+pub fn Market.new(lab: Lab, shortlists: [Shortlist], sharing: [Pool] = []) -> Market {
   var market = Market { sold_by: List.filled(lab.suppliers.size, List<Stock>()) }
+  pooled_rows = Set.of(sharing.flat_map(pool => pool.rows))
   for need, shortlist in shortlists {
     if shortlist.products.is_empty() { continue }
     stock = shortlist.products.map(product => stock_of(lab, product))
@@ -36,11 +43,57 @@ pub fn Market.new(lab: Lab, shortlists: [Shortlist]) -> Market {
       market.sold_by[each.supplier].push(each)
     }
 
-    market.demands.push(Demand { need, amount: lab.needs[need].wanted.amount, stock })
+    if pooled_rows.has(need) { continue }
+    market.demands.push(Demand { need, wanted: :amount(lab.needs[need].wanted.amount), stock })
   }
 
+  for pool in sharing { market.demands.push(demand_of(lab, shortlists, pool)) }
+  market.demands.sort_by(demand => demand.need)
   for at, supplier in lab.suppliers { market.deals.push(deals_of(supplier, market.sold_by[at])) }
   market
+}
+
+fn demand_of(lab: Lab, shortlists: [Shortlist], pool: Pool) -> Demand {
+  wants = pool.groups(lab, shortlists, (_, _) => :welcome).map(group => group.want)
+  Demand {
+    need: pool.rows[0],
+    wanted: if wants is [only] { :amount(only.amount) } else { :pooled(pool, wants) },
+    stock: pool.products.map(product => stock_of(lab, product)),
+  }
+}
+
+// One hard demand mustn't use up the whole search. Stopping early only lowers the floor.
+const steps_for_a_cover = 2000
+const steps_for_a_pooled_cover = 50_000
+
+pub fn Demand.cheapest(
+  self,
+  take offers: List<Offer>,
+  limit: Int,
+  edit budget: Budget,
+) -> Cheapest? {
+  steps = if @wanted is :amount(_) { steps_for_a_cover } else { steps_for_a_pooled_cover }
+  var share = Budget(steps + 2 * @stock.size)
+  found = match @wanted {
+    :amount(amount) => covers.cheapest(offers, amount, limit, edit share)
+    :pooled(pool, wants) => pooled_covers.cheapest(offers, pool, wants, limit, edit share)
+  }
+
+  budget.spend(share.used)
+  found
+}
+
+pub fn Demand.all_under(
+  self,
+  take offers: List<Offer>,
+  limit: Int,
+  most: Int,
+  edit budget: Budget,
+) -> List<Cover> {
+  match @wanted {
+    :amount(amount) => covers.all_under(offers, amount, limit, most, edit budget)
+    :pooled(pool, wants) => pooled_covers.all_under(offers, pool, wants, limit, most, edit budget)
+  }
 }
 
 fn stock_of(lab: Lab, position: Size) -> Stock {

@@ -56,8 +56,7 @@ fn options_for(
 ) -> (List<Option>, Bool) {
   demand = market.demands[at]
   floor = relaxed.floors[at]
-  var found =
-    covers.all_under(relaxed.terms.offers(demand), demand.amount, floor + room, most, edit budget)
+  var found = demand.all_under(relaxed.terms.offers(demand), floor + room, most, edit budget)
   is_all = found.size < most and not budget.is_spent()
   if not is_all { found.push(relaxed.covers[at]) }
   found.sort_by(cover => cover.cost)

@@ -59,7 +59,7 @@ fn candidates_of(
   wants: [Want],
   edit budget: Budget,
 ) -> List<Candidate> {
-  budget.spend(offers.size * (4 + wants.size))
+  budget.spend(offers.size * (6 + wants.size))
   var candidates = offers.map(offer => {
     entry = pool.entry(offer.product)
     wanted = wants.sum(want => i128(if want.accepts(entry) { want.amount } else { 0 }))
@@ -209,7 +209,7 @@ fn Walk.bound(edit self, from: Size, cost: Int, edit budget: Budget) -> Int? {
     }
   }
 
-  budget.spend(@flow.steps / 3)
+  budget.spend(@flow.steps / 2)
   if total < @limit { Int(total) } else { none }
 }
 
@@ -219,7 +219,7 @@ fn Walk.shortfall(edit self, other: Supply?, edit budget: Budget) -> i128 {
   if other is some(supply) { @flow.add(supply) }
   var short: i128 = 0
   for want in 0..@wants.size { short += @flow.fill(want) }
-  budget.spend(@flow.steps / 3)
+  budget.spend(@flow.steps / 2)
   short
 }
 

@@ -6,6 +6,7 @@ import ./budget { Budget }
 import ./lab { Lab, Purchase, Shortlist }
 import ./market { Market, Order }
 import ./mixing
+import ./pools { Pool }
 
 // Ten billion in money, which keeps the search's arithmetic exact.
 const max_goods = 1_000_000_000_000
@@ -43,14 +44,16 @@ type Search {
   gave_up: Bool = false,  // Some branch was dropped unfinished.
 }
 
+// The packs for a pool that's `sharing` are all put down to its first row, and aren't yet divided.
 pub fn propose(
   lab: Lab,
   shortlists: [Shortlist],
   steps: Int,
   entries: Size = default_entries,
+  sharing: [Pool] = [],
 ) -> Proposal {
   capacity = entries / (lab.suppliers.size + entries_besides)
-  var search = Search.start(Market(lab, shortlists), steps, capacity)
+  var search = Search.start(Market(lab, shortlists, sharing), steps, capacity)
   if search.best.total > max_total_to_improve {
     return Proposal { purchases: search.best.purchases, is_cheapest: false }
   }

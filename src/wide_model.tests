@@ -7,6 +7,7 @@ import ./fixtures { january }
 import ./lab { Lab, Need, Product, Supplier }
 import ./model { count, named, will_do }
 import ./old_module
+import ./pools
 import ./search
 import ./validity
 
@@ -18,8 +19,40 @@ type Covered = [Int; most_needs]
 // `goods` stops counting once it's enough for the minimum and for free shipping.
 data Basket { covered: Covered, goods: Int, is_chilled: Bool }
 
+// Returns each way to hand out one more pack: all to this row, or if the row shares, a unit at a
+// time to any rows that share and accept it.
+fn after_pack(
+  lab: Lab,
+  covered: Covered,
+  row: Size,
+  product: Product,
+  is_sharing: Bool,
+) -> List<Covered> {
+  if not is_sharing or lab.needs[row].wants_own_pack {
+    return [given(lab, covered, row, product.pack.amount)]
+  }
+
+  var ways: List<Covered> = [covered]
+  for _ in 0..product.pack.amount {
+    var next = Set<Covered>()
+    for at, need in lab.needs {
+      if need.wants_own_pack or not will_do(need, product) { continue }
+      for way in ways { next.add(given(lab, way, at, 1)) }
+    }
+
+    ways = next.keys()
+  }
+
+  ways
+}
+
+fn given(lab: Lab, take covered: Covered, row: Size, amount: Int) -> Covered {
+  covered[row] = min(covered[row] + amount, lab.needs[row].wanted.amount)
+  covered
+}
+
 // Fills a basket at one supplier in every possible way, and returns the lowest cost of each.
-fn baskets(lab: Lab, supplier: Size) -> Map<Basket, Int> {
+fn baskets(lab: Lab, supplier: Size, is_sharing: Bool) -> Map<Basket, Int> {
   terms = lab.suppliers[supplier]
   enough = max(max(terms.minimum, terms.free_from else 0), 1)
   var costs = Map<Basket, Int>()
@@ -30,11 +63,13 @@ fn baskets(lab: Lab, supplier: Size) -> Map<Basket, Int> {
       var pending = costs.map((basket, cost) => (basket, cost))
       while pending.pop() is some((basket, cost)) {
         var next = basket
-        next.covered[at] = min(basket.covered[at] + product.pack.amount, need.wanted.amount)
         next.goods = min(basket.goods + product.price, enough)
         if product.is_chilled { next.is_chilled = true }
-        if lower(edit costs, next, cost + product.price) {
-          pending.push((next, cost + product.price))
+        for covered in after_pack(lab, basket.covered, at, product, is_sharing) {
+          next.covered = covered
+          if lower(edit costs, next, cost + product.price) {
+            pending.push((next, cost + product.price))
+          }
         }
       }
     }
@@ -50,10 +85,10 @@ fn lower<K: Key + Plain>(edit costs: Map<K, Int>, key: K, cost: Int) -> Bool {
   true
 }
 
-fn lowest_charges(lab: Lab, supplier: Size) -> Map<Covered, Int> {
+fn lowest_charges(lab: Lab, supplier: Size, is_sharing: Bool) -> Map<Covered, Int> {
   terms = lab.suppliers[supplier]
   var charges = Map<Covered, Int>()
-  for basket, cost in baskets(lab, supplier) {
+  for basket, cost in baskets(lab, supplier, is_sharing) {
     if cost == 0 or cost < terms.minimum { continue }
     shipping = if cost < (terms.free_from else Int.max_value()) { terms.shipping } else { 0 }
     chilled = if basket.is_chilled { terms.chilled_fee } else { 0 }
@@ -63,7 +98,7 @@ fn lowest_charges(lab: Lab, supplier: Size) -> Map<Covered, Int> {
   charges
 }
 
-fn lowest_total(lab: Lab) -> Int {
+fn lowest_total(lab: Lab, is_sharing: Bool = false) -> Int {
   var wanted: Covered = [0; most_needs]
   for at, need in lab.needs {
     if lab.products.any(product => will_do(need, product)) { wanted[at] = need.wanted.amount }
@@ -73,7 +108,7 @@ fn lowest_total(lab: Lab) -> Int {
   totals[[0; most_needs]] = 0
   for supplier in 0..lab.suppliers.size {
     earlier = totals.map((covered, total) => (covered, total))
-    for added, charge in lowest_charges(lab, supplier) {
+    for added, charge in lowest_charges(lab, supplier, is_sharing) {
       for (covered, total) in earlier {
         var both = copy covered
         for at in 0..most_needs { both[at] = min(covered[at] + added[at], wanted[at]) }
@@ -163,6 +198,45 @@ test "the search finds the lowest total with up to 12 suppliers, at any price" (
       if proposal.is_cheapest {
         expect bill.from_all(lab, proposal.purchases).total() == lowest
       }
+    }
+  }
+}
+
+// The rows are for one or two items, and accept different products of them.
+fn sharing_lab(edit rng: Rng) -> Lab {
+  var lab = random_lab(edit rng)
+  items = 1 + rng.below(2)
+  for edit product in lab.products {
+    product.item = named(rng.below(items))
+    product.name = named(rng.below(2))
+    product.pack = count(1 + rng.below(6))
+    product.arrives = january(7 + rng.below(2))
+  }
+
+  lab.needs = List.filled_by(2 + rng.below(3), _ => Need {
+    item: named(rng.below(items)),
+    wanted: count(1 + rng.below(3)),
+    wanted_text: "",
+    deadline: if rng.below(3) == 0 { january(7) } else { none },
+    preference: if rng.below(3) == 0 { :no_substitute(named(rng.below(2))) } else { :any_product },
+    specs: if rng.below(3) == 0 { ["sterile"] } else { [] },
+    wants_own_pack: rng.below(6) == 0,
+  })
+
+  lab
+}
+
+test "the search finds the lowest total when rows share packs" (seed: u32) {
+  var rng = random.new(seed)
+  for _ in 0..10 {
+    lab = sharing_lab(edit rng)
+    shortlists = old_module.shortlists(lab)
+    lowest = lowest_total(lab, is_sharing: true)
+    for steps in [0, 300, 3000, 30_000, 100_000_000] {
+      proposal = search.propose(lab, shortlists, steps, sharing: pools.find(lab, shortlists))
+      total = bill.from_all(lab, proposal.purchases).total()
+      expect proposal.is_cheapest or steps < 100_000_000
+      expect if proposal.is_cheapest { total == lowest } else { total >= lowest }
     }
   }
 }
