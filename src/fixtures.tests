@@ -1,6 +1,6 @@
 // Builds labs for tests, from CSV rows that have no header.
 import time { Date }
-import ./lab { Amount, Lab, Purchase }
+import ./lab { Amount, Lab, Purchase, Share }
 import ./sheets
 
 pub const list_header = "item,amount,needed_by,product,no_substitute,specs\n"
@@ -34,3 +34,5 @@ pub fn sharing_lab_of(list: [Str], catalog: [Str], suppliers: [Str]) -> Lab {
 pub fn buy(need: Size, product: Size, packs: Amount) -> Purchase {
   Purchase { need, product, packs }
 }
+
+pub fn draw(need: Size, product: Size, amount: Amount) -> Share { Share { need, product, amount } }

@@ -67,3 +67,6 @@ pub data Shortlist { products: List<Size>, rejection: Rejection? }
 // Whole packs of a product, bought for a need. Extra packs only serve to reach a minimum order or
 // free shipping.
 pub data Purchase { need: Size, product: Size, packs: Amount, is_extra: Bool = false }
+
+// How much of a product a need gets, when rows share packs.
+pub data Share { need: Size, product: Size, amount: Int } where amount >= 1

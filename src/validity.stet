@@ -41,23 +41,33 @@ spec fn meets_minimum(lab: Lab, purchases: [Purchase], supplier: Int) -> Bool {
   goods == 0 or (lab.suppliers.get(supplier) is some(terms) and goods >= terms.minimum)
 }
 
-pub spec fn is_valid(lab: Lab, shortlists: [Shortlist], purchases: [Purchase]) -> Bool {
+// The rules that hold whether or not rows share packs.
+pub spec fn may_place(lab: Lab, shortlists: [Shortlist], purchases: [Purchase]) -> Bool {
   (every purchase in purchases { is_allowed(lab, shortlists, purchase) })
-    and meets_needs(lab, shortlists, purchases)
     and every supplier in 0..lab.suppliers.size { meets_minimum(lab, purchases, supplier) }
+}
+
+pub spec fn is_valid(lab: Lab, shortlists: [Shortlist], purchases: [Purchase]) -> Bool {
+  may_place(lab, shortlists, purchases) and meets_needs(lab, shortlists, purchases)
 }
 
 pub fn accepts(lab: Lab, shortlists: [Shortlist], purchases: [Purchase]) -> Bool {
   claim result == is_valid(lab, shortlists, purchases)
 
-  if shortlists.size != lab.needs.size { return false }
-  for purchase in purchases {
-    if not allows(lab, shortlists, purchase) { return false }
-  }
-
+  if shortlists.size != lab.needs.size or not can_place(lab, shortlists, purchases) { return false }
   for need in 0..lab.needs.size {
     if shortlists[need].rejection is not none { continue }
     if amount_bought(lab, purchases, need) < lab.needs[need].wanted.amount { return false }
+  }
+
+  true
+}
+
+pub fn can_place(lab: Lab, shortlists: [Shortlist], purchases: [Purchase]) -> Bool {
+  claim result == may_place(lab, shortlists, purchases)
+
+  for purchase in purchases {
+    if not allows(lab, shortlists, purchase) { return false }
   }
 
   for supplier in 0..lab.suppliers.size {
@@ -81,12 +91,18 @@ fn allows(lab: Lab, shortlists: [Shortlist], purchase: Purchase) -> Bool {
   need = lab.needs.get(purchase.need) else return false
   product = lab.products.get(purchase.product) else return false
   shortlist = shortlists.get(purchase.need) else return false
+  will_do(need, product) and shortlist.products.has(purchase.product)
+}
+
+pub fn will_do(need: Need, product: Product) -> Bool {
+  claim result == may_buy(need, product)
+
   if product.item.key != need.item.key { return false }
   if not need.specs.all(wanted => product.specs.has(wanted)) { return false }
   if product.pack.dimension != need.wanted.dimension { return false }
   if need.deadline is some(deadline) and product.arrives > deadline { return false }
   if need.preference is :no_substitute(name) and product.name.key != name.key { return false }
-  shortlist.products.has(purchase.product)
+  true
 }
 
 fn amount_bought(lab: Lab, purchases: [Purchase], need: Size) -> i128 {
