@@ -1,4 +1,4 @@
-import ./fixtures { buy, lab_of }
+import ./fixtures { buy, draw, lab_of }
 import ./old_module
 
 fn sample() -> Lab {
@@ -59,4 +59,21 @@ test "a revision has to be valid, and cost no more" {
   expect plan.revise([buy(0, 1, 1)])?.purchases == [buy(0, 1, 1)]
   expect plan.revise([buy(0, each(2, 3), 1)]) is none
   expect plan.revise([]) is none
+}
+
+test "a shared order has to be valid, and cost no more than its rivals or a valid old order" {
+  catalog = ["A,0,x,,,2,40,3,", "A,1,x,,,2,80,3,", "A,2,x,,,2,80.01,3,"]
+  lab = lab_of(["x,1,,,,", "x,1,,,,"], catalog, ["A,5,,,"])
+  shortlists = old_module.shortlists(lab)
+  old_order = old_module.order(lab, shortlists)
+  for (bought, drawn, rival, is_accepted) in [
+    (1, 1, 1, true),
+    (1, 0, 1, false),
+    (1, 1, 0, false),
+    (2, 2, 2, false),
+  ] {
+    shares: List<Share> = [draw(0, drawn, 1), draw(1, drawn, 1)]
+    plan = Plan.share(lab, shortlists, [buy(0, bought, 1)], shares, old_order, [[buy(0, rival, 1)]])
+    expect (plan is not none) == is_accepted
+  }
 }

@@ -146,3 +146,55 @@ fn undrawn(lab: Lab, purchases: [Purchase], shares: [Share], counts_extras: Bool
 
   List.filled_by(lab.products.size, at => counts[at] * lab.products[at].pack.amount - drawn[at])
 }
+
+// How many packs of a product it takes to give each row that asks for them its own.
+pub spec fn own_packs(lab: Lab, shares: [Share], product: Int) -> Int {
+  shares.sum(share => {
+    if share.product == product
+        and is_own(lab, share)
+        and lab.products.get(product) is some(entry) {
+      share.amount.ceil_div(entry.pack.amount)
+    } else {
+      0
+    }
+  })
+}
+
+// How much of a product goes to the other rows.
+pub spec fn poured(lab: Lab, shares: [Share], product: Int) -> Int {
+  shares.sum(share => if share.product == product and not is_own(lab, share) {
+    share.amount
+  } else {
+    0
+  })
+}
+
+spec fn is_own(lab: Lab, share: Share) -> Bool {
+  lab.needs.get(share.need) is some(need) and need.wants_own_pack
+}
+
+pub proof fn own_packs_can_be_set_aside(
+  lab: Lab,
+  shortlists: [Shortlist],
+  purchases: [Purchase],
+  shares: [Share],
+  at: Int,
+) {
+  require is_valid(lab, shortlists, purchases, shares), 0 <= at < lab.products.size
+
+  spec size = lab.products[at].pack.amount
+  claim handed_out(shares, at) <= packs_ordered(purchases, at) * size
+  claim poured(lab, shares, at)
+    <= (packs_ordered(purchases, at) - own_packs(lab, shares, at)) * size
+
+  prove packs_opened(purchases, at) <= packs_ordered(purchases, at)
+  own_packs_are_whole(lab, shares, at)
+}
+
+proof fn own_packs_are_whole(lab: Lab, shares: [Share], at: Int) {
+  require 0 <= at < lab.products.size, every share in shares { is_allowed(lab, share) }
+  claim handed_out(shares, at)
+    == own_packs(lab, shares, at) * lab.products[at].pack.amount + poured(lab, shares, at)
+
+  if shares.size > 0 { own_packs_are_whole(lab, shares[..shares.size - 1], at) }
+}
