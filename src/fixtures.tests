@@ -36,3 +36,7 @@ pub fn buy(need: Size, product: Size, packs: Amount) -> Purchase {
 }
 
 pub fn draw(need: Size, product: Size, amount: Amount) -> Share { Share { need, product, amount } }
+
+pub fn extra(need: Size, product: Size, packs: Amount) -> Purchase {
+  Purchase { need, product, packs, is_extra: true }
+}

@@ -50,6 +50,11 @@ pub data Need {
   wants_own_pack: Bool = false,
 }
 
+// Returns the product that the need would rather have, if this one is a substitute for it.
+pub fn Need.replaced_by(self, product: Product) -> Name? {
+  if @preference is :preferred(name) and name.key != product.name.key { name } else { none }
+}
+
 pub data Lab {
   ordered_on: Date,
   suppliers: List<Supplier>,

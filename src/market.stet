@@ -62,6 +62,11 @@ fn demand_of(lab: Lab, shortlists: [Shortlist], pool: Pool) -> Demand {
   }
 }
 
+// Returns the row that packs of a product are put down to: the first that accepts it.
+fn Demand.need_for(self, product: Size) -> Size {
+  if @wanted is :pooled(pool, _) { pool.first_rows[pool.entry(product)] } else { @need }
+}
+
 // One hard demand mustn't use up the whole search. Stopping early only lowers the floor.
 const steps_for_a_cover = 2000
 const steps_for_a_pooled_cover = 50_000
@@ -162,7 +167,7 @@ pub fn Market.complete(self, chosen: [Cover], limit: Int, edit budget: Budget) -
       stock = @stock_in(packs)
       if stock.is_chilled { has_chilled[stock.supplier] = true }
       purchases.push(Purchase {
-        need: @demands[at].need,
+        need: @demands[at].need_for(packs.product),
         product: packs.product,
         packs: packs.count,
       })

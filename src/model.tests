@@ -143,15 +143,15 @@ fn check_against_model(lab: Lab) {
 }
 
 // Returns a number from 1 to `most`, of any order of magnitude.
-fn wild(edit rng: Rng, most: Int) -> Int {
+pub fn wild(edit rng: Rng, most: Int) -> Int {
   if rng.below(8) == 0 { most } else { 1 + rng.below(max(most >> rng.below(60), 1)) }
 }
 
-const ten_billion = 1_000_000_000_000
+pub const ten_billion = 1_000_000_000_000
 
 // The least that the goods cost with one product for each need. Mixing products costs no more than
 // this in whole packs, and no less than this in split ones.
-fn goods_without_mixing(lab: Lab, splits_packs: Bool) -> i128 {
+pub fn goods_without_mixing(lab: Lab, splits_packs: Bool) -> i128 {
   var goods: i128 = 0
   for need in lab.needs {
     costs = lab.products.filter(product => will_do(need, product)).map(product => {

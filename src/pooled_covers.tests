@@ -1,7 +1,7 @@
 import random { Rng }
 import ./flow { Fit }
 
-const three = Pool { rows: [], products: [0, 1, 2] }
+const three = Pool { rows: [0], products: [0, 1, 2], first_rows: [0, 0, 0] }
 
 fn counts(cover: Cover) -> List<Int> {
   var result = List.filled(3, 0)

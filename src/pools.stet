@@ -5,7 +5,11 @@ import ./lab { Amount, Lab, Shortlist }
 
 // Rows that are linked by products that they accept, in list order, and those products, in catalog
 // order. No other pool accepts any of them. A product's entry is its position in `products`.
-pub data Pool { rows: List<Size>, products: List<Size> }
+pub data Pool {
+  rows: List<Size>,
+  products: List<Size>,
+  first_rows: List<Size>,  // by entry: the first row that accepts it
+}
 
 // Rows that every product fits in the same way, and what they want between them.
 pub data Group { rows: List<Size>, want: Want }
@@ -22,9 +26,17 @@ pub fn find(lab: Lab, shortlists: [Shortlist]) -> List<Pool> {
 
   labels = linked.labels(lab.products.size)
   rows.group_by(row => labels[shortlists[row].products[0]]).map((_, members) => {
-    var products = Set<Size>()
-    for row in members { products.extend(shortlists[row].products) }
-    Pool { rows: members, products: products.keys().sorted() }
+    var first_rows = Map<Size, Size>()
+    for row in reverse members {
+      for product in shortlists[row].products { first_rows[product] = row }
+    }
+
+    entries = first_rows.entry_list().sorted_by(entry => entry.key)
+    Pool {
+      rows: members,
+      products: entries.map(entry => entry.key),
+      first_rows: entries.map(entry => entry.value),
+    }
   })
 }
 

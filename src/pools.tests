@@ -16,13 +16,15 @@ fn pools_of(list: [Str]) -> List<Pool> {
 test "rows are pooled if products link them, even by way of another row" {
   list = ["serum,1 L,,Plain,yes,,,", "serum,1 L,,Gold,yes,,,", "serum,1 g,,,,,,", "serum,1 L,,,,,,"]
   expect pools_of(list[..3]).map(pool => pool.rows) == [[0], [1], [2]]
-  expect pools_of(list)
-    == [Pool { rows: [0, 1, 3], products: [0, 1] }, Pool { rows: [2], products: [2] }]
+  expect pools_of(list) == [
+    Pool { rows: [0, 1, 3], products: [0, 1], first_rows: [1, 0] },
+    Pool { rows: [2], products: [2], first_rows: [2] },
+  ]
 }
 
 test "an unavailable row and one that wants its own pack are in no pool" {
   expect pools_of(["tips,1,,,,sterile,,", "tips,1,,,,,,yes", "tips,1,,,,,,no"])
-    == [Pool { rows: [2], products: [3] }]
+    == [Pool { rows: [2], products: [3], first_rows: [2] }]
 }
 
 fn groups_of(list: [Str]) -> List<Group> {

@@ -44,7 +44,7 @@ type Search {
   gave_up: Bool = false,  // Some branch was dropped unfinished.
 }
 
-// The packs for a pool that's `sharing` are all put down to its first row, and aren't yet divided.
+// The packs for a pool that's `sharing` aren't yet divided. Each is put down to one of its rows.
 pub fn propose(
   lab: Lab,
   shortlists: [Shortlist],

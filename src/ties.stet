@@ -1,7 +1,11 @@
 // Gives a row the product that it names, wherever a substitute saves nothing. This works on a
 // finished order, so it also covers a search that's cut short, and an old order that beats one.
 // Nothing here is proved. Plan checks the answer.
-import ./lab { Cents, Lab, Purchase, Shortlist, Supplier }
+part share_out
+
+import ./flow { Fit, Flow, Supply }
+import ./lab { Cents, Lab, Purchase, Share, Shortlist, Supplier }
+import ./pools { Group, Pool }
 
 // What's bought from one supplier. Running totals let a swap be priced without going through the
 // whole order.
@@ -11,7 +15,7 @@ type Basket {
   extras: List<Purchase> = [],
 }
 
-// A row's new packs, and the baskets that they change, by supplier.
+// A row's or a pool's new packs, and the baskets that they change, by supplier.
 type Swap { packs: List<Purchase>, baskets: Map<Size, Basket>, saving: i128 }
 
 // An order that's being revised. `rows` has the packs that aren't extra, by need.
@@ -22,6 +26,22 @@ pub fn favor_named_products(
   shortlists: [Shortlist],
   purchases: [Purchase],
 ) -> List<Purchase> {
+  var draft = Draft(lab, purchases)
+
+  // One swap can make another free. Each leaves one row fewer with a substitute, so this ends.
+  var has_changed = true
+  while has_changed {
+    has_changed = false
+    for row, shortlist in shortlists {
+      draft.apply([row], draft.best_swap(row, shortlist) else continue)
+      has_changed = true
+    }
+  }
+
+  draft.purchases()
+}
+
+fn Draft.new(lab: Lab, purchases: [Purchase]) -> Draft {
   var draft = Draft {
     lab,
     rows: List.filled(lab.needs.size, List<Purchase>()),
@@ -33,19 +53,24 @@ pub fn favor_named_products(
     draft.baskets[lab.products[purchase.product].supplier].add(lab, purchase)
   }
 
-  // One swap can make another free. Each leaves one row fewer with a substitute, so this ends.
-  var has_changed = true
-  while has_changed {
-    has_changed = false
-    for row, shortlist in shortlists {
-      swap = draft.best_swap(row, shortlist) else continue
-      draft.rows[row] = swap.packs
-      for supplier, basket in swap.baskets { draft.baskets[supplier] = basket }
-      has_changed = true
-    }
-  }
+  draft
+}
 
-  draft.rows.flat_map(packs => packs) + draft.baskets.flat_map(basket => basket.extras)
+fn Draft.purchases(self) -> List<Purchase> {
+  @rows.flat_map(packs => packs) + @baskets.flat_map(basket => basket.extras)
+}
+
+fn Draft.extras_of(self, products: [Size]) -> List<Purchase> {
+  products.flat_map(product => {
+    @baskets[@lab.products[product].supplier].extras.filter(each => each.product == product)
+  })
+}
+
+// Gives these rows the swap's packs, in place of all that they had.
+fn Draft.apply(edit self, rows: [Size], swap: Swap) {
+  for row in rows { @rows[row].clear() }
+  for purchase in swap.packs { @rows[purchase.need].push(purchase) }
+  for supplier, basket in swap.baskets { @baskets[supplier] = basket }
 }
 
 // Returns none if the row has no substitute, or can't do without it for the same total.
@@ -68,9 +93,7 @@ fn Draft.best_swap(self, row: Size, shortlist: Shortlist) -> Swap? {
 // Meets the row with packs of the named products that the order already has, as its own or as
 // extras. Those that it can do without become extras, and so do its substitutes.
 fn Draft.count_extras(self, row: Size, named: [Size]) -> Swap? {
-  extras = named.flat_map(product => {
-    @baskets[@lab.products[product].supplier].extras.filter(each => each.product == product)
-  })
+  extras = @extras_of(named)
 
   // The largest extras are the first to be spared, since another row may want them.
   at_hand = extras.sorted_by(each => -pack_size(@lab, each))

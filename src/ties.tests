@@ -1,58 +1,17 @@
 // Checks the rules about ties on drawn labs, by making each swap by hand and billing the result.
-import random { Rng }
-import ./bill
-import ./fixtures { buy, lab_of }
-import ./model { named, will_do }
+import random
+import ./fixtures { buy, extra, lab_of }
 import ./old_module
 import ./plan { Plan }
 import ./search
-import ./validity
-
-// Most rows name a product, and there are few prices, so that ties are common.
-fn tied_lab(edit rng: Rng) -> Lab {
-  var lab = model.random_lab(edit rng)
-  for edit need in lab.needs {
-    if rng.below(4) > 0 { need.preference = :preferred(named(rng.below(2))) }
-  }
-
-  for edit product in lab.products { product.price = 2 + 2 * rng.below(3) }
-  lab
-}
-
-fn is_named_by(lab: Lab, row: Size, product: Size) -> Bool {
-  lab.needs[row].preference == :preferred(lab.products[product].name)
-    and will_do(lab.needs[row], lab.products[product])
-}
-
-fn is_for(purchase: Purchase, row: Size) -> Bool { purchase.need == row and not purchase.is_extra }
-
-fn total(plan: Plan) -> Int { bill.from_all(plan.lab, plan.purchases).total() }
-
-fn amount(lab: Lab, purchases: [Purchase]) -> Int {
-  purchases.sum(each => each.packs * lab.products[each.product].pack.amount)
-}
+import ./tie_rules { amount, expect_row_wins_ties, is_for, random_order, tied_lab }
 
 // Each row is met without the extras, and has no substitute that it could do without.
 fn expect_no_needless_substitute(plan: Plan) {
-  lab = plan.lab
-  for row, need in lab.needs {
+  for row, need in plan.lab.needs {
     own = plan.purchases.filter(each => is_for(each, row))
-    expect amount(lab, own) >= need.wanted.amount or plan.shortlists[row].rejection is not none
-    if need.preference is not :preferred(_) { continue }
-    if own.all(each => is_named_by(lab, row, each.product)) { continue }
-
-    at_hand = (own + plan.purchases.filter(each => each.is_extra)).filter(
-      each => is_named_by(lab, row, each.product)
-    )
-    expect amount(lab, at_hand) < need.wanted.amount
-
-    for at, product in lab.products {
-      if not is_named_by(lab, row, at) { continue }
-      swapped = plan.purchases.filter(each => not is_for(each, row))
-        + [buy(row, at, need.wanted.amount.ceil_div(product.pack.amount))]
-      expect not validity.accepts(lab, plan.shortlists, swapped)
-        or bill.from_all(lab, swapped).total() > total(plan)
-    }
+    expect amount(plan.lab, own) >= need.wanted.amount or plan.shortlists[row].rejection is not none
+    expect_row_wins_ties(plan.lab, plan.purchases, row)
   }
 }
 
@@ -75,29 +34,6 @@ test "with any budget, a row only gets a substitute that saves something" (seed:
   }
 }
 
-// Buys any acceptable packs until each row is met, and then any extras until each minimum is.
-fn random_order(edit rng: Rng, lab: Lab) -> List<Purchase> {
-  var order = List<Purchase>(), extras = List<Purchase>()
-  for row, shortlist in old_module.shortlists(lab) {
-    var own = List<Purchase>()
-    while amount(lab, own) < lab.needs[row].wanted.amount {
-      own.push(buy(row, rng.choice(shortlist.products) else break, 1))
-    }
-
-    order.append(own)
-    extras.append(shortlist.products.map(product => extra(row, product, 1 + rng.below(2))))
-  }
-
-  for supplier in 0..lab.suppliers.size {
-    sold = extras.filter(each => lab.products[each.product].supplier == supplier)
-    while validity.misses_minimum(lab, order, supplier) {
-      order.push(rng.choice(sold) else panic("something was bought here"))
-    }
-  }
-
-  order
-}
-
 test "whatever valid order is proposed, a row only gets a substitute that saves something" (
   seed: u32,
 ) {
@@ -108,10 +44,6 @@ test "whatever valid order is proposed, a row only gets a substitute that saves 
     for edit terms in lab.suppliers { terms.minimum = rng.below(40) }
     expect_no_needless_substitute(plan_for(lab, random_order(edit rng, lab)))
   }
-}
-
-fn extra(need: Size, product: Size, packs: Int) -> Purchase {
-  Purchase { need, product, packs, is_extra: true }
 }
 
 fn favored(lab: Lab, purchases: [Purchase]) -> List<Purchase> {

@@ -1,0 +1,81 @@
+// Draws labs that are full of ties, and tries a row's swaps by hand, with or without sharing.
+import random { Rng }
+import ./bill
+import ./fixtures { buy, extra }
+import ./lab { Lab, Purchase }
+import ./model { named, will_do }
+import ./old_module
+import ./validity
+
+// Most rows name a product, and there are few prices, so that ties are common.
+pub fn tied_lab(edit rng: Rng) -> Lab {
+  var lab = model.random_lab(edit rng)
+  for edit need in lab.needs {
+    if rng.below(4) > 0 { need.preference = :preferred(named(rng.below(2))) }
+  }
+
+  for edit product in lab.products { product.price = 2 + 2 * rng.below(3) }
+  lab
+}
+
+fn is_named_by(lab: Lab, row: Size, product: Size) -> Bool {
+  lab.needs[row].preference == :preferred(lab.products[product].name)
+    and will_do(lab.needs[row], lab.products[product])
+}
+
+pub fn is_for(purchase: Purchase, row: Size) -> Bool {
+  purchase.need == row and not purchase.is_extra
+}
+
+pub fn amount(lab: Lab, purchases: [Purchase]) -> Int {
+  purchases.sum(each => each.packs * lab.products[each.product].pack.amount)
+}
+
+// Whether a changed order misses a minimum, or costs more than it did.
+pub fn is_worse(lab: Lab, changed: [Purchase], purchases: [Purchase]) -> Bool {
+  changed.any(each => validity.misses_minimum(lab, changed, lab.products[each.product].supplier))
+    or bill.from_all(lab, changed).total() > bill.from_all(lab, purchases).total()
+}
+
+// A row that has its packs to itself has no substitute that it could do without.
+pub fn expect_row_wins_ties(lab: Lab, purchases: [Purchase], row: Size) {
+  need = lab.needs[row]
+  own = purchases.filter(each => is_for(each, row))
+  if need.preference is not :preferred(_) { return }
+  if own.all(each => is_named_by(lab, row, each.product)) { return }
+
+  at_hand = (own + purchases.filter(each => each.is_extra)).filter(
+    each => is_named_by(lab, row, each.product)
+  )
+  expect amount(lab, at_hand) < need.wanted.amount
+
+  for at, product in lab.products {
+    if not is_named_by(lab, row, at) { continue }
+    swapped = purchases.filter(each => not is_for(each, row))
+      + [buy(row, at, need.wanted.amount.ceil_div(product.pack.amount))]
+    expect is_worse(lab, swapped, purchases)
+  }
+}
+
+// Buys any acceptable packs until each row is met, and then any extras until each minimum is.
+pub fn random_order(edit rng: Rng, lab: Lab) -> List<Purchase> {
+  var order = List<Purchase>(), extras = List<Purchase>()
+  for row, shortlist in old_module.shortlists(lab) {
+    var own = List<Purchase>()
+    while amount(lab, own) < lab.needs[row].wanted.amount {
+      own.push(buy(row, rng.choice(shortlist.products) else break, 1))
+    }
+
+    order.append(own)
+    extras.append(shortlist.products.map(product => extra(row, product, 1 + rng.below(2))))
+  }
+
+  for supplier in 0..lab.suppliers.size {
+    sold = extras.filter(each => lab.products[each.product].supplier == supplier)
+    while validity.misses_minimum(lab, order, supplier) {
+      order.push(rng.choice(sold) else panic("something was bought here"))
+    }
+  }
+
+  order
+}
