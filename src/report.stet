@@ -1,9 +1,12 @@
-// Writes a plan as text: one order for each supplier, what's unavailable, and the comparison.
+// Writes a plan as text: one order for each supplier, how any shared packs are divided, what's
+// unavailable, and the comparison.
 import printf
 import unicode { Align }
 import ./bill { Bill }
-import ./lab { Lab, Name, Need, Purchase, Rejection, Supplier }
+import ./lab { Lab, Name, Need, Product, Purchase, Rejection, Share, Supplier }
 import ./plan { Plan }
+import ./sharing
+import ./units
 import ./validity
 
 type Money = Decimal(2)
@@ -14,6 +17,12 @@ const cut_short =
 pub fn text(plan: Plan, is_cheapest: Bool) -> Text {
   var sections = List<Text>()
   for supplier in suppliers_used(plan.lab, plan.purchases) { sections.push(order(plan, supplier)) }
+  if plan.shares is some(shares) {
+    if not shares.is_empty() { sections.push(sharing_out(plan.lab, shares)) }
+    left = sharing.left_over(plan.lab, plan.purchases, shares)
+    if left.any(amount => amount > 0) { sections.push(left_over(plan.lab, left)) }
+  }
+
   if plan.shortlists.any(each => each.rejection is not none) { sections.push(unavailable(plan)) }
   sections.push(comparison(plan))
   if not is_cheapest { sections.push(cut_short) }
@@ -43,7 +52,15 @@ fn order(plan: Plan, supplier: Size) -> Text {
   var rows: List<List<Text>> = [
     ["Packs", "SKU", "Item", "Pack", "Each", "Amount", "Arrives", "Notes"],
   ]
-  for position, purchases in by_product { rows.push(product_row(lab, position, purchases, goal)) }
+  for position, purchases in by_product {
+    users = match plan.shares {
+      none => purchases.filter(each => not each.is_extra).map(each => each.need)
+      some(shares) => shares.filter(each => each.product == position).map(each => each.need)
+    }
+
+    rows.push(product_row(lab, position, purchases, users, goal))
+  }
+
   rows.push(total_row("Shipping", charges.shipping))
   if charges.chilled > 0 { rows.push(total_row("Chilled shipping", charges.chilled)) }
   rows.push(total_row("Total", charges.total()))
@@ -60,15 +77,21 @@ fn goal_of_extras(terms: Supplier, needed: Bill, charges: Bill) -> Text {
   if earns_free_shipping { "the minimum order and free shipping" } else { "the minimum order" }
 }
 
-fn product_row(lab: Lab, position: Size, purchases: [Purchase], goal: Str) -> List<Text> {
+// `users` are the needs that get some of the product.
+fn product_row(
+  lab: Lab,
+  position: Size,
+  purchases: [Purchase],
+  users: [Size],
+  goal: Str,
+) -> List<Text> {
   product = lab.products[position]
   packs = purchases.sum(purchase => purchase.packs)
   extra = purchases.sum(purchase => if purchase.is_extra { purchase.packs } else { 0 })
   var notes = List<Text>()
   if product.is_chilled { notes.push("chilled") }
-  for purchase in purchases {
-    if purchase.is_extra { continue }
-    if lab.needs[purchase.need].preference is :preferred(name) and name.key != product.name.key {
+  for need in users {
+    if lab.needs[need].replaced_by(product) is some(name) {
       notes.push_unique("in place of {name.text}")
     }
   }
@@ -87,6 +110,43 @@ fn product_row(lab: Lab, position: Size, purchases: [Purchase], goal: Str) -> Li
 }
 
 fn total_row(label: Str, cents: Int) -> List<Text> { ["", "", label, "", "", money(cents)] }
+
+fn sharing_out(lab: Lab, shares: [Share]) -> Text {
+  var rows: List<List<Text>> = [["Line", "Who", "Item", "Amount", "Supplier", "SKU", "Notes"]]
+  for share in shares {
+    need = lab.needs[share.need]
+    product = lab.products[share.product]
+    var notes = List<Text>()
+    if need.wants_own_pack { notes.push("own pack") }
+    if need.replaced_by(product) is some(name) { notes.push("in place of {name.text}") }
+
+    var row: List<Text> = ["{need.line}", need.who]
+    row.append(portion(lab, product, share.amount))
+    row.push(notes.join("; "))
+    rows.push(row)
+  }
+
+  "Sharing out\n" + indented_table(rows, [:right, :left, :left, :right])
+}
+
+// `amounts` is by product.
+fn left_over(lab: Lab, amounts: [i128]) -> Text {
+  var rows: List<List<Text>> = [["Item", "Amount", "Supplier", "SKU"]]
+  for at, product in lab.products {
+    if amounts[at] > 0 { rows.push(portion(lab, product, amounts[at])) }
+  }
+
+  "Left over\n" + indented_table(rows, [:left, :right])
+}
+
+fn portion(lab: Lab, product: Product, amount: i128) -> List<Text> {
+  [
+    described(product.item, product.name.text),
+    units.text(amount, product.pack.dimension),
+    lab.suppliers[product.supplier].name.text,
+    product.sku,
+  ]
+}
 
 fn unavailable(plan: Plan) -> Text {
   var rows = List<List<Text>>()

@@ -1,4 +1,4 @@
-import ./fixtures { buy, lab_of }
+import ./fixtures { buy, draw, extra, lab_of, sharing_lab_of }
 import ./old_module
 
 fn report_of(lab: Lab, purchases: List<Purchase>) -> Text {
@@ -92,4 +92,42 @@ test "each unavailable need is listed with its reason" {
 test "a catalog's control characters don't reach the terminal" {
   lab = lab_of(["tips,1,,,,"], ["A\u{1b}[2J,T\u{1b}[2J,tips,,,1,4,0,"], ["A\u{1b}[2J,0,,10,"])
   expect not report_of(lab, [buy(0, 0, 3)]).contains("\u{1b}")
+}
+
+test "shares and what's left over come after the orders, and before what's unavailable" {
+  lab = sharing_lab_of(
+    [
+      "serum,0.1 L,,,,,Al,",
+      "agar,1 g,,,,,Bo,",
+      "serum,1 mL,,Gold,,,C\u{1b},yes",
+      "Serum,0.4 L,,Pure,,,,",
+    ],
+    ["A,S-0,serum,Basic,,1 L,30,3,", "A,S-1,serum,Plain,,500 mL,10,3,"],
+    ["A,0,,50,"],
+  )
+
+  shortlists = old_module.shortlists(lab)
+  purchases: List<Purchase> = [buy(0, 1, 1), buy(2, 1, 1), extra(0, 0, 1)]
+  shares: List<Share> = [draw(0, 1, 100_000_000), draw(2, 1, 500_000_000), draw(3, 1, 400_000_000)]
+  plan = Plan.share(lab, shortlists, purchases, shares, old_module.order(lab, shortlists), [])
+  expect text(plan else panic("the test's order is valid"), true).starts_with("""
+    Order from A
+      Packs  SKU  Item           Pack     Each  Amount  Arrives     Notes
+          1  S-0  serum (Basic)  1 L     30.00   30.00  2027-01-10  1 extra to reach the minimum order
+          2  S-1  serum (Plain)  500 mL  10.00   20.00  2027-01-10  in place of Gold; in place of Pure
+                  Shipping                        0.00
+                  Total                          50.00
+
+    Sharing out
+      Line  Who  Item           Amount  Supplier  SKU  Notes
+         2  Al   serum (Plain)  100 mL  A         S-1
+         4  C\u{fffd}   serum (Plain)  500 mL  A         S-1  own pack; in place of Gold
+         5       serum (Plain)  400 mL  A         S-1  in place of Pure
+
+    Left over
+      Item           Amount  Supplier  SKU
+      serum (Basic)     1 L  A         S-0
+
+    Unavailable
+    """)
 }
