@@ -1,4 +1,4 @@
-// lab-order LIST CATALOG SUPPLIERS [--date DATE] [--effort N]
+// lab-order LIST CATALOG SUPPLIERS [--date DATE] [--effort N] [--share]
 //
 // Splits a lab's shopping list among suppliers, and compares the bill with the old rule's.
 import cli
@@ -7,12 +7,17 @@ import system
 import time { Date }
 import zone
 import ./bill
+import ./filter
+import ./lab { Lab, Purchase, Shortlist }
 import ./old_module
+import ./old_rule
 import ./plan { Plan }
+import ./pools
 import ./report
 import ./search
 import ./sheets
 import ./ties
+import ./validity
 
 // Splits a lab's shopping list among suppliers, for the lowest total with shipping.
 data Options {
@@ -21,6 +26,7 @@ data Options {
   suppliers: cli.File,
   date: Date?,        // the day of the order, such as 2027-01-07 (default: today)
   effort: u32 = 500,  // the most steps to search for, in millions
+  share: Bool,        // let rows share packs, and say who gets what
 }
 
 Options is cli.Cli {
@@ -28,7 +34,8 @@ Options is cli.Cli {
   catalog as "CATALOG",
   suppliers as "SUPPLIERS",
   date as "--date DATE",
-  effort as "--effort N"
+  effort as "--effort N",
+  share as "--share"
 }
 
 const some_unavailable: u8 = 1
@@ -55,6 +62,62 @@ fn today() -> Date {
   local.to_local(Clock.now()).date
 }
 
+type Outcome { plan: Plan, is_cheapest: Bool }
+
+// Gives each row packs of its own. Returns none if the list is too costly.
+fn order_apart(
+  lab: Lab,
+  shortlists: List<Shortlist>,
+  old_order: List<Purchase>,
+  steps: Int,
+) -> Outcome? {
+  proved require filter.is_right(lab, shortlists), old_rule.is_old_order(lab, old_order)
+
+  proposal = search.propose(lab, shortlists, steps) catch _ { return none }
+  chosen = Plan.choose(lab, shortlists, proposal.purchases, old_order)
+    else fail failed_check("the new order")
+  plan = chosen.revise(ties.favor_named_products(lab, shortlists, chosen.purchases))
+    else fail failed_check("the new order")
+  Outcome { plan, is_cheapest: proposal.is_cheapest }
+}
+
+// Lets rows share packs. Returns none if the list is too costly even so.
+fn order_sharing(
+  lab: Lab,
+  shortlists: List<Shortlist>,
+  old_order: List<Purchase>,
+  steps: Int,
+) -> Outcome? {
+  proved require filter.is_right(lab, shortlists), old_rule.is_old_order(lab, old_order)
+
+  // The cheapest order that shares nothing isn't enough to call this one the cheapest.
+  claim if succeeds and result is some(outcome) {
+    any pools.find(_, _) returned found_pools {
+      any search.propose(sharing: searched) returned found {
+        searched == found_pools and outcome.is_cheapest == found.is_cheapest
+      }
+    }
+  }
+
+  sharing = pools.find(lab, shortlists)
+  proposal = search.propose(lab, shortlists, steps, sharing: sharing) catch _ { return none }
+
+  // A search that's cut short may do worse than one that shares nothing, or than the old rule.
+  var rivals: List<List<Purchase>> = [proposal.purchases]
+  if order_apart(lab, shortlists, old_order, steps) is some(apart) {
+    rivals.push(apart.plan.purchases)
+  } else if validity.accepts(lab, shortlists, old_order) {
+    rivals.push(old_order)
+  }
+
+  orders = rivals.map(purchases => ties.share_out(lab, shortlists, sharing, purchases))
+  best = orders.min_by(order => bill.from_all(lab, order.purchases).total())
+    else panic("there's the proposal")
+  plan = Plan.share(lab, shortlists, best.purchases, best.shares, old_order, rivals)
+    else fail failed_check("the new order")
+  Outcome { plan, is_cheapest: proposal.is_cheapest }
+}
+
 fn run(options: Options) -> u8 {
   // The order is for the lab that was read, and is only called the cheapest if the search says so.
   claim before report.text(shown, is_cheapest) {
@@ -69,16 +132,30 @@ fn run(options: Options) -> u8 {
 
   // Breaking ties never raises the total.
   claim before report.text(shown, _) {
-    any Plan.choose(_, _, _, _) returned some(first) {
-      bill.exact_total(shown.lab, shown.purchases) <= bill.exact_total(first.lab, first.purchases)
-    }
+    options.share
+      or any Plan.choose(_, _, _, _) returned some(first) {
+        bill.exact_total(shown.lab, shown.purchases) <= bill.exact_total(first.lab, first.purchases)
+      }
+  }
+
+  // Rows only share if I ask. I then pay no more than I would without sharing, at the same effort.
+  claim before report.text(shown, _) {
+    (shown.shares is not none) == options.share
+      and any order_apart(given, _, _, allowed) returned apart {
+        given == shown.lab
+          and allowed == options.effort * 1_000_000
+          and if apart is some(rival) {
+            bill.exact_total(given, shown.purchases)
+              <= bill.exact_total(given, rival.plan.purchases)
+          }
+      }
   }
 
   list = read_sheet(options.list)
   catalog = read_sheet(options.catalog)
   suppliers = read_sheet(options.suppliers)
   ordered_on = options.date else today()
-  lab = sheets.read_lab(list, catalog, suppliers, ordered_on) catch e {
+  lab = sheets.read_lab(list, catalog, suppliers, ordered_on, options.share) catch e {
     file = match e.sheet {
       :list => options.list
       :catalog => options.catalog
@@ -90,16 +167,16 @@ fn run(options: Options) -> u8 {
 
   shortlists = old_module.shortlists(lab) catch _ { fail failed_check("the old filter") }
   old_order = old_module.order(lab, shortlists) catch _ { fail failed_check("the old order") }
-  proposal = search.propose(lab, shortlists, Int(options.effort) * 1_000_000) catch _ {
-    fail refusal("the list costs ten billion or more, so check its amounts and units")
+  steps = Int(options.effort) * 1_000_000
+  answer = if options.share {
+    order_sharing(lab, shortlists, old_order, steps)
+  } else {
+    order_apart(lab, shortlists, old_order, steps)
   }
 
-  chosen = Plan.choose(lab, shortlists, proposal.purchases, old_order)
-    else fail failed_check("the new order")
-  plan = chosen.revise(ties.favor_named_products(lab, shortlists, chosen.purchases))
-    else fail failed_check("the new order")
-
-  io.with_stdout(add => add(report.text(plan, proposal.is_cheapest))) catch e {
+  outcome =
+    answer else fail refusal("the list costs ten billion or more, so check its amounts and units")
+  io.with_stdout(add => add(report.text(outcome.plan, outcome.is_cheapest))) catch e {
     fail Failure { exit_code: no_order, message: "the output is incomplete: {e}" }
   }
 
