@@ -596,6 +596,55 @@ test "a shared order's named product goes to the row that names it" with scenari
   })
 }
 
+test "a named product wins a tie for the rows that share it" with scenarios {
+  with_list("", () => {
+    write_file(
+      "list",
+      """
+        item,amount,needed_by,product,no_substitute,specs
+        Taq,250 U,,,,
+        Taq,250 U,,ColdTaq,no,
+        """,
+    )
+    write_file(
+      "catalog",
+      catalog_header + """
+        Fenn,F-1,Taq,SwiftTaq,,2000 U,80.00,2,
+        Fenn,F-2,Taq,ColdTaq,,2000 U,80.00,2,
+        """,
+    )
+    write_file("suppliers", suppliers_header + "Fenn,10.00,,,")
+    expect run_command("{arguments} --share") == CommandResult {
+      stdout: """
+        Order from Fenn
+          Packs  SKU  Item           Pack     Each  Amount  Arrives     Notes
+              1  F-2  Taq (ColdTaq)  2000 U  80.00   80.00  2027-01-09
+                      Shipping                       10.00
+                      Total                          90.00
+
+        Sharing out
+          Line  Who  Item           Amount  Supplier  SKU  Notes
+             2       Taq (ColdTaq)   250 U  Fenn      F-2
+             3       Taq (ColdTaq)   250 U  Fenn      F-2
+
+        Left over
+          Item           Amount  Supplier  SKU
+          Taq (ColdTaq)  1.5 kU  Fenn      F-2
+
+        Comparison with the old rule (lowest unit price)
+                               Old    New
+          Suppliers              1      1
+          Goods             160.00  80.00
+          Shipping           10.00  10.00
+          Chilled shipping    0.00   0.00
+          Total             170.00  90.00
+          Saving: 80.00
+
+        """,
+    }
+  })
+}
+
 test "shares are exact, and what's left over includes extra packs" with scenarios {
   with_list("", () => {
     write_file(

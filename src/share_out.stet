@@ -1,4 +1,5 @@
-// Divides the packs of a finished order among the rows that share them.
+// Divides the packs of a finished order among the rows that share them, so that named products
+// still win their ties.
 part of ties
 
 // The shares are in list order, and then in catalog order.
@@ -13,11 +14,32 @@ pub fn share_out(
   purchases: [Purchase],
 ) -> SharedOrder {
   var draft = Draft(lab, purchases), shares = List<Share>()
-  for pool in sharing {
-    groups = pool.groups(lab, shortlists, (row, product) => fit(lab, row, product))
-    divided = divide(lab, pool, groups, draft.packs_of(pool))
-    _ = draft.open_packs_for(pool, divided)
-    shares.extend(divided)
+  groups =
+    sharing.map(pool => pool.groups(lab, shortlists, (row, product) => fit(lab, row, product)))
+  in_company = Set.of(sharing.filter(pool => pool.rows.size > 1).flat_map(pool => pool.rows))
+
+  // One change can make another free. Each leaves less substitute or fewer open packs, so this
+  // ends.
+  var has_changed = true
+  while has_changed {
+    has_changed = false
+    for row, shortlist in shortlists {
+      if in_company.has(row) { continue }
+      draft.apply([row], draft.best_swap(row, shortlist) else continue)
+      has_changed = true
+    }
+
+    shares.clear()
+    for at, pool in sharing {
+      var divided = divide(lab, pool, groups[at], draft.packs_of(pool))
+      while draft.improvement(pool, groups[at], divided) is some(swap) {
+        draft.apply(pool.rows, swap)
+        has_changed = true
+        divided = divide(lab, pool, groups[at], draft.packs_of(pool))
+      }
+
+      shares.append(divided)
+    }
   }
 
   shares.append(draft.own_pack_shares())
@@ -86,9 +108,35 @@ fn divide(lab: Lab, pool: Pool, groups: [Group], packs: [Purchase]) -> List<Shar
   shares
 }
 
-// Makes the pool's packs just those that the shares open, and the others extra. Returns false if
-// they already were.
-fn Draft.open_packs_for(edit self, pool: Pool, shares: [Share]) -> Bool {
+// Returns none if the shares open all of the pool's packs, and their substitutes can't be lessened
+// by drawing on the extras or by replacing one product.
+fn Draft.improvement(self, pool: Pool, groups: [Group], shares: [Share]) -> Swap? {
+  if @open_packs_for(pool, shares) is some(swap) { return swap }
+  substitute = substitute_in(@lab, shares)
+  if substitute == 0 { return none }
+
+  extras = @extras_of(pool.products)
+  if not extras.is_empty() {
+    with_extras = divide(@lab, pool, groups, @packs_of(pool) + extras)
+    if substitute_in(@lab, with_extras) < substitute { return @open_packs_for(pool, with_extras) }
+  }
+
+  for product, _ in shares.group_by(share => share.product) {
+    if @best_replacement(pool, shares, product) is some(swap) { return swap }
+  }
+
+  none
+}
+
+fn substitute_in(lab: Lab, shares: [Share]) -> i128 {
+  amount_in(shares.filter(share => fit(lab, share.need, share.product) is :substitute))
+}
+
+fn amount_in(shares: [Share]) -> i128 { shares.sum(share => i128(share.amount)) }
+
+// Makes the pool's packs just those that the shares open, and the others extra. Returns none if
+// they already are.
+fn Draft.open_packs_for(self, pool: Pool, shares: [Share]) -> Swap? {
   packs = @packs_of(pool)
   at_hand = packs + @extras_of(pool.products)
   drawn = shares.group_by(share => share.product)
@@ -98,9 +146,60 @@ fn Draft.open_packs_for(edit self, pool: Pool, shares: [Share]) -> Bool {
     repacked.extend(opened_and_extra(@lab, ordered, drawn.get(product) else []))
   }
 
-  if repacked.filter(each => not each.is_extra) == packs { return false }
-  @apply(pool.rows, @swap(at_hand, repacked) else panic("the same packs cost the same"))
-  true
+  if repacked.filter(each => not each.is_extra) == packs { return none }
+  @swap(at_hand, repacked) else panic("the same packs cost the same")
+}
+
+// Returns the cheapest way to move all that's drawn from one product to another, which the rows
+// accept and want more of by name, for no higher total.
+fn Draft.best_replacement(self, pool: Pool, shares: [Share], replaced: Size) -> Swap? {
+  moved = shares.filter(share => share.product == replaced)
+  var by_name = Map<Text, i128>()
+  for share in moved {
+    if @lab.needs[share.need].preference is :preferred(name) {
+      by_name.get_or_insert(name.key, 0) += share.amount
+    }
+  }
+
+  named_now = by_name.get(@lab.products[replaced].name.key) else 0
+  var swaps = List<Swap>()
+  for position in pool.products {
+    product = @lab.products[position]
+    if (by_name.get(product.name.key) else 0) <= named_now { continue }
+    if moved.all(share => validity.will_do(@lab.needs[share.need], product)) {
+      swaps.append(
+        @replacements(pool, moved, position, shares.filter(share => share.product == position))
+      )
+    }
+  }
+
+  swaps.max_by(each => each.saving)
+}
+
+// Returns the swaps that let the `moved` shares join those `drawn` from a product. Just enough of
+// it may count what's in its open and extra packs, or only in the open ones, or neither. All three
+// are tried, since a minimum or free shipping can make more packs the better buy.
+fn Draft.replacements(
+  self,
+  pool: Pool,
+  moved: [Share],
+  product: Size,
+  drawn: [Share],
+) -> List<Swap> {
+  packs = @packs_of(pool)
+  kept = packs.filter(each => each.product != moved[0].product and each.product != product)
+  extras = @extras_of([product])
+  spare: i128 = extras.sum(each => each.packs)
+  removed = packs + extras
+  joined = moved + drawn
+  together = packs_to_hold(@lab, product, joined)
+  apart = packs_to_hold(@lab, product, moved) + packs_to_hold(@lab, product, drawn)
+
+  [max(together, spare), together + spare, apart + spare].filter_map(count => {
+    // More packs than an Amount would cost more than any order does.
+    ordered = Purchase { need: moved[0].need, product, packs: try Amount.of(count) }
+    @swap(removed, copy kept + opened_and_extra(@lab, ordered, joined))
+  })
 }
 
 // Splits a product's packs into those that its shares open, which are put down to the first row
@@ -121,5 +220,5 @@ fn opened_and_extra(lab: Lab, ordered: Purchase, shares: [Share]) -> List<Purcha
 
 fn packs_to_hold(lab: Lab, product: Size, shares: [Share]) -> i128 {
   size = lab.products[product].pack.amount
-  (shares.sum(share => i128(share.amount)) + size - 1) / size
+  (amount_in(shares) + size - 1) / size
 }

@@ -1,12 +1,12 @@
 // Checks how an order is shared out, on drawn labs and by example.
 import random { Rng }
-import ./fixtures { buy, draw, extra, lab_of }
-import ./lab { Lab, Purchase }
-import ./model { count, named, wild }
+import ./fixtures { buy, draw, extra, lab_of, sharing_lab_of }
+import ./lab { Lab, Purchase, Share }
+import ./model { count, named, wild, will_do }
 import ./old_module
 import ./sharing
 import ./bill
-import ./tie_rules { random_order, tied_lab }
+import ./tie_rules { expect_row_wins_ties, is_worse, random_order, tied_lab }
 import ./pools
 import ./search
 import ./ties { SharedOrder }
@@ -29,13 +29,88 @@ fn shared_out(lab: Lab, purchases: [Purchase]) -> SharedOrder {
   ties.share_out(lab, shortlists, pools.find(lab, shortlists), purchases)
 }
 
-fn expect_shared_out_well(lab: Lab, proposed: [Purchase]) {
+fn checked_order(lab: Lab, proposed: [Purchase]) -> SharedOrder {
   order = shared_out(lab, proposed)
   expect sharing.accepts(lab, old_module.shortlists(lab), order.purchases, order.shares)
   expect bill.from_all(lab, order.purchases).total() <= bill.from_all(lab, proposed).total()
 
   lines = order.shares.map(share => (share.need, share.product))
   expect lines.is_sorted() and Set.of(lines).size == lines.size
+  order
+}
+
+fn is_substitute(lab: Lab, row: Size, product: Size) -> Bool {
+  lab.needs[row].preference is :preferred(name) and name != lab.products[product].name
+}
+
+fn substitute_sum(lab: Lab, shares: [Share]) -> Int {
+  shares.sum(share => if is_substitute(lab, share.need, share.product) { share.amount } else { 0 })
+}
+
+// Any other sharing out is made of chains, in which each row moves a unit to a product that the
+// next one leaves. A chain either closes, or ends at a product that has some to spare.
+fn expect_no_better_sharing(lab: Lab, order: SharedOrder) {
+  // `least` is the lowest change in the sum that a chain to each product makes.
+  var least = List.filled(lab.products.size, 0), has_fallen = true
+  for _ in 0..=lab.products.size {
+    has_fallen = false
+    for share in order.shares {
+      if lab.needs[share.need].wants_own_pack { continue }
+      for at, product in lab.products {
+        if not will_do(lab.needs[share.need], product) { continue }
+        change = least[share.product]
+          + substitute_sum(lab, [draw(share.need, at, 1)])
+          - substitute_sum(lab, [draw(share.need, share.product, 1)])
+        if change < least[at] { has_fallen = true }
+        least[at] = min(least[at], change)
+      }
+    }
+  }
+
+  expect not has_fallen
+  for at, amount in sharing.left_over(lab, order.purchases, order.shares) {
+    expect amount == 0 or least[at] == 0
+  }
+}
+
+fn expect_no_free_replacement(lab: Lab, order: SharedOrder, replaced: Purchase) {
+  pooled = order.shares.filter(share => not lab.needs[share.need].wants_own_pack)
+  moved = pooled.filter(share => share.product == replaced.product)
+  for at, product in lab.products {
+    if not moved.all(share => will_do(lab.needs[share.need], product)) { continue }
+    after = moved.map(share => Share { ..share, product: at })
+    if substitute_sum(lab, after) >= substitute_sum(lab, moved) { continue }
+
+    size = product.pack.amount
+    drawn = pooled.sum(share => if share.product == at { share.amount } else { 0 })
+    in_open_pack = drawn.round_up(size) - drawn
+    extras = order.purchases.filter(each => each.is_extra and each.product == at)
+    for at_hand in [0, in_open_pack, in_open_pack + tie_rules.amount(lab, extras)] {
+      lacking = moved.sum(share => share.amount) - at_hand
+      var changed = order.purchases.filter(each => each != replaced)
+      if lacking > 0 { changed.push(buy(replaced.need, at, lacking.ceil_div(size))) }
+      expect is_worse(lab, changed, order.purchases)
+    }
+  }
+}
+
+fn expect_shared_out_well(lab: Lab, proposed: [Purchase]) {
+  order = checked_order(lab, proposed)
+  expect_no_better_sharing(lab, order)
+  var sharers = Map<Text, List<Size>>()
+  for row, need in lab.needs {
+    if need.wants_own_pack {
+      expect_row_wins_ties(lab, order.purchases, row)
+    } else if order.shares.any(share => share.need == row) {
+      sharers.get_or_insert(need.item.key, []).push(row)
+    }
+  }
+
+  for _, rows in sharers {
+    if rows is [only] { expect_row_wins_ties(lab, order.purchases, only) }
+    packs = order.purchases.filter(each => rows.has(each.need) and not each.is_extra)
+    for replaced in packs { expect_no_free_replacement(lab, order, replaced) }
+  }
 }
 
 fn searched(lab: Lab, steps: Int) -> List<Purchase> {
@@ -83,7 +158,7 @@ test "amounts and prices of any size are shared out, unless the list is too cost
       continue
     }
 
-    expect_shared_out_well(lab, proposed)
+    _ = checked_order(lab, proposed)
   }
 }
 
@@ -106,4 +181,25 @@ test "rows that want more than an Int holds between them still share" {
     ["A,0,,,"],
   )
   expect shared_out(lab, searched(lab, 100_000)).purchases == [buy(0, 0, 12)]
+}
+
+test "an extra pack is opened for a row that names it, even if it only meets part of the row" {
+  catalog = ["A,0,Taq,Swift,,2,10,0,", "A,1,Taq,Cold,,2,70,0,"]
+  lab = lab_of(["Taq,1,,,,", "Taq,3,,Cold,,"], catalog, ["A,0,,90,"])
+  expect shared_out(lab, [buy(0, 0, 2), extra(0, 1, 1)]) == SharedOrder {
+    purchases: [buy(0, 0, 1), buy(1, 1, 1), extra(0, 0, 1)],
+    shares: [draw(0, 0, 1), draw(1, 0, 1), draw(1, 1, 2)],
+  }
+}
+
+test "when rows name different products of one pack, the larger amount wins the tie" {
+  catalog = ["A,0,Taq,Swift,,9,10,0,", "A,1,Taq,Cold,,9,10,0,"]
+  lab = lab_of(["Taq,2,,Swift,,", "Taq,2,,Swift,,", "Taq,5,,Cold,,"], catalog, ["A,0,,,"])
+  expect shared_out(lab, [buy(0, each(0, 1), 1)]).purchases == [buy(0, 1, 1)]
+}
+
+test "a row's own pack isn't taken for another row that names it" {
+  catalog = ["A,0,Taq,Swift,,9,10,0,", "A,1,Taq,Cold,,9,70,0,"]
+  lab = sharing_lab_of(["Taq,1,,,,,,yes", "Taq,1,,Cold,,,,"], catalog, ["A,0,,80,"])
+  expect shared_out(lab, [buy(0, 1, 1), buy(1, 0, 1)]).shares == [draw(0, 1, 9), draw(1, 0, 1)]
 }

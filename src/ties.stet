@@ -4,8 +4,9 @@
 part share_out
 
 import ./flow { Fit, Flow, Supply }
-import ./lab { Cents, Lab, Purchase, Share, Shortlist, Supplier }
+import ./lab { Amount, Cents, Lab, Purchase, Share, Shortlist, Supplier }
 import ./pools { Group, Pool }
+import ./validity
 
 // What's bought from one supplier. Running totals let a swap be priced without going through the
 // whole order.
