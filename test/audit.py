@@ -19,8 +19,9 @@ CUT_SHORT = "The search was cut short, so there may be a cheaper order. Try a hi
 
 Supplier = namedtuple("Supplier", "name shipping free_from minimum chilled_fee")
 Product = namedtuple("Product", "supplier sku item maker pack price arrives is_chilled specs", defaults=[()])
-Need = namedtuple("Need", "item ml deadline only_maker preferred_maker specs", defaults=["", ()])
+Need = namedtuple("Need", "item ml deadline only_maker preferred_maker specs own_pack", defaults=["", (), False])
 Line = namedtuple("Line", "product packs extra goal in_place_of", defaults=[0, None, ()])
+Share = namedtuple("Share", "line need product ml")
 Bill = namedtuple("Bill", "goods shipping chilled")
 
 seen = Counter()  # How often each rarer case was audited.
@@ -50,14 +51,14 @@ def generate(rng, need_count, supplier_count, shipping=(800, 2500), minimums=(0,
     return suppliers, products, needs
 
 
-def complicate(rng, suppliers, products, needs):
-    """Adds specs and preferred products, and gives an item up to three rows."""
+def complicate(rng, suppliers, products, needs, rows_each=(1, 3)):
+    """Adds specs and preferred products, and gives an item several rows."""
     def specs(chance):
         return tuple(spec for spec in rng.sample(["sterile", "rnase-free"], 2) if rng.random() < chance)
 
     rows = [Need("unheard of", 100, None, "")]
     for need in needs:
-        for _ in range(rng.randint(1, 3)):
+        for _ in range(rng.randint(*rows_each)):
             makers = rng.choice([("", ""), ("X", ""), ("", "X"), ("", "Y"), ("", "Z")])
             deadline = rng.choice([None, need.deadline])
             rows.append(Need(need.item, rng.randint(1, 15) * 100, deadline, *makers, specs(0.3)))
@@ -70,6 +71,10 @@ def with_ties(suppliers, products, needs):
     return suppliers, [p._replace(price=-(-p.price // 2500) * 2500) for p in products], needs
 
 
+def with_own_packs(rng, suppliers, products, needs):
+    return suppliers, products, [need._replace(own_pack=rng.random() < 0.15) for need in needs]
+
+
 def disguise(rng, suppliers, products, needs, factor):
     """Returns the same lab, with its rows shuffled and every sum of money multiplied by `factor`."""
     scaled = {s: Supplier(s.name, *(cents and cents * factor for cents in s[1:])) for s in suppliers}
@@ -79,9 +84,10 @@ def disguise(rng, suppliers, products, needs, factor):
 
 def run(suppliers, products, needs, options):
     sheets = {
-        "list.csv": ["item,amount,needed_by,product,no_substitute,specs"] + [
+        "list.csv": ["item,amount,needed_by,product,no_substitute,specs,who,own_pack"] + [
             f"{n.item},{n.ml} mL,{n.deadline or ''},{n.only_maker or n.preferred_maker},"
-            f"{bool(n.only_maker)},{'; '.join(n.specs)}" for n in needs
+            f"{bool(n.only_maker)},{'; '.join(n.specs)},bench {line},{n.own_pack}"
+            for line, n in enumerate(needs, 2)
         ],
         "catalog.csv": ["supplier,sku,item,product,specs,pack,price,lead_days,chilled"] + [
             f"{p.supplier.name},{p.sku},{p.item},{p.maker},{';'.join(p.specs).upper()},{p.pack},"
@@ -252,6 +258,76 @@ def audit_item(needs, lines, order, sold):
     seen["in place of two products"] += any(len(line.in_place_of) == 2 for line in lines)
 
 
+def volume(ml):
+    return f"{ml} mL" if ml < 1000 else f"{ml // 1000}.{ml % 1000:03}".rstrip("0").rstrip(".") + " L"
+
+
+def portion(product, ml):
+    return [described(product.item, product.maker), volume(ml), product.supplier.name, product.sku]
+
+
+def is_substitute(need, product):
+    return need.preferred_maker not in ("", product.maker)
+
+
+def read_share(row, needs, by_sku):
+    line, product, (number, unit) = int(row[0]), by_sku[row[5]], row[3].split()
+    need, ml = needs[line - 2], int(Fraction(number) * {"mL": 1, "L": 1000}[unit])
+    notes = ["own pack"] * need.own_pack + [f"in place of {need.preferred_maker}"] * is_substitute(need, product)
+    assert row[1:6] == [f"bench {line}", *portion(product, ml)] and "".join(row[6:]) == "; ".join(notes), row
+    assert ml > 0 and need.item == product.item and will_do(need, product), row
+    assert not need.own_pack or ml % PACKS[product.pack] == 0, row
+    return Share(line, need, product, ml)
+
+
+def packs_for(product, shares):
+    return -(-sum(share.ml for share in shares) // PACKS[product.pack])
+
+
+def audit_replacements(shares, order, sold):
+    """`shares` are those of the rows that share one product. No other can replace it for free."""
+    def substitute(product):
+        return sum(share.ml for share in shares if is_substitute(share.need, product))
+
+    replaced = shares[0].product
+    taken = Counter({replaced: packs_for(replaced, shares)})
+    rest = [Line(line.product, left) for line in order if (left := line.packs - taken[line.product])]
+    for product in sold[replaced.item]:
+        if all(will_do(share.need, product) for share in shares) and substitute(product) < substitute(replaced):
+            swapped = [*rest, Line(product, packs_for(product, shares))]
+            assert total(swapped) > total(order) or any(b.goods < s.minimum for s, b in bills(swapped).items())
+
+
+def audit_shares(sections, needs, order, sold, by_sku):
+    """Takes the two tables about sharing out of the sections, and checks them against the order."""
+    shares = [read_share(row, needs, by_sku) for row in sections.pop("Sharing out", [])[1:]]
+    position = {sku: at for at, sku in enumerate(by_sku)}
+    keys = [(share.line, position[share.product.sku]) for share in shares]
+    assert keys == sorted(set(keys))
+
+    by_line, row_counts = grouped(shares, lambda share: share.line), Counter(need.item for need in needs)
+    for line, need in enumerate(needs, 2):
+        if not why_unavailable(need, sold[need.item]):
+            got = sum(share.ml for share in by_line[line])
+            assert got >= need.ml if need.own_pack else got == need.ml, need
+            seen["a row that draws on two entries"] += len(by_line[line]) > 1
+        if need.own_pack or row_counts[need.item] == 1:
+            taken = Counter({share.product: packs_for(share.product, [share]) for share in by_line[line]})
+            assert not is_needless_swap(need, taken, order, sold[need.item]), need
+
+    by_product, left_over = grouped(shares, lambda share: share.product), []
+    for line in sorted(order, key=lambda line: position[line.product.sku]):
+        drawn = by_product.pop(line.product, [])
+        assert line.packs - line.extra == packs_for(line.product, drawn), line
+        assert line.in_place_of == sorted({s.need.preferred_maker for s in drawn if is_substitute(s.need, s.product)})
+        if left := line.packs * PACKS[line.product.pack] - sum(share.ml for share in drawn):
+            left_over.append(portion(line.product, left))
+        if pooled := [share for share in drawn if not share.need.own_pack]:
+            audit_replacements(pooled, order, sold)
+            seen["own and shared packs of one entry"] += len(pooled) < len(drawn)
+    assert not by_product and sections.pop("Left over", [])[1:] == left_over
+
+
 def old_line(need, choices):
     best = min(choices, key=lambda product: Fraction(product.price, PACKS[product.pack]))
     return Line(best, -(-need.ml // PACKS[best.pack]))
@@ -273,8 +349,8 @@ def comparison(suppliers, old_lines, new_lines):
     return [*rows, [f"Saving: {money(total(old_lines) - total(new_lines))}"]]
 
 
-def audit(suppliers, products, needs, options=()):
-    """Returns the order's total, or None if the search was cut short."""
+def audited_total(suppliers, products, needs, options):
+    """Returns the order's total, and whether the search was settled."""
     result = run(suppliers, products, needs, options)
     assert not result.stderr, result.stderr
     sections = read_sections(result.stdout)
@@ -296,14 +372,32 @@ def audit(suppliers, products, needs, options=()):
     assert sections.pop("Unavailable", []) == unavailable
     assert result.returncode == (1 if unavailable else 0)
 
-    wanted, bought = grouped(available, lambda need: need.item), grouped(lines, lambda line: line.product.item)
-    for item in {*wanted, *bought}:
-        audit_item(wanted[item], bought[item], lines, sold[item])
+    if "--share" in options:
+        audit_shares(sections, needs, lines, sold, by_sku)
+    else:
+        wanted, bought = grouped(available, lambda need: need.item), grouped(lines, lambda line: line.product.item)
+        for item in {*wanted, *bought}:
+            audit_item(wanted[item], bought[item], lines, sold[item])
 
     printed = sections.pop("Comparison with the old rule (lowest unit price)")
     assert printed == comparison(suppliers, old_lines, lines), printed
     assert sections in ({}, {CUT_SHORT: []}), sections
-    return None if sections else total(lines)
+    return total(lines), not sections
+
+
+def audit(suppliers, products, needs, options=()):
+    """Returns the order's total, or None if the search was cut short."""
+    cents, is_settled = audited_total(suppliers, products, needs, options)
+    return cents if is_settled else None
+
+
+def audit_sharing(lab, effort):
+    """Like audit, but with --share, which mustn't cost more than the same run without it."""
+    options = ["--effort", str(effort)]
+    cents, is_settled = audited_total(*lab, [*options, "--share"])
+    apart = re.search(r"^  Total +\S+ +(\S+)$", run(*lab, options).stdout, re.MULTILINE)[1]
+    assert cents <= Fraction(apart) * 100
+    return cents if is_settled else None
 
 
 for seed in range(10):
@@ -341,8 +435,28 @@ for seed in range(40):
     for effort in ["0", "10"]:
         audit(*with_ties(*lab), ["--effort", effort])
 
+# With --share, some forty rows for 15 items from 8 suppliers are settled, by any path.
+for seed in range(8):
+    rng = random.Random(seed)
+    lab = with_own_packs(rng, *complicate(rng, *generate(rng, 15, 8), rows_each=(1, 5)))
+    lowest = audit_sharing(lab, 100)
+    assert lowest is not None, seed
+    assert audit(*disguise(rng, *lab, factor=997), ["--share", "--effort", "100"]) == 997 * lowest, seed
+
+for seed in range(10):
+    rng = random.Random(seed)
+    lab = with_own_packs(rng, *complicate(rng, *generate(rng, 4, 4, minimums=(0, 10000, 25000))))
+    for effort in [0, 10]:
+        audit_sharing(with_ties(*lab), effort)
+
+# These have a thousand rows, for many items and for few.
+for items, rows_each in [(330, (1, 5)), (4, (250, 250))]:
+    rng = random.Random(0)
+    audit_sharing(complicate(rng, *generate(rng, items, 20), rows_each), 20)
+
 for case in [
     "free shipping", "the minimum order", "the minimum order and free shipping",
     "a line for several rows", "in place of two products",
+    "a row that draws on two entries", "own and shared packs of one entry",
 ]:
     assert seen[case] > 0, case
