@@ -37,19 +37,25 @@ def many_mixes(rng, count):
     )
 
 
-def peak_mb(lab, effort):
+def many_shared_mixes(rng, count):
+    """The same, with a second row for the bulk item, which a late product won't do for."""
+    rows, catalog, suppliers = many_mixes(rng, count)
+    return [*rows, "bulk,5,2027-01-08,,,"], [*catalog, "0,L,bulk,,,1,10.00,9,"], suppliers
+
+
+def peak_mb(lab, options):
     with tempfile.TemporaryDirectory() as folder:
         paths = [Path(folder, name) for name in HEADINGS]
         for path, rows in zip(paths, lab):
             path.write_text("\n".join([HEADINGS[path.name], *rows]))
-        child = subprocess.Popen([sys.argv[1], *paths, "--effort", str(effort)], stdout=subprocess.DEVNULL)
+        child = subprocess.Popen([sys.argv[1], *paths, "--date", "2027-01-07", *options], stdout=subprocess.DEVNULL)
         _, status, usage = os.wait4(child.pid, 0)
     assert status == 0, status
     return usage.ru_maxrss // 1024
 
 
-def fits(kind, count, effort):
-    peak = peak_mb(kind(random.Random(count), count), effort)
+def fits(kind, count, effort, *options):
+    peak = peak_mb(kind(random.Random(count), count), ["--effort", str(effort), *options])
     print(f"{kind.__name__}, {count} suppliers, --effort {effort}: {peak} MB", flush=True)
     return peak <= MOST_MB
 
@@ -57,4 +63,4 @@ def fits(kind, count, effort):
 assert all([
     fits(kind, count, effort)
     for kind in (many_supplier_sets, many_mixes) for count in (5, 100, 1000) for effort in (500, 3000)
-])
+] + [fits(many_shared_mixes, count, 3000, "--share") for count in (5, 100)])

@@ -15,6 +15,9 @@ pub fn Want.accepts(self, entry: Size) -> Bool { @fits[entry] is not :refused }
 // `cost` is how much more substitute the whole path hands out, for each unit that it carries.
 type Link { want: Size, released: Size?, cost: Int }
 
+// The cheapest path so far to a supply that has some left.
+type End { supply: Size?, cost: Int }
+
 pub type Flow {
   wants: [Want],
   left: List<Supply> = [],
@@ -56,30 +59,25 @@ pub fn Flow.fill(edit self, want: Size) -> Int {
 fn Flow.cheapest_path(edit self, want: Size) -> Size? {
   for edit link in @links { link = none }
   @queue.clear()
-  @reach_from(want, none, 0)
-  var end: Size? = none, least = Int.max_value(), next = 0
+  var best = End { supply: none, cost: Int.max_value() }, next = 0
+  @reach_from(want, none, 0, edit best)
   while next < @queue.size {
     supply = @queue[next]
     next += 1
     cost = @link_to(supply).cost
-    if @left[supply].amount > 0 and cost < least {
-      // Handing out more can't take less substitute, so no path costs under 0.
-      if cost == 0 { return supply }
-      end = supply
-      least = cost
-    }
-
-    @steps += @wants.size
     for other in 0..@wants.size {
+      // The other wants have as little substitute as they can, so moving them saves none.
+      if cost >= best.cost { break }
+      @steps += 1
       if other == want or @drawn(other, supply) == 0 { continue }
-      @reach_from(other, supply, cost - cost_of(@wants[other].fits[@left[supply].entry]))
+      @reach_from(other, supply, cost - cost_of(@wants[other].fits[@left[supply].entry]), edit best)
     }
   }
 
-  end
+  best.supply
 }
 
-fn Flow.reach_from(edit self, want: Size, released: Size?, cost_so_far: Int) {
+fn Flow.reach_from(edit self, want: Size, released: Size?, cost_so_far: Int, edit best: End) {
   @steps += 1 + @left.size
   for supply in 0..@left.size {
     fit = @wants[want].fits[@left[supply].entry]
@@ -87,6 +85,7 @@ fn Flow.reach_from(edit self, want: Size, released: Size?, cost_so_far: Int) {
     if fit is :refused or (@links[supply] is some(known) and known.cost <= cost) { continue }
     @links[supply] = Link { want, released, cost }
     @queue.push(supply)
+    if @left[supply].amount > 0 and cost < best.cost { best = End { supply, cost } }
   }
 }
 

@@ -69,7 +69,7 @@ fn Demand.need_for(self, product: Size) -> Size {
 
 // One hard demand mustn't use up the whole search. Stopping early only lowers the floor.
 const steps_for_a_cover = 2000
-const steps_for_a_pooled_cover = 50_000
+const steps_for_a_pooled_cover = 100_000
 
 pub fn Demand.cheapest(
   self,

@@ -209,7 +209,7 @@ fn Walk.bound(edit self, from: Size, cost: Int, edit budget: Budget) -> Int? {
     }
   }
 
-  budget.spend(@flow.steps / 2)
+  budget.spend(@flow.steps)
   if total < @limit { Int(total) } else { none }
 }
 
@@ -219,7 +219,7 @@ fn Walk.shortfall(edit self, other: Supply?, edit budget: Budget) -> i128 {
   if other is some(supply) { @flow.add(supply) }
   var short: i128 = 0
   for want in 0..@wants.size { short += @flow.fill(want) }
-  budget.spend(@flow.steps / 2)
+  budget.spend(@flow.steps)
   short
 }
 
