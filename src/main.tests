@@ -728,3 +728,17 @@ test "a list is only too costly to share if it costs ten billion when it's share
     expect run_command("{arguments} --share") == too_costly
   })
 }
+
+test "a shared search that's cut short falls back on an order that shared nothing" with scenarios {
+  // The second list is too costly to search without sharing, so only the old order is left.
+  (gold, saving) = each(("", "30.00"), ("gold,1,,,,\ngold,99898,,,,", "10000030.00"))
+  with_list("tips,1,,,,\ntips,1,,,,\n{gold}", () => {
+    // The search starts from the cheapest packs, whose supplier has vast fees.
+    catalog = "A,S,tips,,,1,1,3,\nB,L,tips,,,1000,30,3,\nB,G,gold,,,100,10000000,3,\n"
+    write_file("catalog", catalog_header + catalog)
+    write_file("suppliers", suppliers_header + "A,10000000,,10000000,\nB,0,,,\n")
+    hurried = run_command("{arguments} --effort 0 --share").stdout
+    expect hurried.starts_with("Order from B") and hurried.contains("Saving: {saving}\n")
+    expect hurried.contains("there may be a cheaper order")
+  })
+}
