@@ -20,12 +20,17 @@ for 1191.70.
   25 suppliers, the search is often cut short, and now and then it is on a list of any size. It then
   prints the best order that it found, and says so. A higher effort doesn't settle every list. At
   any effort, the search keeps to a few hundred MB.
+- `--share` lets rows share packs, and says who gets what. It also searches without sharing, so that
+  it never costs more, and a search that's cut short takes up to about twice as long. Forty rows for
+  15 items from 8 suppliers are usually settled within a second. Dozens of rows for one item that all
+  accept different products are often cut short.
 
 The exit code is 0 if everything is ordered, 1 if something is unavailable (the rest is still
 ordered), 2 for bad input, and 3 if a check below failed or the order couldn't be written.
 
 ## The files
-Each is CSV with all of these headings. Cells marked * may be empty.
+Each is CSV with all of these headings. Cells marked * may be empty. Columns marked † are only read
+by `--share`, and may be empty or left out.
 
 | List | |
 |-|-|
@@ -33,6 +38,7 @@ Each is CSV with all of these headings. Cells marked * may be empty.
 | needed_by* | The last day on which it may arrive, such as 2027-01-15 |
 | product*, no_substitute* | The maker's product that's wanted, and `yes` if no other will do |
 | specs* | What the product must be, such as `sterile; RNase-free` |
+| who†, own_pack† | Who asked for it, and `yes` if the row mustn't share a pack |
 
 | Catalog | |
 |-|-|
@@ -59,6 +65,25 @@ A pack or an amount is refused if an x, X or × touches the number before it and
 since `10X 500 mL` may be one bottle at tenfold strength. Write `10 x 500 mL` for ten, or put the
 strength in specs. With no spaces, as in `10X500ML`, the x is read as a count.
 
+## Sharing packs
+With `--share`, a pack may be divided among any rows that accept it, and a row may draw on several
+catalog entries. Each gets exactly its amount, except that an `own_pack` row gets whole packs with all
+that's in them. Two tables follow the orders. Line is the row's line in the list.
+
+    Sharing out
+      Line  Who        Item   Amount  Supplier  SKU  Notes
+         2  RNA bench  water  500 mL  Fenn      F-1  own pack
+         3  Cloning    water  100 mL  Fenn      F-1
+         4  Teaching   water  250 mL  Fenn      F-1
+
+    Left over
+      Item   Amount  Supplier  SKU
+      water  150 mL  Fenn      F-1
+
+Named products still win ties. Rows that share get as little substitute between them as their packs
+and the extra ones allow. Their packs of one entry give way to just enough of another, if that means
+less substitute for no higher total.
+
 ## What's proved, checked and tested
 **Proved,** about the data as it was read, whatever the Python and the search return:
 - The goods, the shipping, the chilled shipping and the total are each exact, for every supplier and
@@ -67,8 +92,11 @@ strength in specs. With no spaces, as in `10X500ML`, the x is read as a count.
   misses a supplier's minimum.
 - The order that goes to be printed is for the lab that was read. It costs no more than the search's,
   and is marked as cut short whenever the search says that it was.
-- Converting a parsed row keeps a need's deadline and the product that it insists on, a product's
-  name, price, lead time and chilled mark, and a supplier's four terms.
+- With `--share`, the total never exceeds that of the order that the same run works out without
+  sharing, at the same effort. Without `--share`, no pack is shared.
+- For each catalog entry, the shares and what's left over add up to exactly what's ordered.
+- Converting a parsed row keeps a need's deadline, the product that it insists on and whether it wants
+  its own pack, a product's name, price, lead time and chilled mark, and a supplier's four terms.
 - The lab has as many needs as there were rows of the list converted, even if some are the same.
 
 **Checked on every run,** by checks that are proved to accept exactly the right answers. If one
@@ -77,23 +105,29 @@ fails, no order is printed.
   unavailable if nothing will do, and its reason is that of the product that came closest.
 - The old order has just enough packs of the acceptable product with the lowest unit price, for each
   need that can be met, and nothing else.
-- The new order meets each of those needs, in whole packs of its item.
+- The new order meets each of those needs, in whole packs of its item. With `--share`, a row that
+  shares gets exactly its amount instead.
+- A row only draws on products that it accepts, no more is handed out than was ordered, and nobody
+  else draws on a row's own packs. Just enough packs of each entry are opened, and the rest are extra.
 - Nothing in it arrives after its deadline or lacks a spec, and an item that has no substitute is
   never swapped.
 - No supplier's order is below its minimum.
 - Breaking ties for your products keeps to those rules, and doesn't raise the total.
 
 **Only tested:**
-- That the Python, the search and the breaking of ties pass those checks, and that the program
-  finishes without a panic.
+- That the Python, the search, the sharing out and the breaking of ties pass those checks, and that
+  the program finishes without a panic.
 - That the order is the cheapest, unless the search says that it was cut short. It's compared with
   two slow models: one for 3 suppliers, up to 6 rows and prices of a few cents, and one for up to 12
   suppliers, 4 rows and prices from 3.00 into the millions. For up to 60 rows and 10 suppliers, the
-  lowest total has to hold when the rows are shuffled and the money is scaled.
+  lowest total has to hold when the rows are shuffled and the money is scaled. With `--share`, it's
+  compared with the second model, and labs of some 40 rows are shuffled and scaled.
+- That a separate run without `--share` costs no less than one with it.
 - That even a search that's cut short buys extra packs for no more than any one product would cost,
   before ties are broken.
 - That a named product wins its ties, at any effort. Every swap is tried by hand, on labs of up to 6
-  rows and by test/audit.py.
+  rows and by test/audit.py. That packs couldn't be shared out with less substitute is only tested on
+  the small labs.
 - That memory doesn't grow with the effort. slow/memory.py measures it, and is run by hand.
 - That a list is only refused as too costly if its goods cost ten billion.
 - Converting units. No check would notice a wrong conversion, so every unit has a test, and so does
@@ -101,6 +135,6 @@ fails, no order is printed.
 - The rest of reading the files: that every good row is accepted and reaches the lab unchanged, with
   the right supplier and day of the order, that today is the local date, and which names and specs
   match.
-- Printing, with the "extra" and "in place of" notes, and the exit code. test/audit.py works out
-  every printed figure again, for lists of up to 1,000 items. Its shorter lists have specs, preferred
-  products and several rows for an item.
+- Printing, with the "extra" and "in place of" notes, the two tables about sharing and their units,
+  and the exit code. test/audit.py works out every printed figure again, for lists of up to 1,000
+  rows. Most of its lists have specs, preferred products and several rows for an item.
