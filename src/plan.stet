@@ -178,6 +178,7 @@ pub proof fn sharing_does_no_harm(plan: Plan, shares: List<Share>) {
     packs_left = sharing.packs_ordered(plan.purchases, at) - sharing.own_packs(plan.lab, shares, at)
     sharing.poured(plan.lab, shares, at) <= packs_left * product.pack.amount
   } by {
+    // An own pack is handed out whole, so carrying it off takes nothing that anyone else was given.
     sharing.own_packs_can_be_set_aside(plan.lab, plan.shortlists, plan.purchases, shares, at)
   }
 

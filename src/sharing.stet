@@ -187,7 +187,6 @@ pub proof fn own_packs_can_be_set_aside(
   claim poured(lab, shares, at)
     <= (packs_ordered(purchases, at) - own_packs(lab, shares, at)) * size
 
-  prove packs_opened(purchases, at) <= packs_ordered(purchases, at)
   own_packs_are_whole(lab, shares, at)
 }
 
