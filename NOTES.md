@@ -1,15 +1,18 @@
 # Notes
 
 ## Open questions about the spec
-- **With `--share`, is an item's only row also one of its "rows that share"?** Decided yes, so both
-  pairs of rules about ties hold for it. If it names ColdTaq, and an extra pack of ColdTaq would meet
-  half of it, it draws that half. The alternative leaves the pack extra, as it is without `--share`.
+- **With `--together`, what if holding a line would make it arrive after it's needed?** The ticket
+  holds every line and changes no pack, which would break rule 2. Decided that rule 2 wins for just
+  that line: it arrives on its own day, marked "sent ahead to arrive in time", and the rest of the
+  order is still held. That supposes that a supplier will hold part of an order. If not, the
+  alternative is to hold none of that supplier's order.
 
 ## Rules that must always hold
 1. I get at least as much as I asked for, for every row, even one that repeats another. That's in
    whole packs, unless the row shares. Or else I'm told why it's unavailable, and only if no product
    in the catalog will do.
-2. Nothing is ordered that would arrive after I need it, or that lacks a spec that I asked for.
+2. Nothing is ordered that would arrive after I need it, even with `--together`, or that lacks a spec
+   that I asked for.
 3. An item that I marked as having no substitute is never swapped.
 4. No supplier is sent an order below its minimum.
 5. The totals are right to the cent, and so are their goods, shipping and chilled shipping.
@@ -23,6 +26,8 @@
     nobody else draws on its own packs.
 11. I never pay more with `--share` than without it at the same effort, even when the search is cut
     short.
+12. Asking for `--together` never changes what I buy or what I pay.
+13. No line is shown as arriving sooner than its lead time allows.
 
 ## Other rules
 - Stock is unlimited, all prices are in one currency, and there's no tax.
@@ -46,6 +51,8 @@
   - Rows finish one pack of an entry before opening another. A pack is extra only if no row draws on
     it, and a line says "in place of" only if a row draws a substitute from it.
   - The rules about ties above hold for an `own_pack` row, and for one with nobody to share with.
+  - An item's only row also counts among its rows that share. So it draws on an extra pack of the
+    product that it names, even if that meets only part of it.
   - What an item's sharing rows get in place of products that they name, added up, can't be lowered
     by sharing out their packs and the extra ones differently. Nor can it by replacing all of their
     packs of one entry with just enough of one other that the rows drawing on it accept, with the
@@ -55,8 +62,13 @@
   - A list may lack `who`, `own_pack` or both, so a misspelled heading counts as a missing one.
   - The limit of ten billion, below, is on what the goods cost when they're shared.
 - Without `--date`, the order is placed on the user's local date.
-- Each product arrives after its own lead time, and doesn't hold up the rest of its order. Shipping
-  is charged once for each supplier.
+- Without `--together`, each product arrives after its own lead time, and doesn't hold up the rest
+  of its order. Either way, shipping is charged once for each supplier.
+- With `--together`, a supplier holds its order until its slowest line is ready, counting extra packs
+  and chilled products. A line that's held says for how many calendar days, as its last note.
+  - A line is sent ahead, all of it, if any row that gets some of it needs it before that day.
+  - A line of nothing but extra packs is only sent ahead if that day is too late for every row that
+    accepts it, just as an extra pack is only bought if it's in time for one.
 - Free shipping doesn't cover chilled shipping.
 - The order may hold extra packs of something on the list, when they're the cheapest way to reach a
   minimum order or free shipping. They're marked as extra. So one cheap item from a supplier with a
