@@ -192,6 +192,12 @@ test "an extra pack is opened for a row that names it, even if it only meets par
   }
 }
 
+test "an item's only row also opens an extra pack of the product that it names" {
+  catalog = ["A,0,Taq,Swift,,3,10,0,", "A,1,Taq,Cold,,2,70,0,"]
+  lab = lab_of(["Taq,3,,Cold,,"], catalog, ["A,0,,80,"])
+  expect shared_out(lab, [buy(0, 0, 1), extra(0, 1, 1)]).shares == [draw(0, 0, 1), draw(0, 1, 2)]
+}
+
 test "when rows name different products of one pack, the larger amount wins the tie" {
   catalog = ["A,0,Taq,Swift,,9,10,0,", "A,1,Taq,Cold,,9,10,0,"]
   lab = lab_of(["Taq,2,,Swift,,", "Taq,2,,Swift,,", "Taq,5,,Cold,,"], catalog, ["A,0,,,"])
