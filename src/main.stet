@@ -1,4 +1,4 @@
-// lab-order LIST CATALOG SUPPLIERS [--date DATE] [--effort N] [--share]
+// lab-order LIST CATALOG SUPPLIERS [--date DATE] [--effort N] [--share] [--together]
 //
 // Splits a lab's shopping list among suppliers, and compares the bill with the old rule's.
 import cli
@@ -27,6 +27,7 @@ data Options {
   date: Date?,        // the day of the order, such as 2027-01-07 (default: today)
   effort: u32 = 500,  // the most steps to search for, in millions
   share: Bool,        // let rows share packs, and say who gets what
+  together: Bool,     // have each supplier hold its order until all of it is ready
 }
 
 Options is cli.Cli {
@@ -35,7 +36,8 @@ Options is cli.Cli {
   suppliers as "SUPPLIERS",
   date as "--date DATE",
   effort as "--effort N",
-  share as "--share"
+  share as "--share",
+  together as "--together"
 }
 
 const some_unavailable: u8 = 1
@@ -120,7 +122,7 @@ fn order_sharing(
 
 fn run(options: Options) -> u8 {
   // The order is for the lab that was read, and is only called the cheapest if the search says so.
-  claim before report.text(shown, is_cheapest) {
+  claim before report.text(shown, is_cheapest, _) {
     (any sheets.read_lab(_, _, _, _) returned given { shown.lab == given })
       and any search.propose(searched, _, _) returned found {
         searched == shown.lab
@@ -131,7 +133,7 @@ fn run(options: Options) -> u8 {
   }
 
   // Breaking ties never raises the total.
-  claim before report.text(shown, _) {
+  claim before report.text(shown, _, _) {
     options.share
       or any Plan.choose(_, _, _, _) returned some(first) {
         bill.exact_total(shown.lab, shown.purchases) <= bill.exact_total(first.lab, first.purchases)
@@ -139,7 +141,7 @@ fn run(options: Options) -> u8 {
   }
 
   // Rows only share if I ask. I then pay no more than I would without sharing, at the same effort.
-  claim before report.text(shown, _) {
+  claim before report.text(shown, _, _) {
     (shown.shares is not none) == options.share
       and any order_apart(given, _, _, allowed) returned apart {
         given == shown.lab
@@ -176,7 +178,8 @@ fn run(options: Options) -> u8 {
 
   outcome =
     answer else fail refusal("the list costs ten billion or more, so check its amounts and units")
-  io.with_stdout(add => add(report.text(outcome.plan, outcome.is_cheapest))) catch e {
+  printed = report.text(outcome.plan, outcome.is_cheapest, options.together)
+  io.with_stdout(add => add(printed)) catch e {
     fail Failure { exit_code: no_order, message: "the output is incomplete: {e}" }
   }
 

@@ -1,8 +1,10 @@
 // Writes a plan as text: one order for each supplier, how any shared packs are divided, what's
 // unavailable, and the comparison.
 import printf
+import time
 import unicode { Align }
 import ./bill { Bill }
+import ./holding { Delivery }
 import ./lab { Lab, Name, Need, Product, Purchase, Rejection, Share, Supplier }
 import ./plan { Plan }
 import ./sharing
@@ -14,9 +16,12 @@ type Money = Decimal(2)
 const cut_short =
   "The search was cut short, so there may be a cheaper order. Try a higher --effort.\n"
 
-pub fn text(plan: Plan, is_cheapest: Bool) -> Text {
+pub fn text(plan: Plan, is_cheapest: Bool, is_together: Bool = false) -> Text {
   var sections = List<Text>()
-  for supplier in suppliers_used(plan.lab, plan.purchases) { sections.push(order(plan, supplier)) }
+  for supplier in suppliers_used(plan.lab, plan.purchases) {
+    sections.push(order(plan, supplier, is_together))
+  }
+
   if plan.shares is some(shares) {
     if not shares.is_empty() { sections.push(sharing_out(plan.lab, shares)) }
     left = sharing.left_over(plan.lab, plan.purchases, shares)
@@ -35,7 +40,7 @@ fn suppliers_used(lab: Lab, purchases: [Purchase]) -> List<Size> {
   suppliers
 }
 
-fn order(plan: Plan, supplier: Size) -> Text {
+fn order(plan: Plan, supplier: Size, is_together: Bool) -> Text {
   lab = plan.lab
   terms = lab.suppliers[supplier]
   charges = bill.from_supplier(lab, plan.purchases, supplier)
@@ -58,7 +63,13 @@ fn order(plan: Plan, supplier: Size) -> Text {
       some(shares) => shares.filter(each => each.product == position).map(each => each.need)
     }
 
-    rows.push(product_row(lab, position, purchases, users, goal))
+    delivery = if is_together {
+      holding.delivery(plan, position)
+    } else {
+      Delivery { arrives: lab.products[position].arrives }
+    }
+
+    rows.push(product_row(lab, position, purchases, users, goal, delivery))
   }
 
   rows.push(total_row("Shipping", charges.shipping))
@@ -84,6 +95,7 @@ fn product_row(
   purchases: [Purchase],
   users: [Size],
   goal: Str,
+  delivery: Delivery,
 ) -> List<Text> {
   product = lab.products[position]
   packs = purchases.sum(purchase => purchase.packs)
@@ -97,6 +109,12 @@ fn product_row(
   }
 
   if extra > 0 { notes.push("{extra} extra to reach {goal}") }
+  if delivery.is_sent_ahead { notes.push("sent ahead to arrive in time") }
+  days_held = time.days_between(product.arrives, delivery.arrives)
+  if days_held > 0 {
+    notes.push(if days_held == 1 { "held 1 day" } else { "held {days_held} days" })
+  }
+
   [
     "{packs}",
     product.sku,
@@ -104,7 +122,7 @@ fn product_row(
     product.pack_text,
     money(product.price),
     money(packs * product.price),
-    "{product.arrives}",
+    "{delivery.arrives}",
     notes.join("; "),
   ]
 }
