@@ -400,6 +400,62 @@ def audit_sharing(lab, effort):
     return cents if is_settled else None
 
 
+def held_rows(row, product, day, users, needs):
+    """Takes a line's row from the plain run, and returns the rows that it may be with --together.
+
+    `users` are the needs that get some of the line, or None if the order doesn't say.
+    """
+    def changed(arrives, note):
+        notes = "; ".join([*row[7:], *[note] * bool(note)])
+        return [*row[:6], str(arrives), *[notes] * bool(notes)]
+
+    days = (day - product.arrives).days
+    held = changed(day, {0: "", 1: "held 1 day"}.get(days, f"held {days} days"))
+    ahead = changed(product.arrives, "sent ahead to arrive in time")
+    can_wait = [will_do(need, product._replace(arrives=day)) for need in users or needs if will_do(need, product)]
+    if all(can_wait):
+        return [held]
+    if users or not any(can_wait):
+        return [ahead]
+    return [held, ahead] if users is None else [held]
+
+
+def audit_together(suppliers, products, needs, options):
+    """--together only changes when lines arrive, and never makes one late."""
+    plain, together = (run(suppliers, products, needs, options + more) for more in ([], ["--together"]))
+    assert together.returncode == plain.returncode and not together.stderr, together.stderr
+    before, after = read_sections(plain.stdout), read_sections(together.stdout)
+    assert list(before) == list(after)
+
+    by_sku, wanted = {product.sku: product for product in products}, grouped(needs, lambda need: need.item)
+    shares = [read_share(row, needs, by_sku) for row in after.get("Sharing out", [])[1:]]
+    drawn, delivered = grouped(shares, lambda share: share.product), []
+    for heading, rows in before.items():
+        assert len(after[heading]) == len(rows)
+        is_order = heading.startswith("Order from")
+        lines = {at: read_line(row, by_sku) for at, row in enumerate(rows) if is_order and row[0].isdigit()}
+        day = max((line.product.arrives for line in lines.values()), default=None)
+        for at, (row, shown) in enumerate(zip(rows, after[heading])):
+            if not (line := lines.get(at)):
+                assert shown == row, shown
+                continue
+            product = line.product
+            is_known = "--share" in options or line.extra == line.packs
+            users = [share.need for share in drawn[product]] if is_known else None
+            assert shown in held_rows(row, product, day, users, wanted[product.item]), shown
+            delivered.append(line._replace(product=product._replace(arrives=date.fromisoformat(shown[6]))))
+            seen["a line that's held"] += "held" in shown[-1]
+            seen["a line that's sent ahead"] += "sent ahead" in shown[-1]
+
+    # Without shares to go by, there has to be some way to meet every row in time.
+    if "--share" not in options:
+        sold = grouped(products, lambda product: product.item)
+        for item, lines in grouped(delivered, lambda line: line.product.item).items():
+            available = [need for need in wanted[item] if not why_unavailable(need, sold[item])]
+            packs = [line.packs - line.extra for line in lines]
+            assert any(sharings(available, [line.product for line in lines], packs)), lines
+
+
 for seed in range(10):
     for size in [(5, 6), (30, 6), (60, 10)]:
         rng = random.Random(seed)
@@ -454,9 +510,17 @@ for items, rows_each in [(330, (1, 5)), (4, (250, 250))]:
     rng = random.Random(0)
     audit_sharing(complicate(rng, *generate(rng, items, 20), rows_each), 20)
 
+# Holding orders changes nothing else, whether or not rows share and the search is cut short.
+for seed, size in enumerate([(3, 3)] * 6 + [(15, 6)] * 3 + [(330, 20)]):
+    rng = random.Random(seed)
+    lab = with_own_packs(rng, *complicate(rng, *generate(rng, *size)))
+    for sharing in [[], ["--share"]]:
+        audit_together(*lab, ["--effort", str(seed % 2 * 10), *sharing])
+
 for case in [
     "free shipping", "the minimum order", "the minimum order and free shipping",
     "a line for several rows", "in place of two products",
     "a row that draws on two entries", "own and shared packs of one entry",
+    "a line that's held", "a line that's sent ahead",
 ]:
     assert seen[case] > 0, case
