@@ -24,6 +24,7 @@ for 1191.70.
   it never costs more, and a search that's cut short takes up to about twice as long. Forty rows for
   15 items from 8 suppliers are usually settled within a second. Dozens of rows for one item that all
   accept different products are often cut short.
+- `--together` has each supplier hold its order until all of it is ready, with or without `--share`.
 
 The exit code is 0 if everything is ordered, 1 if something is unavailable (the rest is still
 ordered), 2 for bad input, and 3 if a check below failed or the order couldn't be written.
@@ -84,6 +85,16 @@ Named products still win ties. Rows that share get as little substitute between 
 and the extra ones allow. Their packs of one entry give way to just enough of another, if that means
 less substitute for no higher total.
 
+## Sending an order together
+With `--together`, the Arrives column shows the day on which that supplier's slowest line is ready,
+and a line that waits for it says how long. What you buy and pay doesn't change. A line is never held
+past the day that you need it. It keeps its own day instead, so ask the supplier to send it ahead.
+
+    Packs  SKU  Item   Pack  Each  Amount  Arrives     Notes
+        1  T    tips   1     5.00    5.00  2027-01-08  sent ahead to arrive in time
+        1  S    serum  1     5.00    5.00  2027-01-12  held 3 days
+        1  G    agar   1     5.00    5.00  2027-01-12
+
 ## What's proved, checked and tested
 **Proved,** about the data as it was read, whatever the Python and the search return:
 - The goods, the shipping, the chilled shipping and the total are each exact, for every supplier and
@@ -95,6 +106,9 @@ less substitute for no higher total.
 - With `--share`, the total never exceeds that of the order that the same run works out without
   sharing, at the same effort. Without `--share`, no pack is shared.
 - For each catalog entry, the shares and what's left over add up to exactly what's ordered.
+- The day that `--together` works out for a line is that of its supplier's slowest line, unless that
+  would make it late, and then it's the line's own. It's never sooner than the lead time allows, or
+  after the deadline of a row that gets some of it. An extra pack is in time for a row that accepts it.
 - Converting a parsed row keeps a need's deadline, the product that it insists on and whether it wants
   its own pack, a product's name, price, lead time and chilled mark, and a supplier's four terms.
 - The lab has as many needs as there were rows of the list converted, even if some are the same.
@@ -128,6 +142,8 @@ fails, no order is printed.
 - That a named product wins its ties, at any effort. Every swap is tried by hand, on labs of up to 6
   rows and by test/audit.py. That packs couldn't be shared out with less substitute is only tested on
   the small labs.
+- That `--together` changes nothing but the days and their notes. Only the printing is given the
+  option, and test/audit.py compares runs with and without it.
 - That memory doesn't grow with the effort. slow/memory.py measures it, and is run by hand.
 - That a list is only refused as too costly if its goods cost ten billion.
 - Converting units. No check would notice a wrong conversion, so every unit has a test, and so does
@@ -135,6 +151,7 @@ fails, no order is printed.
 - The rest of reading the files: that every good row is accepted and reaches the lab unchanged, with
   the right supplier and day of the order, that today is the local date, and which names and specs
   match.
-- Printing, with the "extra" and "in place of" notes, the two tables about sharing and their units,
-  and the exit code. test/audit.py works out every printed figure again, for lists of up to 1,000
-  rows. Most of its lists have specs, preferred products and several rows for an item.
+- Printing, with the days, the "extra", "in place of", "held" and "sent ahead" notes, the two tables
+  about sharing and their units, and the exit code. test/audit.py works out every printed figure
+  again, for lists of up to 1,000 rows. Most of its lists have specs, preferred products and several
+  rows for an item.
