@@ -169,8 +169,6 @@ pub proof fn sharing_does_no_harm(plan: Plan, shares: List<Share>) {
   claim every at, product in plan.lab.products {
     sharing.handed_out(shares, at)
       <= sharing.packs_ordered(plan.purchases, at) * product.pack.amount
-  } by {
-    sharing.own_packs_can_be_set_aside(plan.lab, plan.shortlists, plan.purchases, shares, at)
   }
 
   // If every row that wants its own packs carries them off, there's still enough for the others.
