@@ -109,6 +109,7 @@ past the day that you need it. It keeps its own day instead, so ask the supplier
 - The day that `--together` works out for a line is that of its supplier's slowest line, unless that
   would make it late, and then it's the line's own. It's never sooner than the lead time allows, or
   after the deadline of a row that gets some of it. An extra pack is in time for a row that accepts it.
+  Without `--share`, that no row relies on a pack that's marked as extra is only tested.
 - Converting a parsed row keeps a need's deadline, the product that it insists on and whether it wants
   its own pack, a product's name, price, lead time and chilled mark, and a supplier's four terms.
 - The lab has as many needs as there were rows of the list converted, even if some are the same.
