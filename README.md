@@ -96,23 +96,23 @@ past the day that you need it. It keeps its own day instead, so ask the supplier
         1  G    agar   1     5.00    5.00  2027-01-12
 
 ## What's proved, checked and tested
-**Proved,** about the data as it was read, whatever the Python and the search return:
+The proofs and checks cover the order that's worked out from the data as it was read. Printing it is
+only tested, and so is most of reading the files.
+
+**Proved,** whatever the Python and the search return:
 - The goods, the shipping, the chilled shipping and the total are each exact, for every supplier and
   for both sides of the comparison.
-- The new total never exceeds a valid old order's, and the old order only counts as invalid if it
-  misses a supplier's minimum.
-- The order that goes to be printed is for the lab that was read. It costs no more than the search's,
-  and is marked as cut short whenever the search says that it was.
-- With `--share`, the total never exceeds that of the order that the same run works out without
-  sharing, at the same effort. Without `--share`, no pack is shared.
-- For each catalog entry, the shares and what's left over add up to exactly what's ordered.
-- The day that `--together` works out for a line is that of its supplier's slowest line, unless that
-  would make it late, and then it's the line's own. It's never sooner than the lead time allows, or
-  after the deadline of a row that gets some of it. An extra pack is in time for a row that accepts it.
-  Without `--share`, that no row relies on a pack that's marked as extra is only tested.
-- Converting a parsed row keeps a need's deadline, the product that it insists on and whether it wants
-  its own pack, a product's name, price, lead time and chilled mark, and a supplier's four terms.
-- The lab has as many needs as there were rows of the list converted, even if some are the same.
+- Without `--share`, no pack is shared, and the new total never exceeds a valid old order's.
+- The old order only counts as invalid if it misses a supplier's minimum.
+- With `--share`, each catalog entry's shares and what's left over add up to exactly what's ordered.
+- With `--together`, a line waits for its supplier's slowest line, or keeps its own day if waiting
+  would make it late. It never arrives sooner than its lead time allows.
+- Waiting never makes a pack late for a row that gets some of it. A pack that's marked as extra is
+  still in time for at least one row that accepts it.
+- Once a row's cells are read, these aren't changed or mixed up: a list's `needed_by`, `own_pack`, and
+  `no_substitute` with its product; a catalog's `product`, `price`, `lead_days` and `chilled`; and a
+  supplier's two fees, `free_from` and `minimum_order`.
+- A row of the list that has been read isn't then dropped, even if it repeats another.
 
 **Checked on every run,** by checks that are proved to accept exactly the right answers. If one
 fails, no order is printed.
@@ -128,6 +128,9 @@ fails, no order is printed.
   never swapped.
 - No supplier's order is below its minimum.
 - Breaking ties for your products keeps to those rules, and doesn't raise the total.
+- The order costs no more than the best one that the search found.
+- With `--share`, the total never exceeds a valid old order's. Nor does it exceed that of the order
+  that the same run works out without sharing, at the same effort.
 
 **Only tested:**
 - That the Python, the search, the sharing out and the breaking of ties pass those checks, and that
@@ -138,6 +141,7 @@ fails, no order is printed.
   lowest total has to hold when the rows are shuffled and the money is scaled. With `--share`, it's
   compared with the second model, and labs of some 40 rows are shuffled and scaled.
 - That a separate run without `--share` costs no less than one with it.
+- That no row relies on a pack that's marked as extra. With `--share`, that's checked on every run.
 - That even a search that's cut short buys extra packs for no more than any one product would cost,
   before ties are broken.
 - That a named product wins its ties, at any effort. Every swap is tried by hand, on labs of up to 6
@@ -153,6 +157,6 @@ fails, no order is printed.
   the right supplier and day of the order, that today is the local date, and which names and specs
   match.
 - Printing, with the days, the "extra", "in place of", "held" and "sent ahead" notes, the two tables
-  about sharing and their units, and the exit code. test/audit.py works out every printed figure
-  again, for lists of up to 1,000 rows. Most of its lists have specs, preferred products and several
-  rows for an item.
+  about sharing and their units, the warning that a search was cut short, and the exit code.
+  test/audit.py works out every printed figure again, for lists of up to 1,000 rows. Most of its lists
+  have specs, preferred products and several rows for an item.
