@@ -109,10 +109,10 @@ only tested, and so is most of reading the files.
   would make it late. It never arrives sooner than its lead time allows.
 - Waiting never makes a pack late for a row that gets some of it. A pack that's marked as extra is
   still in time for at least one row that accepts it.
-- Once a row's cells are read, these aren't changed or mixed up: a list's `needed_by`, `own_pack`, and
-  `no_substitute` with its product; a catalog's `product`, `price`, `lead_days` and `chilled`; and a
-  supplier's two fees, `free_from` and `minimum_order`.
-- A row of the list that has been read isn't then dropped, even if it repeats another.
+- One step of reading, which turns a row's cells into a need, a product or a supplier, keeps these as
+  they are: a list's `needed_by`, `own_pack`, and `no_substitute` with its product; a catalog's
+  `product`, `price`, `lead_days` and `chilled`; and a supplier's fees, `free_from` and `minimum_order`.
+- There are as many needs as rows of the list that reach that step, even if some are the same.
 
 **Checked on every run,** by checks that are proved to accept exactly the right answers. If one
 fails, no order is printed.
