@@ -1,11 +1,7 @@
 # Notes
 
 ## Open questions about the spec
-- **With `--together`, what if holding a line would make it arrive after it's needed?** The ticket
-  holds every line and changes no pack, which would break rule 2. Decided that rule 2 wins for just
-  that line: it arrives on its own day, marked "sent ahead to arrive in time", and the rest of the
-  order is still held. That supposes that a supplier will hold part of an order. If not, the
-  alternative is to hold none of that supplier's order.
+None.
 
 ## Rules that must always hold
 1. I get at least as much as I asked for, for every row, even one that repeats another. That's in
@@ -66,7 +62,8 @@
   of its order. Either way, shipping is charged once for each supplier.
 - With `--together`, a supplier holds its order until its slowest line is ready, counting extra packs
   and chilled products. A line that's held says for how many calendar days, as its last note.
-  - A line is sent ahead, all of it, if any row that gets some of it needs it before that day.
+  - A line is sent ahead, all of it, if any row that gets some of it needs it before that day. The
+    rest of the order is still held.
   - A line of nothing but extra packs is only sent ahead if that day is too late for every row that
     accepts it, just as an extra pack is only bought if it's in time for one.
 - Free shipping doesn't cover chilled shipping.
