@@ -1072,3 +1072,14 @@ test "with nothing to order, --together changes nothing" with scenarios {
     expect run_command("{arguments} --together") == run_command(arguments)
   })
 }
+
+test "with --share, a misspelled own_pack heading is refused" with scenarios {
+  with_list("", () => {
+    rows = "water,100 mL,,,,,RNA bench,yes\nwater,100 mL,,,,,Cloning,yes\n"
+    write_file("list", sharing_header.replace("own_pack", "own pack") + rows)
+    write_file("catalog", catalog_header + "A,W,water,,,1 L,20.00,1,")
+    expect run_command("{arguments} --share")
+      == refused(`list: the heading "own pack" isn't known. Correct it, or add an own_pack column`)
+    expect run_command(arguments).stdout.contains("2  W    water")
+  })
+}
