@@ -98,6 +98,54 @@ test "who and own_pack are read for sharing, and either may be left out" {
   expect sharing_cells("", ["x,1,,,,"]) == [(2, "", false)]
 }
 
+// Returns own_pack with one character left out, replaced or added, in every position.
+fn slips_of_own_pack() -> List<Text> {
+  right = "own_pack"
+  var slips = List<Text>()
+  for at in 0..=right.size {
+    for typed in ["", " ", "\u{a0}", "\u{200b}", "-", "_", "s", "P"] {
+      slips.push("{right[..at]}{typed}{right[at..]}")
+      if at < right.size { slips.push("{right[..at]}{typed}{right[at + 1..]}") }
+    }
+  }
+
+  slips
+}
+
+fn expect_own_pack_or_refusal(heading: Str) {
+  quoted = "\"{heading.replace("\"", "\"\"")}\""
+  rows = sharing_cells(",who,{quoted}", ["x,1,,,,,Al,yes"]) catch _ { return }
+  expect rows == [(2, "Al", true)]
+}
+
+test "after any slip in own_pack's heading, a row that says yes doesn't share" {
+  for heading in slips_of_own_pack() { expect_own_pack_or_refusal(heading) }
+}
+
+test "whatever own_pack's column is called, a row that says yes doesn't share" (heading: Text) {
+  if not heading.chars.all(c => c.is_space()) { expect_own_pack_or_refusal(heading) }
+}
+
+test "every heading that might be own_pack is named, as it was typed" {
+  expect sharing_cells(",Grant,,Own Pack", []) fails BadSheet {
+    sheet: :list,
+    message: `the headings "Grant", "Own Pack" aren't known. Correct them, or add an own_pack column`,
+  }
+}
+
+test "other columns are ignored if they're blank, own_pack is there, or rows don't share" {
+  expect sharing_cells(",,\u{a0}, ", ["x,1,,,,,a,b,c"]) == [(2, "", false)]
+  expect sharing_cells(",grant, Own_Pack", ["x,1,,,,,R-17,yes"]) == [(2, "", true)]
+  expect sharing_cells(",own pack", ["x,1,,,,,yes"], is_sharing: false) == [(2, "", false)]
+  expect read_lab(
+    list_header,
+    "page," + catalog_header,
+    "phone," + suppliers_header,
+    january(7),
+    true,
+  ) succeeds
+}
+
 test "a bad own_pack is only refused for sharing" {
   rows: List<Str> = ["x,1,,,,,Al,yes", "x,1,,,,,Bo,maybe"]
   expect sharing_cells(",who,own_pack", rows) fails BadSheet { sheet: :list, .. }
