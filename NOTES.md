@@ -24,6 +24,7 @@ None.
     short.
 12. Asking for `--together` never changes what I buy or what I pay.
 13. No line is shown as arriving sooner than its lead time allows.
+14. With `--share`, a misspelled `own_pack` heading never makes rows share.
 
 ## Other rules
 - Stock is unlimited, all prices are in one currency, and there's no tax.
@@ -55,7 +56,6 @@ None.
     other shares unchanged, no minimum missed and the total no higher. That holds whether or not
     "just enough" counts what the order already has to spare of the other entry.
   - Among rows that accept and name the same products, the earlier row draws on the earlier entry.
-  - A list may lack `who`, `own_pack` or both, so a misspelled heading counts as a missing one.
   - The limit of ten billion, below, is on what the goods cost when they're shared.
 - Without `--date`, the order is placed on the user's local date.
 - Without `--together`, each product arrives after its own lead time, and doesn't hold up the rest

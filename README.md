@@ -31,7 +31,9 @@ ordered), 2 for bad input, and 3 if a check below failed or the order couldn't b
 
 ## The files
 Each is CSV with all of these headings. Cells marked * may be empty. Columns marked † are only read
-by `--share`, and may be empty or left out.
+by `--share`, and may be empty or left out. Other columns are ignored, except that `--share` refuses a
+list that lacks `own_pack` and has a heading that it doesn't know, since that may be a misspelling.
+Correct the heading, or add an `own_pack` column. Blank headings don't count.
 
 | List | |
 |-|-|

@@ -1,6 +1,6 @@
 // Reads the three CSV files. Every column has to be there, even if its cells are empty, since a
 // misspelled no_substitute heading would otherwise allow every swap. Only the list's two columns
-// about sharing may be left out.
+// about sharing may be left out, and own_pack only if no other heading could be meant for it.
 import csv
 import time { Date }
 import unicode
@@ -82,7 +82,30 @@ pub fn read_lab(
     lab.needs.push(row.to_need(reader.line, cells))
   })
 
+  if is_sharing { refuse_misspelled_own_pack(list) }
   lab
+}
+
+fn column_name(heading: Str) -> Text { heading.trim().lower_ascii() }
+
+// If a list lacks own_pack, any heading that isn't known may have been meant for it.
+fn refuse_misspelled_own_pack(list: Str) {
+  reader = csv.named_reader(list, ',') catch _ { panic("the list has been read once") }
+  if reader.names.any(heading => column_name(heading) == "own_pack") { return }
+
+  known = csv.column_names<NeedRow>() + csv.column_names<SharingCells>()
+  unknown = reader.names.filter(heading => {
+    not unicode.trim(heading).is_empty() and not known.has(column_name(heading))
+  })
+
+  quoted = unknown.map(heading => "\"{heading}\"").join(", ")
+  problem = match unknown.size {
+    0 => return
+    1 => "the heading {quoted} isn't known. Correct it"
+    else => "the headings {quoted} aren't known. Correct them"
+  }
+
+  fail BadSheet { sheet: :list, message: "{problem}, or add an own_pack column" }
 }
 
 fn each_row<Row: csv.Csv + Owned>(
@@ -93,7 +116,7 @@ fn each_row<Row: csv.Csv + Owned>(
   options = csv.RecordOptions { trim_cells: true }
   {
     var reader = csv.named_reader(text, ',')
-    reader.rename_columns(heading => heading.trim().lower_ascii())
+    reader.rename_columns(heading => column_name(heading))
     for column in csv.column_names<Row>() {
       if not reader.names.has(column) {
         fail BadSheet { sheet, message: "the first row lacks the heading {column}" }
