@@ -114,7 +114,11 @@ fn slips_of_own_pack() -> List<Text> {
 
 fn expect_own_pack_or_refusal(heading: Str) {
   quoted = "\"{heading.replace("\"", "\"\"")}\""
-  rows = sharing_cells(",who,{quoted}", ["x,1,,,,,Al,yes"]) catch _ { return }
+  rows = sharing_cells(",who,{quoted}", ["x,1,,,,,Al,yes"]) catch e {
+    expect e.message.ends_with("add an own_pack column")
+    return
+  }
+
   expect rows == [(2, "Al", true)]
 }
 
