@@ -1083,3 +1083,36 @@ test "with --share, a misspelled own_pack heading is refused" with scenarios {
     expect run_command(arguments).stdout.contains("2  W    water")
   })
 }
+
+test "an odd space in a name doesn't hide a cheaper entry, and is printed as typed" with scenarios {
+  with_list("", () => {
+    write_file("list", list_header + "fetal serum,500 mL,,Meadow Gold,yes,heat treated")
+    write_file(
+      "catalog",
+      catalog_header + """
+        Fenn Scientific,A,fetal serum,Meadow Gold,heat treated,500 mL,300.00,1,
+        Fenn Scientific,B,fetal\u{a0}serum,Meadow  Gold,heat\u{a0}treated,500 mL,170.00,1,
+        """,
+    )
+    write_file("suppliers", suppliers_header + "Fenn Scientific,10.00,,,")
+    expect run_command(arguments) == CommandResult {
+      stdout: """
+        Order from Fenn Scientific
+          Packs  SKU  Item                        Pack      Each  Amount  Arrives     Notes
+              1  B    fetal\u{a0}serum (Meadow  Gold)  500 mL  170.00  170.00  2027-01-08
+                      Shipping                                     10.00
+                      Total                                       180.00
+
+        Comparison with the old rule (lowest unit price)
+                               Old     New
+          Suppliers              1       1
+          Goods             170.00  170.00
+          Shipping           10.00   10.00
+          Chilled shipping    0.00    0.00
+          Total             180.00  180.00
+          Saving: 0.00
+
+        """,
+    }
+  })
+}
