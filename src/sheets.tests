@@ -1,3 +1,4 @@
+import random { Rng }
 import ./fixtures { catalog_header, january, lab_of, list_header, suppliers_header }
 
 const acme = "Acme,12.50,200,25,30"
@@ -213,3 +214,48 @@ test "a bad row of the catalog is refused, with its line" {
 }
 
 expect problem([], [], [acme, "acme,1,,,"]) == "suppliers: line 3: supplier: is listed twice"
+
+const white_space =
+  " \t\n\r\u{b}\u{c}\u{85}\u{a0}\u{1680}\u{2000}\u{2007}\u{2009}\u{2028}\u{202f}\u{205f}\u{3000}"
+
+// Puts a run of any white space in place of each space.
+fn respaced(edit rng: Rng, text: Str) -> Text {
+  var out = ""
+  for word in text.split(' ') {
+    if not out.is_empty() {
+      for _ in 0..=rng.below(3) {
+        out.push_char(rng.choice(white_space.char_list()) else panic("there's white space"))
+      }
+    }
+
+    out.add(word)
+  }
+
+  out
+}
+
+test "names match however their words are spaced, and are kept as typed" (seed: u32) {
+  var rng = random.new(seed)
+  typed = List.filled_by(8, _ => respaced(edit rng, "One two three"))
+  cells = typed.map(text => "\"{text}\"")
+  lab = lab_of(
+    ["{cells[0]},1,,{cells[1]},yes,{cells[2]}"],
+    ["{cells[3]},S,{cells[4]},{cells[5]},{cells[6]},1,5,0,"],
+    ["{cells[7]},0,,,"],
+  )
+
+  spelled = typed.map(text => Name { text, key: "one two three" })
+  need = lab.needs[0]
+  product = lab.products[0]
+  expect need.item == spelled[0] and need.preference == :no_substitute(spelled[1])
+  expect product.item == spelled[4] and product.name == spelled[5]
+  expect need.specs == ["one two three"] and product.specs == need.specs
+  expect lab.suppliers[0].name == spelled[7]
+}
+
+test "a space still differs from none, and SKUs are still compared as typed" {
+  expect name("fetal serum").key != name("fetalserum").key
+  expect problem([], ["Acme,T 1,tips,,,1,5,0,", "Acme,T  1,tips,,,1,5,0,"], [acme]) == "no problem"
+}
+
+expect problem([], [], ["A B,1,,,", "A  B,1,,,"]) == "suppliers: line 3: supplier: is listed twice"
