@@ -116,7 +116,8 @@ fn slips_of_own_pack() -> List<Text> {
 fn expect_own_pack_or_refusal(heading: Str) {
   quoted = "\"{heading.replace("\"", "\"\"")}\""
   rows = sharing_cells(",who,{quoted}", ["x,1,,,,,Al,yes"]) catch e {
-    expect e.message.ends_with("add an own_pack column")
+    is_repeat = "{list_header.trim()},who".split(',').has(heading.trim().lower_ascii())
+    expect e.message.contains(if is_repeat { "the same name" } else { "add an own_pack column" })
     return
   }
 
