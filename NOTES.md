@@ -25,10 +25,10 @@ None.
 12. Asking for `--together` never changes what I buy or what I pay.
 13. No line is shown as arriving sooner than its lead time allows.
 14. With `--share`, a misspelled `own_pack` heading never makes rows share.
+15. The kind or number of spaces between a name's words never changes what I buy.
 
 ## Other rules
 - Stock is unlimited, all prices are in one currency, and there's no tax.
-- Names of items, products, specs and suppliers match whatever their case and outer spaces.
 - A product that's named without `no_substitute` wins ties, even when the search is cut short. A
   substitute that saves a cent still wins, and is marked "in place of" it. An extra pack replaces
   nothing. The old rule's order isn't affected.

@@ -57,6 +57,9 @@ Correct the heading, or add an `own_pack` column. Blank headings don't count.
 | minimum_order* | The least that an order's goods may be worth |
 | chilled_shipping* | Added once to an order that has a chilled product |
 
+Names of items, products, specs and suppliers match whatever their case and outer spaces, and any run
+of white space inside them counts as one space. Items, products and suppliers are printed as typed.
+
 A product that you name wins ties. You get no substitute if just enough packs of one of its catalog
 entries could replace the row's for no higher total, or if the order's extra packs of it would meet
 the row. A substitute that saves a cent still wins.

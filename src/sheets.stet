@@ -217,8 +217,10 @@ fn NeedRow.to_need(self, line: Size, sharing: SharingCells) -> Need {
 fn bad_cell(column: Str, reason: Str) -> BadCell { BadCell { column, reason } }
 
 fn name(cell: Str) -> Name {
-  Name { text: unicode.trim(cell), key: unicode.name_key(cell) }
+  Name { text: unicode.trim(cell), key: unicode.name_key(single_spaced(cell)) }
 }
+
+fn single_spaced(text: Str) -> Text { unicode.words(text).join(" ") }
 
 fn required_name(column: Str, cell: Str) -> Name {
   typed = name(cell)
@@ -227,7 +229,7 @@ fn required_name(column: Str, cell: Str) -> Name {
 }
 
 fn spec_keys(cell: Str) -> List<Text> {
-  cell.split(';').map(each => unicode.name_key(each)).filter(key => not key.is_empty())
+  cell.split(';').map(each => name(each).key).filter(key => not key.is_empty())
 }
 
 fn cents(column: Str, money: Money) -> Cents {
