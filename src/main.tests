@@ -1116,3 +1116,63 @@ test "an odd space in a name doesn't hide a cheaper entry, and is printed as typ
     }
   })
 }
+
+test "a product with no substitute is refused if the catalog capitalizes it in two ways"
+    with scenarios {
+  with_list("tips,1,,,,\nprimer,1,,Gapdh,yes,", () => {
+    catalog = "A,M,primer,Gapdh,,1,12.00,1,\nA,H,primer,GAPDH,,1,10.00,1,\n"
+    write_file("catalog", catalog_header + catalog)
+    expect run_command(arguments + each("", " --share")) == refused(
+      `list: line 3: product: has no substitute, but the catalog has both "Gapdh" and "GAPDH". `
+        + "Spell them alike if they're one product, or else give them different names"
+    )
+  })
+}
+
+test "otherwise, a product still matches whatever its case" with scenarios {
+  with_list("", () => {
+    write_file(
+      "list",
+      """
+        item,amount,needed_by,product,no_substitute,specs,who,own_pack,grant
+        primer,1,,gapdh,yes,,Cloning,,R-17
+        Taq,500 U,,Cold,,,Cloning,,R-17
+        """,
+    )
+    write_file(
+      "catalog",
+      catalog_header + """
+        Fenn,M,primer,Gapdh,,1,12.00,1,
+        Fenn,A,antibody,GAPDH,,1,90.00,1,
+        Fenn,T1,Taq,Cold,,500 U,60.00,1,
+        Fenn,T2,Taq,COLD,,500 U,50.00,1,
+        """,
+    )
+    write_file("suppliers", suppliers_header + "Fenn,10.00,,,")
+    expect run_command("{arguments} --share") == CommandResult {
+      stdout: """
+        Order from Fenn
+          Packs  SKU  Item            Pack    Each  Amount  Arrives     Notes
+              1  M    primer (Gapdh)  1      12.00   12.00  2027-01-08
+              1  T2   Taq (COLD)      500 U  50.00   50.00  2027-01-08
+                      Shipping                       10.00
+                      Total                          72.00
+
+        Sharing out
+          Line  Who      Item            Amount  Supplier  SKU  Notes
+             2  Cloning  primer (Gapdh)  1 each  Fenn      M
+             3  Cloning  Taq (COLD)       500 U  Fenn      T2
+
+        Comparison with the old rule (lowest unit price)
+                              Old    New
+          Suppliers             1      1
+          Goods             62.00  62.00
+          Shipping          10.00  10.00
+          Chilled shipping   0.00   0.00
+          Total             72.00  72.00
+          Saving: 0.00
+
+        """,
+    }
+  })
+}
