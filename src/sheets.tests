@@ -260,3 +260,44 @@ test "a space still differs from none, and SKUs are still compared as typed" {
 }
 
 expect problem([], [], ["A B,1,,,", "A  B,1,,,"]) == "suppliers: line 3: supplier: is listed twice"
+
+// Spellings have the same `capitals` if they differ only in their spaces, or in which of two
+// characters for the same letter was typed.
+table Spelling | typed: Str                | product: Int | capitals: Int {
+  mouse        | "Gapdh fwd"               | 0            | 0
+  mouse_spaced | " Gapdh \u{a0}fwd"        | 0            | 0
+  human        | "GAPDH fwd"               | 0            | 1
+  human_spaced | "GAPDH\u{a0}fwd\u{a0}"    | 0            | 1
+  small        | "gapdh fwd"               | 0            | 2
+  micro_sign   | "Ros\u{e9} 10 \u{b5}L"    | 1            | 0
+  greek_mu     | "Rose\u{301} 10 \u{3bc}L" | 1            | 0
+  small_liter  | "Ros\u{e9} 10 \u{b5}l"    | 1            | 1
+}
+
+data SpelledRow { is_primer: Bool, spelling: Spelling, insists: Bool }
+data SpelledEntry { is_primer: Bool, spelling: Spelling, is_late: Bool }
+
+test "a row is refused exactly if it insists on a product that its item has in two capitalizations" (
+  rows: List<SpelledRow>,
+  entries: List<SpelledEntry>,
+) {
+  list = rows.map(row => "{row.is_primer},1,2027-01-08,{row.spelling.typed},{row.insists},")
+  catalog = List.filled_by(entries.size, at => {
+    entry = entries[at]
+    "Acme,{at},{entry.is_primer},{entry.spelling.typed},,1,5,{if entry.is_late { 9 } else { 0 }},"
+  })
+
+  unclear = rows.find_where(row => {
+    matching = entries.filter(entry => {
+      entry.is_primer == row.is_primer and entry.spelling.product == row.spelling.product
+    })
+
+    row.insists and matching.any(entry => entry.spelling.capitals != matching[0].spelling.capitals)
+  })
+
+  found = problem(list.map(row => row[..]), catalog.map(row => row[..]), [acme])
+  expect match unclear {
+    some(at) => found.starts_with("list: line {at + 2}: product: has no substitute, but")
+    none => found == "no problem"
+  }
+}
