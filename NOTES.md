@@ -29,6 +29,9 @@ None.
 
 ## Other rules
 - Stock is unlimited, all prices are in one currency, and there's no tax.
+- Two capitalizations of a `no_substitute` row's product refuse the run even if one of the entries
+  wouldn't do for the row, such as by being late. Spaces, and how an accent or a µ was typed, don't
+  count as capitalization.
 - A product that's named without `no_substitute` wins ties, even when the search is cut short. A
   substitute that saves a cent still wins, and is marked "in place of" it. An extra pack replaces
   nothing. The old rule's order isn't affected.

@@ -59,6 +59,10 @@ Correct the heading, or add an `own_pack` column. Blank headings don't count.
 
 Names of items, products, specs and suppliers match whatever their case and outer spaces, and any run
 of white space inside them counts as one space. Items, products and suppliers are printed as typed.
+The run is refused if a `no_substitute` row's product is capitalized in two ways among its item's
+catalog entries, such as `Gapdh` and `GAPDH`. That's the only time that case matters. So if the
+catalog only has `GAPDH`, a row that insists on `Gapdh` gets it, and the spec `10 MU/mL` is met by
+`10 mU/mL`.
 
 A product that you name wins ties. You get no substitute if just enough packs of one of its catalog
 entries could replace the row's for no higher total, or if the order's extra packs of it would meet

@@ -83,6 +83,7 @@ pub fn read_lab(
   })
 
   if is_sharing { refuse_misspelled_own_pack(list) }
+  refuse_unclear_products(lab)
   lab
 }
 
@@ -106,6 +107,43 @@ fn refuse_misspelled_own_pack(list: Str) {
   }
 
   fail BadSheet { sheet: :list, message: "{problem}, or add an own_pack column" }
+}
+
+// Names match whatever their case, but Gapdh is a mouse's gene and GAPDH is a human's. A row that
+// insists on one mustn't get whichever is cheaper.
+fn refuse_unclear_products(lab: Lab) {
+  var spellings = Map<(Text, Text), Set<Text>>()  // by the keys of an item and a product
+  for need in lab.needs {
+    :no_substitute(product) = need.preference else continue
+    spellings[(need.item.key, product.key)] = Set()
+  }
+
+  for product in lab.products {
+    if edit spellings.get((product.item.key, product.name.key)) is some(found) {
+      found.add(product.name.text)
+    }
+  }
+
+  for need in lab.needs {
+    :no_substitute(product) = need.preference else continue
+    found = spellings.swap_remove((need.item.key, product.key)) else continue  // Once is enough.
+    if Map.of(found.keys(), text => (capitalization(text), text)).values() is [one, other, ..] {
+      fail BadSheet {
+        sheet: :list,
+        message: "line {need.line}: product: has no substitute, "
+          + "but the catalog has both \"{one}\" and \"{other}\". "
+          + "Spell them alike if they're one product, or else give them different names",
+      }
+    }
+  }
+}
+
+// Like a name's key, but it keeps the capitals. Small letters are still folded, so that the micro
+// sign is the Greek mu.
+fn capitalization(text: Str) -> Text {
+  unicode.nfd(single_spaced(text)).chars
+    .map(c => if unicode.is_lower(c) { unicode.fold_full("{c}") } else { "{c}" })
+    .join("")
 }
 
 fn each_row<Row: csv.Csv + Owned>(
