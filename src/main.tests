@@ -1176,3 +1176,147 @@ test "otherwise, a product still matches whatever its case" with scenarios {
     }
   })
 }
+
+test "an extra pack doesn't hold up an order if a quick one costs the same" with scenarios {
+  with_list("", () => {
+    write_file("list", list_header + "tips,100,,,,")
+    write_file(
+      "catalog",
+      catalog_header + """
+        Fenn,A,tips,,,50,40.00,90,
+        Fenn,B,tips,,,100,40.00,1,
+        """,
+    )
+    write_file("suppliers", suppliers_header + "Fenn,10.00,,80.00,")
+    expect run_command("{arguments} --together") == CommandResult {
+      stdout: """
+        Order from Fenn
+          Packs  SKU  Item      Pack   Each  Amount  Arrives     Notes
+              2  B    tips      100   40.00   80.00  2027-01-08  1 extra to reach the minimum order
+                      Shipping                10.00
+                      Total                   90.00
+
+        Comparison with the old rule (lowest unit price)
+                              Old    New
+          Suppliers             1      1
+          Goods             40.00  80.00
+          Shipping          10.00  10.00
+          Chilled shipping   0.00   0.00
+          Total             50.00  90.00
+          The old order isn't valid, so it couldn't have been placed.
+          It buys 40.00 from Fenn, whose minimum is 80.00.
+
+        """,
+    }
+  })
+}
+
+test "a sooner entry wins a tie, but not against my product or a saving of a cent" with scenarios {
+  with_list("", () => {
+    write_file(
+      "list",
+      list_header + """
+        tips,100,,,,
+        Taq,500 U,,Cold,,
+        agar,100 g,,,,
+        gloves,100,,,,
+        """,
+    )
+    write_file(
+      "catalog",
+      catalog_header + """
+        Fenn,T1,tips,,,100,40.00,90,
+        Fenn,Q1,Taq,Swift,,500 U,60.00,1,
+        Fenn,Q2,Taq,Cold,,500 U,60.00,30,
+        Fenn,A1,agar,,,100 g,20.00,1,
+        Fenn,A2,agar,,,100 g,19.99,30,
+        Delta,T2,tips,,,50,20.00,2,
+        Delta,G,gloves,,,100,9.00,2,
+        """,
+    )
+    write_file(
+      "suppliers",
+      suppliers_header + """
+        Fenn,10.00,,,
+        Delta,14.00,,,
+        """,
+    )
+    expect run_command(arguments) == CommandResult {
+      stdout: """
+        Order from Fenn
+          Packs  SKU  Item        Pack    Each  Amount  Arrives     Notes
+              1  Q2   Taq (Cold)  500 U  60.00   60.00  2027-02-06
+              1  A2   agar        100 g  19.99   19.99  2027-02-06
+                      Shipping                   10.00
+                      Total                      89.99
+
+        Order from Delta
+          Packs  SKU  Item      Pack   Each  Amount  Arrives     Notes
+              2  T2   tips      50    20.00   40.00  2027-01-09
+              1  G    gloves    100    9.00    9.00  2027-01-09
+                      Shipping                14.00
+                      Total                   63.00
+
+        Comparison with the old rule (lowest unit price)
+                               Old     New
+          Suppliers              2       2
+          Goods             128.99  128.99
+          Shipping           24.00   24.00
+          Chilled shipping    0.00    0.00
+          Total             152.99  152.99
+          Saving: 0.00
+
+        """,
+    }
+  })
+}
+
+test "the soonest entry wins a tie for rows that share" with scenarios {
+  with_list("", () => {
+    write_file(
+      "list",
+      """
+        item,amount,needed_by,product,no_substitute,specs,who
+        water,300 mL,,,,,Cloning
+        water,600 mL,,,,,Teaching
+        """,
+    )
+    write_file(
+      "catalog",
+      catalog_header + """
+        Fenn,W1,water,,,1 L,20.00,60,
+        Fenn,W2,water,,,1 L,20.00,1,
+        Fenn,W3,water,,,1 L,20.00,7,
+        """,
+    )
+    write_file("suppliers", suppliers_header + "Fenn,10.00,,,")
+    expect run_command("{arguments} --share") == CommandResult {
+      stdout: """
+        Order from Fenn
+          Packs  SKU  Item      Pack   Each  Amount  Arrives     Notes
+              1  W2   water     1 L   20.00   20.00  2027-01-08
+                      Shipping                10.00
+                      Total                   30.00
+
+        Sharing out
+          Line  Who       Item   Amount  Supplier  SKU  Notes
+             2  Cloning   water  300 mL  Fenn      W2
+             3  Teaching  water  600 mL  Fenn      W2
+
+        Left over
+          Item   Amount  Supplier  SKU
+          water  100 mL  Fenn      W2
+
+        Comparison with the old rule (lowest unit price)
+                              Old    New
+          Suppliers             1      1
+          Goods             40.00  20.00
+          Shipping          10.00  10.00
+          Chilled shipping   0.00   0.00
+          Total             50.00  30.00
+          Saving: 20.00
+
+        """,
+    }
+  })
+}
