@@ -101,6 +101,7 @@ fn expect_shared_out_well(lab: Lab, proposed: [Purchase]) {
   for row, need in lab.needs {
     if need.wants_own_pack {
       expect_row_wins_ties(lab, order.purchases, row)
+      tie_rules.expect_row_keeps_its_product(lab, proposed, order.purchases, row)
     } else if order.shares.any(share => share.need == row) {
       sharers.get_or_insert(need.item.key, []).push(row)
     }
@@ -110,6 +111,13 @@ fn expect_shared_out_well(lab: Lab, proposed: [Purchase]) {
     if rows is [only] { expect_row_wins_ties(lab, order.purchases, only) }
     packs = order.purchases.filter(each => rows.has(each.need) and not each.is_extra)
     for replaced in packs { expect_no_free_replacement(lab, order, replaced) }
+  }
+
+  // An item's only row counts both as one that shares and as one that doesn't.
+  for least_rows in [1, 2] {
+    rows = sharers.values().filter(same => same.size >= least_rows).flat_map(same => same)
+    pooled = order.shares.filter(share => rows.has(share.need))
+    tie_rules.expect_no_needless_wait(lab, order.purchases, pooled)
   }
 }
 
@@ -132,6 +140,27 @@ test "any valid order that shares nothing is shared out by the rules" (seed: u32
     var lab = sharing_lab(edit rng)
     for edit terms in lab.suppliers { terms.minimum = rng.below(2) * rng.below(40) }
     expect_shared_out_well(lab, random_order(edit rng, lab))
+  }
+}
+
+test "an item's sharing rows never end up with more substitute between them" (seed: u32) {
+  var rng = random.new(seed)
+  for _ in 0..40 {
+    lab = sharing_lab(edit rng)
+    before = random_order(edit rng, lab)
+    shares = shared_out(lab, before).shares
+    var gained = Map<Text, Int>()
+    for row, need in lab.needs {
+      if need.wants_own_pack or not shares.any(share => share.need == row) { continue }
+      welcome = before.filter(
+        each => tie_rules.is_for(each, row) and not is_substitute(lab, row, each.product)
+      )
+      had = max(need.wanted.amount - tie_rules.amount(lab, welcome), 0)
+      has = substitute_sum(lab, shares.filter(share => share.need == row))
+      gained.get_or_insert(need.item.key, 0) += has - had
+    }
+
+    expect gained.all((_, amount) => amount <= 0)
   }
 }
 

@@ -1,8 +1,8 @@
-// Draws labs that are full of ties, and tries a row's swaps by hand, with or without sharing.
+// Draws labs that are full of ties, and tries swaps by hand, with or without sharing.
 import random { Rng }
 import ./bill
 import ./fixtures { buy, extra }
-import ./lab { Lab, Purchase }
+import ./lab { Lab, Purchase, Share }
 import ./model { named, will_do }
 import ./old_module
 import ./validity
@@ -54,6 +54,47 @@ pub fn expect_row_wins_ties(lab: Lab, purchases: [Purchase], row: Size) {
     swapped = purchases.filter(each => not is_for(each, row))
       + [buy(row, at, need.wanted.amount.ceil_div(product.pack.amount))]
     expect is_worse(lab, swapped, purchases)
+  }
+}
+
+// A row keeps the product that it names, and gets no substitute if it had none.
+pub fn expect_row_keeps_its_product(lab: Lab, before: [Purchase], after: [Purchase], row: Size) {
+  had = before.filter(each => is_for(each, row)).map(each => is_named_by(lab, row, each.product))
+  has = after.filter(each => is_for(each, row)).map(each => is_named_by(lab, row, each.product))
+  expect has.has(true) or not had.has(true)
+  expect had.has(false) or not has.has(false)
+}
+
+// No line could be replaced by any number of packs of a sooner entry. `pooled` has the shares of
+// the rows that share, and the other rows have their packs to themselves.
+pub fn expect_no_needless_wait(lab: Lab, purchases: [Purchase], pooled: [Share] = []) {
+  for slow in Set.of(purchases.map(each => each.product)) {
+    rest = purchases.filter(each => each.product != slow)
+    moved = pooled.filter(share => share.product == slow)
+    holders = purchases.filter(each => each.product == slow and not each.is_extra)
+    owners =
+      Set.of(holders.map(each => each.need)).difference(Set.of(pooled.map(each => each.need)))
+    rows = owners.keys() + moved.map(share => share.need)
+    for at, quick in lab.products {
+      if quick.arrives >= lab.products[slow].arrives { continue }
+      buyer = lab.needs.find_where(need => will_do(need, quick)) else continue
+      if not rows.all(row => will_do(lab.needs[row], quick)) { continue }
+      if rows.any(row => is_named_by(lab, row, slow) and not is_named_by(lab, row, at)) { continue }
+
+      size = quick.pack.amount
+      drawn = pooled.sum(share => if share.product == at { share.amount } else { 0 })
+      var least = (drawn + moved.sum(share => share.amount)).ceil_div(size) - drawn.ceil_div(size)
+      for row in owners {
+        short = lab.needs[row].wanted.amount - amount(lab, rest.filter(each => is_for(each, row)))
+        least += max(short, 1).ceil_div(size)
+      }
+
+      terms = lab.suppliers[quick.supplier]
+      most = least + 1 + max(terms.minimum, terms.free_from else 0) / quick.price
+      for packs in max(least, 1)..=most {
+        expect is_worse(lab, copy rest + [buy(buyer, at, packs)], purchases)
+      }
+    }
   }
 }
 

@@ -6,13 +6,15 @@ import ./plan { Plan }
 import ./search
 import ./tie_rules { amount, expect_row_wins_ties, is_for, random_order, tied_lab }
 
-// Each row is met without the extras, and has no substitute that it could do without.
-fn expect_no_needless_substitute(plan: Plan) {
+// Each row is met without the extras, and has no substitute or wait that it could do without.
+fn expect_ties_settled(plan: Plan) {
   for row, need in plan.lab.needs {
     own = plan.purchases.filter(each => is_for(each, row))
     expect amount(plan.lab, own) >= need.wanted.amount or plan.shortlists[row].rejection is not none
     expect_row_wins_ties(plan.lab, plan.purchases, row)
   }
+
+  tie_rules.expect_no_needless_wait(plan.lab, plan.purchases)
 }
 
 fn plan_for(lab: Lab, proposed: List<Purchase>) -> Plan {
@@ -23,31 +25,41 @@ fn plan_for(lab: Lab, proposed: List<Purchase>) -> Plan {
     else panic("breaking ties keeps an order valid, and never raises its total")
 }
 
-test "with any budget, a row only gets a substitute that saves something" (seed: u32) {
+test "with any budget, a substitute or a wait has to save something" (seed: u32) {
   var rng = random.new(seed)
   for _ in 0..25 {
     lab = tied_lab(edit rng)
     for steps in [0, 300, 100_000_000] {
       proposal = search.propose(lab, old_module.shortlists(lab), steps)
-      expect_no_needless_substitute(plan_for(lab, proposal.purchases))
+      expect_ties_settled(plan_for(lab, proposal.purchases))
     }
   }
 }
 
-test "whatever valid order is proposed, a row only gets a substitute that saves something" (
-  seed: u32,
-) {
+test "whatever valid order is proposed, a substitute or a wait has to save something" (seed: u32) {
   var rng = random.new(seed)
   for _ in 0..50 {
     // High minimums call for extras, and often void the old order, which would be cheaper.
     var lab = tied_lab(edit rng)
     for edit terms in lab.suppliers { terms.minimum = rng.below(40) }
-    expect_no_needless_substitute(plan_for(lab, random_order(edit rng, lab)))
+    expect_ties_settled(plan_for(lab, random_order(edit rng, lab)))
   }
 }
 
 fn favored(lab: Lab, purchases: [Purchase]) -> List<Purchase> {
   favor_named_products(lab, old_module.shortlists(lab), purchases)
+}
+
+test "no row loses the product that it names" (seed: u32) {
+  var rng = random.new(seed)
+  for _ in 0..50 {
+    lab = tied_lab(edit rng)
+    before = random_order(edit rng, lab)
+    after = favored(lab, before)
+    for row in 0..lab.needs.size {
+      tie_rules.expect_row_keeps_its_product(lab, before, after, row)
+    }
+  }
 }
 
 test "a tie isn't broken with a late product, or by missing either supplier's minimum" {
