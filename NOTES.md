@@ -1,7 +1,11 @@
 # Notes
 
 ## Open questions about the spec
-None.
+- **With `--share`, may a sooner entry change which row gets a product that several name?** If the
+  order has too little of it for all of them, who gets it depends on the entries that are ordered.
+  Decided that packs are shared out by the usual rules once the entries are settled. So for an item's
+  sharing rows, rule 16 holds for what they get between them. The alternative is to let each row keep
+  its product, and drop the rule that the earlier row draws on the earlier entry.
 
 ## Rules that must always hold
 1. I get at least as much as I asked for, for every row, even one that repeats another. That's in
@@ -26,6 +30,8 @@ None.
 13. No line is shown as arriving sooner than its lead time allows.
 14. With `--share`, a misspelled `own_pack` heading never makes rows share.
 15. The kind or number of spaces between a name's words never changes what I buy.
+16. Getting something sooner never raises my total, misses a minimum or takes away the product that
+    I named.
 
 ## Other rules
 - Stock is unlimited, all prices are in one currency, and there's no tax.
@@ -43,7 +49,16 @@ None.
     A pack only counts for one row.
   - Extra packs that a swap leaves with nothing to reach are dropped, and that saving counts toward
     the swap.
-- One need may be met by several products, from several suppliers.
+- After named products, the sooner entry wins ties, at any effort and with any options. No line stays
+  if packs of one entry with a shorter lead time, from any supplier, could replace all of it, with the
+  rest of the order unchanged, its rows met by that entry, no minimum missed and the total no higher.
+  That never gives a row a substitute for packs of the product that it names. A slower entry that
+  saves a cent still wins, and the old rule's order isn't affected.
+  - The new packs may include extra ones. A line of nothing but extra packs may give way to any entry
+    that some row accepts, even of another item.
+  - A row's other packs count toward meeting it. Any that it no longer needs become extras, unless
+    it names their product and the sooner entry is a substitute.
+ by several products, from several suppliers.
 - Without `--share`, rows don't share a pack. Two rows for 1 L each buy two 4 L bottles, if that's
   the only size. Nor do they trade packs so that a named product wins.
 - With `--share`, a pack may be divided among any rows that accept it, and each gets exactly its

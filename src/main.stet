@@ -78,7 +78,7 @@ fn order_apart(
   proposal = search.propose(lab, shortlists, steps) catch _ { return none }
   chosen = Plan.choose(lab, shortlists, proposal.purchases, old_order)
     else fail failed_check("the new order")
-  plan = chosen.revise(ties.favor_named_products(lab, shortlists, chosen.purchases))
+  plan = chosen.revise(ties.settle(lab, shortlists, chosen.purchases))
     else fail failed_check("the new order")
   Outcome { plan, is_cheapest: proposal.is_cheapest }
 }

@@ -13,35 +13,8 @@ pub fn share_out(
   sharing: [Pool],
   purchases: [Purchase],
 ) -> SharedOrder {
-  var draft = Draft(lab, purchases), shares = List<Share>()
-  groups =
-    sharing.map(pool => pool.groups(lab, shortlists, (row, product) => fit(lab, row, product)))
-  in_company = Set.of(sharing.filter(pool => pool.rows.size > 1).flat_map(pool => pool.rows))
-
-  // One change can make another free. Each leaves less substitute or fewer open packs, so this
-  // ends.
-  var has_changed = true
-  while has_changed {
-    has_changed = false
-    for row, shortlist in shortlists {
-      if in_company.has(row) { continue }
-      draft.apply([row], draft.best_swap(row, shortlist) else continue)
-      has_changed = true
-    }
-
-    shares.clear()
-    for at, pool in sharing {
-      var divided = divide(lab, pool, groups[at], draft.packs_of(pool))
-      while draft.improvement(pool, groups[at], divided) is some(swap) {
-        draft.apply(pool.rows, swap)
-        has_changed = true
-        divided = divide(lab, pool, groups[at], draft.packs_of(pool))
-      }
-
-      shares.append(divided)
-    }
-  }
-
+  var draft = Draft(lab, shortlists, purchases)
+  var shares = draft.settle(sharing)
   shares.append(draft.own_pack_shares())
   shares.sort_by(share => (share.need, share.product))
   SharedOrder { purchases: draft.purchases(), shares }
@@ -192,8 +165,9 @@ fn Draft.replacements(
   spare: i128 = extras.sum(each => each.packs)
   removed = packs + extras
   joined = moved + drawn
-  together = packs_to_hold(@lab, product, joined)
-  apart = packs_to_hold(@lab, product, moved) + packs_to_hold(@lab, product, drawn)
+  together = packs_to_hold(@lab, product, amount_in(joined))
+  apart =
+    packs_to_hold(@lab, product, amount_in(moved)) + packs_to_hold(@lab, product, amount_in(drawn))
 
   [max(together, spare), together + spare, apart + spare].filter_map(count => {
     // More packs than an Amount would cost more than any order does.
@@ -205,7 +179,7 @@ fn Draft.replacements(
 // Splits a product's packs into those that its shares open, which are put down to the first row
 // that draws on them, and the rest.
 fn opened_and_extra(lab: Lab, ordered: Purchase, shares: [Share]) -> List<Purchase> {
-  opened = Int(packs_to_hold(lab, ordered.product, shares))
+  opened = Int(packs_to_hold(lab, ordered.product, amount_in(shares)))
   var split = List<Purchase>()
   if shares.min_by(share => share.need) is some(first) {
     split.push(Purchase { need: first.need, product: ordered.product, packs: opened })
@@ -218,7 +192,7 @@ fn opened_and_extra(lab: Lab, ordered: Purchase, shares: [Share]) -> List<Purcha
   split
 }
 
-fn packs_to_hold(lab: Lab, product: Size, shares: [Share]) -> i128 {
+fn packs_to_hold(lab: Lab, product: Size, amount: i128) -> i128 {
   size = lab.products[product].pack.amount
-  (amount_in(shares) + size - 1) / size
+  (amount + size - 1) / size
 }

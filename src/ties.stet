@@ -1,8 +1,10 @@
-// Gives a row the product that it names, wherever a substitute saves nothing. This works on a
-// finished order, so it also covers a search that's cut short, and an old order that beats one.
-// Nothing here is proved. Plan checks the answer.
-part share_out
+// Gives a row the product that it names, wherever a substitute saves nothing, and then the sooner
+// entry, wherever a slower one saves nothing. This works on a finished order, so it also covers a
+// search that's cut short, and an old order that beats one. Nothing here is proved. Plan checks the
+// answer.
+part share_out, sooner
 
+import time { Date }
 import ./flow { Fit, Flow, Supply }
 import ./lab { Amount, Cents, Lab, Purchase, Share, Shortlist, Supplier }
 import ./pools { Group, Pool }
@@ -19,34 +21,82 @@ type Basket {
 // A row's or a pool's new packs, and the baskets that they change, by supplier.
 type Swap { packs: List<Purchase>, baskets: Map<Size, Basket>, saving: i128 }
 
-// An order that's being revised. `rows` has the packs that aren't extra, by need.
-type Draft { lab: read Lab, rows: List<List<Purchase>>, baskets: List<Basket> }
-
-pub fn favor_named_products(
-  lab: Lab,
+// An order that's being revised.
+type Draft {
+  lab: read Lab,
   shortlists: [Shortlist],
-  purchases: [Purchase],
-) -> List<Purchase> {
-  var draft = Draft(lab, purchases)
+  sold_by: List<List<Size>>,            // by supplier: the products that some row accepts
+  first_rows: Map<Size, Size> = Map(),  // by product: the first row that accepts it
+  rows: List<List<Purchase>>,           // by need: the packs that aren't extra
+  baskets: List<Basket>,
+}
 
-  // One swap can make another free. Each leaves one row fewer with a substitute, so this ends.
-  var has_changed = true
-  while has_changed {
-    has_changed = false
-    for row, shortlist in shortlists {
-      draft.apply([row], draft.best_swap(row, shortlist) else continue)
-      has_changed = true
-    }
-  }
-
+// Breaks the ties of an order in which no rows share.
+pub fn settle(lab: Lab, shortlists: [Shortlist], purchases: [Purchase]) -> List<Purchase> {
+  var draft = Draft(lab, shortlists, purchases)
+  _ = draft.settle([])
   draft.purchases()
 }
 
-fn Draft.new(lab: Lab, purchases: [Purchase]) -> Draft {
+// Returns the shares of the rows that are `sharing`.
+fn Draft.settle(edit self, sharing: [Pool]) -> List<Share> {
+  groups =
+    sharing.map(pool => pool.groups(@lab, @shortlists, (row, product) => fit(@lab, row, product)))
+
+  // A sooner entry never brings back a substitute, so this ends.
+  loop {
+    shares = @favor_named_products(sharing, groups)
+    if not @favor_sooner_entries(shares) { return shares }
+  }
+}
+
+// `groups` is by pool. Returns the pools' shares.
+fn Draft.favor_named_products(edit self, sharing: [Pool], groups: [List<Group>]) -> List<Share> {
+  in_company = Set.of(sharing.filter(pool => pool.rows.size > 1).flat_map(pool => pool.rows))
+  shortlists = @shortlists
+
+  // One change can make another free. Each leaves less substitute or fewer open packs, so this
+  // ends.
+  var shares = List<Share>(), has_changed = true
+  while has_changed {
+    has_changed = false
+    for row, shortlist in shortlists {
+      if in_company.has(row) { continue }
+      @apply([row], @best_swap(row, shortlist) else continue)
+      has_changed = true
+    }
+
+    shares.clear()
+    for at, pool in sharing {
+      var divided = divide(@lab, pool, groups[at], @packs_of(pool))
+      while @improvement(pool, groups[at], divided) is some(swap) {
+        @apply(pool.rows, swap)
+        has_changed = true
+        divided = divide(@lab, pool, groups[at], @packs_of(pool))
+      }
+
+      shares.append(divided)
+    }
+  }
+
+  shares
+}
+
+fn Draft.new(lab: Lab, shortlists: [Shortlist], purchases: [Purchase]) -> Draft {
   var draft = Draft {
     lab,
+    shortlists,
+    sold_by: List.filled(lab.suppliers.size, List<Size>()),
     rows: List.filled(lab.needs.size, List<Purchase>()),
     baskets: List.filled(lab.suppliers.size, Basket {}),
+  }
+
+  for row, shortlist in shortlists {
+    for product in shortlist.products {
+      if draft.first_rows.has(product) { continue }
+      draft.first_rows[product] = row
+      draft.sold_by[lab.products[product].supplier].push(product)
+    }
   }
 
   for purchase in purchases {
@@ -65,6 +115,11 @@ fn Draft.extras_of(self, products: [Size]) -> List<Purchase> {
   products.flat_map(product => {
     @baskets[@lab.products[product].supplier].extras.filter(each => each.product == product)
   })
+}
+
+fn Draft.extra(self, product: Size, packs: Amount) -> Purchase {
+  need = @first_rows.get(product) else panic("only what some row accepts is bought")
+  Purchase { need, product, packs, is_extra: true }
 }
 
 // Gives these rows the swap's packs, in place of all that they had.
@@ -99,8 +154,7 @@ fn Draft.count_extras(self, row: Size, named: [Size]) -> Swap? {
   // The largest extras are the first to be spared, since another row may want them.
   at_hand = extras.sorted_by(each => -pack_size(@lab, each))
     + @rows[row].filter(each => named.has(each.product))
-  amount = at_hand.sum(each => i128(each.packs) * pack_size(@lab, each))
-  surplus = amount - @lab.needs[row].wanted.amount
+  surplus = contents(@lab, at_hand) - @lab.needs[row].wanted.amount
   if surplus < 0 { return none }
 
   (kept, spare) = split_off_spare(at_hand, surplus, each => pack_size(@lab, each))
@@ -200,6 +254,10 @@ fn split_off_spare(
 }
 
 fn pack_size(lab: Lab, purchase: Purchase) -> Int { lab.products[purchase.product].pack.amount }
+
+fn contents(lab: Lab, purchases: [Purchase]) -> i128 {
+  purchases.sum(each => i128(each.packs) * pack_size(lab, each))
+}
 
 fn price(lab: Lab, purchase: Purchase) -> Int { lab.products[purchase.product].price }
 

@@ -21,7 +21,7 @@ fn plan_for(lab: Lab, proposed: List<Purchase>) -> Plan {
   shortlists = old_module.shortlists(lab)
   chosen = Plan.choose(lab, shortlists, proposed, old_module.order(lab, shortlists))
     else panic("the proposed order is valid")
-  chosen.revise(favor_named_products(lab, shortlists, chosen.purchases))
+  chosen.revise(settle(lab, shortlists, chosen.purchases))
     else panic("breaking ties keeps an order valid, and never raises its total")
 }
 
@@ -47,7 +47,7 @@ test "whatever valid order is proposed, a substitute or a wait has to save somet
 }
 
 fn favored(lab: Lab, purchases: [Purchase]) -> List<Purchase> {
-  favor_named_products(lab, old_module.shortlists(lab), purchases)
+  settle(lab, old_module.shortlists(lab), purchases)
 }
 
 test "no row loses the product that it names" (seed: u32) {
@@ -117,4 +117,32 @@ test "a substitute that becomes an extra only stays if it saves more than it cos
   expect favored(lab_of(["Taq,1,,Cold,,"], catalog, ["A,30.01,100,,"]), order)
     == [buy(0, 1, 1), extra(0, 0, 1)]
   expect favored(lab_of(["Taq,1,,Cold,,"], catalog, ["A,30,100,,"]), order) == [buy(0, 1, 1)]
+}
+
+test "a slow extra pack gives way to a quick one of another item" {
+  catalog = ["A,0,tips,,,9,30,1,", "A,1,tips,,,1,7,90,", "A,2,agar,,,1,3.50,1,"]
+  lab = lab_of(["tips,9,,,,", "agar,1,,,,"], catalog, ["A,0,,40,"])
+  needed: List<Purchase> = [buy(0, 0, 1), buy(1, 2, 1)]
+  expect favored(lab, copy needed + [extra(0, 1, 1)]) == copy needed + [extra(1, 2, 2)]
+}
+
+test "a line for several rows moves to another supplier whole" {
+  catalog = ["A,0,tips,,,1,10,9,", "B,1,tips,,,1,10,8,"]
+  lab = lab_of(["tips,1,,,,", "tips,2,,,,"], catalog, ["A,5,,30,", "B,5,,30,"])
+  expect favored(lab, [buy(0, 0, 1), buy(1, 0, 2)]) == [buy(0, 1, 1), buy(1, 1, 2)]
+}
+
+test "a pack that a sooner entry makes needless becomes an extra, unless the row names it" {
+  catalog = ["A,0,Taq,Cold,,1,10,0,", "A,1,Taq,Swift,,2,10,9,", "A,2,Taq,Swift,,3,10,0,"]
+  order = [buy(0, 0, 1), buy(0, 1, 1)]
+  expect favored(lab_of(["Taq,3,,,,"], catalog, ["A,0,,20,"]), order)
+    == [buy(0, 2, 1), extra(0, 0, 1)]
+  expect favored(lab_of(["Taq,3,,Cold,,"], catalog, ["A,0,,20,"]), order)
+    == [buy(0, 0, 1), buy(0, 2, 1)]
+}
+
+test "a sooner entry that would cost more than an Int holds is passed over" {
+  catalog = ["A,0,salt,,,1000000 kg,1,9,", "A,1,salt,,,1 ng,10000000,0,"]
+  lab = lab_of(["salt,1000000 kg,,,,"], catalog, ["A,0,,,"])
+  expect favored(lab, [buy(0, 0, 1)]) == [buy(0, 0, 1)]
 }
