@@ -1320,3 +1320,38 @@ test "the soonest entry wins a tie for rows that share" with scenarios {
     }
   })
 }
+
+test "shipping is paid if extra packs would cost the same, even when a minimum takes some"
+    with scenarios {
+  with_list("", () => {
+    write_file("list", list_header + "Taq,500 U,,Cold,,")
+    write_file(
+      "catalog",
+      catalog_header + """
+        Fenn,S,Taq,Swift,,250 U,16.00,1,
+        Fenn,C,Taq,Cold,,250 U,25.00,1,
+        """,
+    )
+    write_file("suppliers", suppliers_header + "Fenn,32.00,107.00,75.00,")
+    expect run_command("{arguments}{each("", " --share")}") == CommandResult {
+      stdout: """
+        Order from Fenn
+          Packs  SKU  Item        Pack    Each  Amount  Arrives     Notes
+              3  C    Taq (Cold)  250 U  25.00   75.00  2027-01-08  1 extra to reach the minimum order
+                      Shipping                   32.00
+                      Total                     107.00
+
+        Comparison with the old rule (lowest unit price)
+                              Old     New
+          Suppliers             1       1
+          Goods             32.00   75.00
+          Shipping          32.00   32.00
+          Chilled shipping   0.00    0.00
+          Total             64.00  107.00
+          The old order isn't valid, so it couldn't have been placed.
+          It buys 32.00 from Fenn, whose minimum is 75.00.
+
+        """,
+    }
+  })
+}
