@@ -97,6 +97,7 @@ fn expect_no_free_replacement(lab: Lab, order: SharedOrder, replaced: Purchase) 
 fn expect_shared_out_well(lab: Lab, proposed: [Purchase]) {
   order = checked_order(lab, proposed)
   expect_no_better_sharing(lab, order)
+  tie_rules.expect_shipping_wins_ties(lab, order.purchases)
   var sharers = Map<Text, List<Size>>()
   for row, need in lab.needs {
     if need.wants_own_pack {
@@ -139,6 +140,16 @@ test "any valid order that shares nothing is shared out by the rules" (seed: u32
   for _ in 0..40 {
     var lab = sharing_lab(edit rng)
     for edit terms in lab.suppliers { terms.minimum = rng.below(2) * rng.below(40) }
+    expect_shared_out_well(lab, random_order(edit rng, lab))
+  }
+}
+
+test "a shared order's extra packs for free shipping have to save something" (seed: u32) {
+  var rng = random.new(seed)
+  for _ in 0..20 {
+    drawn = sharing_lab(edit rng)
+    lab = tie_rules.with_shipping_ties(edit rng, drawn)
+    expect_shared_out_well(lab, searched(lab, 100_000_000))
     expect_shared_out_well(lab, random_order(edit rng, lab))
   }
 }

@@ -98,6 +98,54 @@ pub fn expect_no_needless_wait(lab: Lab, purchases: [Purchase], pooled: [Share] 
   }
 }
 
+// No supplier's shipping could be paid for the same total, by leaving out some of its extra packs.
+// If everything arrives on one day, so that no sooner entry can win, nor could it with other ones.
+pub fn expect_shipping_wins_ties(lab: Lab, purchases: [Purchase]) {
+  is_one_day = lab.products.all(product => product.arrives == lab.products[0].arrives)
+  for supplier, terms in lab.suppliers {
+    if terms.shipping == 0 or bill.from_supplier(lab, purchases, supplier).shipping > 0 { continue }
+    var rest = copy purchases, choices = List<Purchase>()
+    for at, product in lab.products {
+      if product.supplier != supplier { continue }
+      buyer = lab.needs.find_where(need => will_do(need, product)) else continue
+      packs = rest.sum(each => if each.is_extra and each.product == at { each.packs } else { 0 })
+      rest.retain(each => not each.is_extra or each.product != at)
+      most = if is_one_day { 1 + terms.minimum / product.price } else { packs }
+      choices.grow_by(most, extra(buyer, at, 1))
+    }
+
+    // One order is kept for each bill that the choices can make.
+    var orders = Map.of_pairs([(bill.from_supplier(lab, rest, supplier), rest)])
+    for choice in choices {
+      for order in orders.values() {
+        if not validity.misses_minimum(lab, order, supplier) { continue }
+        larger = copy order + [choice]
+        orders[bill.from_supplier(lab, larger, supplier)] = larger
+      }
+    }
+
+    for charges, order in orders {
+      expect charges.shipping == 0 or is_worse(lab, order, purchases)
+    }
+  }
+}
+
+// Gives every supplier a minimum, and free shipping for about as much more as its shipping costs.
+pub fn with_shipping_ties(edit rng: Rng, take lab: Lab) -> Lab {
+  for edit terms in lab.suppliers {
+    terms.minimum = rng.below(30)
+    terms.free_from = terms.minimum + terms.shipping + rng.below(2)
+  }
+
+  is_one_day = rng.below(2) == 0
+  for edit product in lab.products {
+    product.price = 2 + rng.below(8)
+    if is_one_day { product.arrives = lab.ordered_on }
+  }
+
+  lab
+}
+
 // Buys any acceptable packs until each row is met, and then any extras until each minimum is.
 pub fn random_order(edit rng: Rng, lab: Lab) -> List<Purchase> {
   var order = List<Purchase>(), extras = List<Purchase>()

@@ -15,6 +15,7 @@ fn expect_ties_settled(plan: Plan) {
   }
 
   tie_rules.expect_no_needless_wait(plan.lab, plan.purchases)
+  tie_rules.expect_shipping_wins_ties(plan.lab, plan.purchases)
 }
 
 fn plan_for(lab: Lab, proposed: List<Purchase>) -> Plan {
@@ -48,6 +49,17 @@ test "whatever valid order is proposed, a substitute or a wait has to save somet
 
 fn favored(lab: Lab, purchases: [Purchase]) -> List<Purchase> {
   settle(lab, old_module.shortlists(lab), purchases)
+}
+
+test "extra packs for free shipping have to save something" (seed: u32) {
+  var rng = random.new(seed)
+  for _ in 0..25 {
+    drawn = tied_lab(edit rng)
+    lab = tie_rules.with_shipping_ties(edit rng, drawn)
+    searched = search.propose(lab, old_module.shortlists(lab), 100_000_000).purchases
+    expect_ties_settled(plan_for(lab, searched))
+    expect_ties_settled(plan_for(lab, random_order(edit rng, lab)))
+  }
 }
 
 test "no row loses the product that it names" (seed: u32) {
@@ -145,4 +157,19 @@ test "a sooner entry that would cost more than an Int holds is passed over" {
   catalog = ["A,0,salt,,,1000000 kg,1,9,", "A,1,salt,,,1 ng,10000000,0,"]
   lab = lab_of(["salt,1000000 kg,,,,"], catalog, ["A,0,,,"])
   expect favored(lab, [buy(0, 0, 1)]) == [buy(0, 0, 1)]
+}
+
+test "shipping is paid in a tie even if the minimum then takes a pack that wasn't extra before" {
+  catalog = ["A,0,Taq,Swift,,1,16,0,", "A,1,Taq,Cold,,1,25,0,"]
+  lab = lab_of(["Taq,2,,Cold,,"], catalog, ["A,7,82,75,"])
+  expect favored(lab, [buy(0, 0, 2), extra(0, 1, 2)]) == [buy(0, 1, 2), extra(0, 1, 1)]
+}
+
+test "shipping isn't paid in a tie if that keeps a line that could come sooner" {
+  proposed: List<Purchase> = [buy(0, 0, 1), extra(0, each(1, 2), 1)]
+  for (lead_days, product) in [(1, 1), (2, 2)] {
+    catalog = ["A,0,tips,,,9,50,1,", "A,1,tips,,,1,25,{lead_days},", "A,2,tips,,,1,57,1,"]
+    lab = lab_of(["tips,9,,,,"], catalog, ["A,32,107,75,"])
+    expect favored(lab, proposed) == [buy(0, 0, 1), extra(0, product, 1)]
+  }
 }
