@@ -94,6 +94,9 @@
   orders, so its order may be shown as invalid, and the new order may then cost more.
 - The old rule buys one product for each need, and the first in the catalog wins a tie.
 - If extra packs would cost exactly what they save in a supplier's shipping, the shipping is paid.
+  - That's also so if the minimum order takes some extra packs, and even if they then have to be
+    other ones. Looking for those stops after a million steps, whatever the effort.
+  - If paying would keep a line that a sooner entry could replace, the sooner entry wins.
 - An extra pack's note names the minimum order whenever the order would miss it without its extras.
 - One bad row refuses the whole run, even a catalog row for an item that isn't on the list. That
   includes an unknown unit, a comma in a quantity, a price of zero, a supplier that isn't listed, and

@@ -71,7 +71,8 @@ the row. A substitute that saves a cent still wins.
 After that, the sooner entry wins ties. A line is replaced if packs of one entry with a shorter lead
 time, from any supplier, could take the place of all of it for no higher total, and without missing a
 minimum. That never gives you a substitute for packs of the product that you name. A slower entry that
-saves a cent still wins.
+saves a cent still wins. Last, if extra packs would cost exactly the shipping that they save, the
+shipping is paid.
 
 The units are nL, µL, mL, L and gal (US); ng, µg, mg, g, kg, oz and lb; pmol, nmol, µmol, mmol and
 mol; U and kU; rxn, prep and test; and each, ea, pc, dozen or a bare number. Write u for µ if you like.

@@ -1333,7 +1333,10 @@ test "shipping is paid if extra packs would cost the same, even when a minimum t
         """,
     )
     write_file("suppliers", suppliers_header + "Fenn,32.00,107.00,75.00,")
-    expect run_command("{arguments}{each("", " --share")}") == CommandResult {
+    result = run_command(arguments)
+    order = result.stdout.cut_text("Comparison").0
+    expect run_command("{arguments} --share").stdout.starts_with("{order}Sharing out")
+    expect result == CommandResult {
       stdout: """
         Order from Fenn
           Packs  SKU  Item        Pack    Each  Amount  Arrives     Notes

@@ -32,7 +32,14 @@ fn Draft.favor_sooner_entries(edit self, pooled: [Share]) -> Bool {
     if items_to_divide.has(item) { continue }  // Its shares are out of date.
     rows = rows_by_item.get(item) else panic("only what's on the list is ordered")
     line = @line(product, rows, shares_by_item.get(item) else [])
-    @apply(line.holders(), @sooner_swap(line) else continue)
+    if line.users().is_empty() and @swap(line.extras, []) is some(dropped) {
+      // Extra packs that save nothing need nothing in their place.
+      @apply([], dropped)
+    } else {
+      @apply(line.holders(), @sooner_swap(line) else continue)
+      _ = @too_slow.add(product)
+    }
+
     if line.pooled is not none { _ = items_to_divide.add(item) }
     has_changed = true
   }
@@ -93,8 +100,6 @@ fn may_replace(lab: Lab, row: Size, replaced: Size, product: Size) -> Bool {
 // most, a named product wins, then the soonest, and then the one with the least in extra packs.
 fn Draft.sooner_swap(self, line: Line) -> Swap? {
   users = line.users()
-  if users.is_empty() and @swap(line.extras, []) is some(dropped) { return dropped }
-
   candidates = if users is [row, ..] { @shortlists[row].products } else { @rival_extras(line) }
   var best: Swap? = none, best_rank: (i128, Int, Date, i128)? = none
   for at in candidates {

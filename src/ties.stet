@@ -1,10 +1,12 @@
-// Gives a row the product that it names, wherever a substitute saves nothing, and then the sooner
-// entry, wherever a slower one saves nothing. This works on a finished order, so it also covers a
-// search that's cut short, and an old order that beats one. Nothing here is proved. Plan checks the
-// answer.
-part share_out, sooner
+// Breaks an order's ties: first for the products that rows name, then for the entries that arrive
+// sooner, and then for paying shipping in place of extra packs. This works on a finished order, so
+// it also covers a search that's cut short, and an old order that beats one. Nothing here is
+// proved. Plan checks the answer.
+part share_out, shipping, sooner
 
 import time { Date }
+import ./budget { Budget }
+import ./covers { Offer }
 import ./flow { Fit, Flow, Supply }
 import ./lab { Amount, Cents, Lab, Purchase, Share, Shortlist, Supplier }
 import ./pools { Group, Pool }
@@ -29,6 +31,7 @@ type Draft {
   first_rows: Map<Size, Size> = Map(),  // by product: the first row that accepts it
   rows: List<List<Purchase>>,           // by need: the packs that aren't extra
   baskets: List<Basket>,
+  too_slow: Set<Size> = Set(),  // The products whose line has given way to a sooner one.
 }
 
 // Breaks the ties of an order in which no rows share.
@@ -43,10 +46,11 @@ fn Draft.settle(edit self, sharing: [Pool]) -> List<Share> {
   groups =
     sharing.map(pool => pool.groups(@lab, @shortlists, (row, product) => fit(@lab, row, product)))
 
-  // A sooner entry never brings back a substitute, so this ends.
+  // This ends, since a sooner entry never brings back a substitute, and paying shipping lowers the
+  // goods without bringing back what was too slow.
   loop {
     shares = @favor_named_products(sharing, groups)
-    if not @favor_sooner_entries(shares) { return shares }
+    if not @favor_sooner_entries(shares) and not @favor_paid_shipping() { return shares }
   }
 }
 
