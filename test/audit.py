@@ -149,6 +149,10 @@ def total(lines):
     return sum(map(sum, bills(lines).values()))
 
 
+def is_no_worse(changed, order):
+    return total(changed) <= total(order) and all(b.goods >= s.minimum for s, b in bills(changed).items())
+
+
 def read_sections(output):
     """Returns the rows under each heading, as lists of their cells that aren't empty."""
     sections = {}
@@ -229,25 +233,56 @@ def is_needless_swap(need, taken, order, sold):
     if sum(packs * PACKS[product.pack] for product, packs in at_hand if product in named) >= need.ml:
         return True
     rest = [Line(line.product, left) for line in order if (left := line.packs - taken[line.product])]
-    for product in named:
-        swapped = [*rest, old_line(need, [product])]
-        if total(swapped) <= total(order) and all(b.goods >= s.minimum for s, b in bills(swapped).items()):
-            return True
+    return any(is_no_worse([*rest, old_line(need, [product])], order) for product in named)
+
+
+def is_needless_wait(line, users, packs_needed, order, candidates):
+    """Whether packs of a sooner candidate could replace the line, for the needs that get some of it.
+
+    `packs_needed` says how many of a product those needs would take.
+    """
+    by_supplier = grouped(order, lambda other: other.product.supplier.name)
+    for product in candidates:
+        if product.arrives >= line.product.arrives or not all(
+            will_do(need, product) and is_substitute(need, product) <= is_substitute(need, line.product)
+            for need in users
+        ):
+            continue
+        terms = product.supplier
+        touched = [other for name in {terms.name, line.product.supplier.name} for other in by_supplier[name]]
+        rest = [other for other in touched if other is not line]
+        goods = sum(other.packs * other.product.price for other in rest if other.product.supplier == terms)
+        targets = [0, terms.minimum, max(terms.minimum, terms.free_from or 0)]
+        for packs in {max(packs_needed(product), 1, -((goods - target) // product.price)) for target in targets}:
+            if is_no_worse([*rest, Line(product, packs)], touched):
+                return True
     return False
 
 
 def audit_item(needs, lines, order, sold):
     """The order doesn't say which row a pack is for, so some way to share them has to fit its notes,
-    and have no needless substitute.
+    and have no needless substitute or wait.
     """
     def replaced(sharing, at):
         preferred = {need.preferred_maker for need, taken in zip(needs, sharing) if taken[at]}
         return sorted(preferred - {"", lines[at].product.maker})
 
+    def waits(sharing, at):
+        sizes = [PACKS[product.pack] * (other != at) for other, product in enumerate(products)]
+        short = [
+            (need, need.ml - sum(count * size for count, size in zip(taken, sizes)))
+            for need, taken in zip(needs, sharing) if taken[at]
+        ]
+        return short and is_needless_wait(
+            lines[at], [need for need, _ in short],
+            lambda product: sum(-(-ml // PACKS[product.pack]) for _, ml in short), order, sold,
+        )
+
     assert all(any(will_do(need, line.product) for need in needs) for line in lines), lines
     products, packs = [line.product for line in lines], [line.packs - line.extra for line in lines]
     assert any(
         all(line.in_place_of == replaced(sharing, at) for at, line in enumerate(lines))
+        and not any(waits(sharing, at) for at in range(len(lines)))
         and not any(
             is_needless_swap(need, Counter(dict(zip(products, taken))), order, sold)
             for need, taken in zip(needs, sharing)
@@ -322,6 +357,12 @@ def audit_shares(sections, needs, order, sold, by_sku):
         assert line.in_place_of == sorted({s.need.preferred_maker for s in drawn if is_substitute(s.need, s.product)})
         if left := line.packs * PACKS[line.product.pack] - sum(share.ml for share in drawn):
             left_over.append(portion(line.product, left))
+        if drawn:
+            parties = grouped(drawn, lambda share: share.need.own_pack and share.line).values()
+            assert not is_needless_wait(
+                line, [share.need for share in drawn],
+                lambda product: sum(packs_for(product, party) for party in parties), order, sold[line.product.item],
+            ), line
         if pooled := [share for share in drawn if not share.need.own_pack]:
             audit_replacements(pooled, order, sold)
             seen["own and shared packs of one entry"] += len(pooled) < len(drawn)
@@ -361,10 +402,11 @@ def audited_total(suppliers, products, needs, options):
             lines += audit_order(supplier, sections.pop(heading), by_sku)
 
     sold = grouped(products, lambda product: product.item)
-    available, unavailable, old_lines = [], [], []
+    available, unavailable, old_lines, accepted = [], [], [], set()
     for need in needs:
         if choices := [product for product in sold[need.item] if will_do(need, product)]:
             available.append(need)
+            accepted.update(choices)
             old_lines.append(old_line(need, choices))
         else:
             reason = why_unavailable(need, sold[need.item])
@@ -372,6 +414,8 @@ def audited_total(suppliers, products, needs, options):
     assert sections.pop("Unavailable", []) == unavailable
     assert result.returncode == (1 if unavailable else 0)
 
+    for line in lines:
+        assert line.extra < line.packs or not is_needless_wait(line, [], lambda _: 0, lines, accepted), line
     if "--share" in options:
         audit_shares(sections, needs, lines, sold, by_sku)
     else:
@@ -483,7 +527,7 @@ for seed in range(20):
 for seed in range(40):
     assert audit(*generate(random.Random(seed), 2, 3, minimums=[9500, 24500])) is not None, seed
 
-# A named product wins ties, whether or not the search is cut short.
+# A named product wins ties, and then a sooner entry, whether or not the search is cut short.
 for seed in range(40):
     rng = random.Random(seed)
     lab = complicate(rng, *generate(rng, 3, 3, minimums=(0, 10000, 25000)))
