@@ -16,22 +16,20 @@ type PooledPart {
   left_over: Map<Size, i128>,  // by product: what would be left in their pool's open packs
 }
 
-// `pooled` has the shares of the rows that share, which have to open all of their packs. Returns
-// false if no line gave way.
-fn Draft.favor_sooner_entries(edit self, pooled: [Share]) -> Bool {
-  lab = @lab
-  rows_by_item =
-    List.filled_by(lab.needs.size, row => Size(row)).group_by(row => lab.needs[row].item.key)
-  shares_by_item = pooled.group_by(share => lab.needs[share.need].item.key)
-  ordered = Set.of(@purchases().map(each => each.product)).keys()
+// `shares` is by pool, and has to open all of the pools' packs. Returns false if no line gave way.
+fn Draft.favor_sooner_entries(edit self, shares: [List<Share>]) -> Bool {
+  var pool_of = Map<Size, Size>()  // by product
+  for pool, divided in shares {
+    for share in divided { pool_of[share.product] = pool }
+  }
 
   // The slowest line goes first, since one swap may rule out another.
-  var has_changed = false, items_to_divide = Set<Text>()
-  for product in reverse ordered.sorted_by(at => lab.products[at].arrives) {
-    item = lab.products[product].item.key
-    if items_to_divide.has(item) { continue }  // Its shares are out of date.
-    rows = rows_by_item.get(item) else panic("only what's on the list is ordered")
-    line = @line(product, rows, shares_by_item.get(item) else [])
+  ordered = Set.of(@purchases().map(each => each.product)).keys()
+  var has_changed = false, changed_pools = Set<Size>()
+  for product in reverse ordered.sorted_by(at => @lab.products[at].arrives) {
+    pool = pool_of.get(product)
+    if pool is some(at) and changed_pools.has(at) { continue }  // Its shares are out of date.
+    line = @line(product, pool.map(at => pooled_part(@lab, product, shares[at])))
     if line.users().is_empty() and @swap(line.extras, []) is some(dropped) {
       // Extra packs that save nothing need nothing in their place.
       @apply([], dropped)
@@ -40,17 +38,15 @@ fn Draft.favor_sooner_entries(edit self, pooled: [Share]) -> Bool {
       _ = @too_slow.add(product)
     }
 
-    if line.pooled is not none { _ = items_to_divide.add(item) }
+    if pool is some(at) { _ = changed_pools.add(at) }
     has_changed = true
   }
 
   has_changed
 }
 
-// `rows` and `shares` are those of the product's item.
-fn Draft.line(self, product: Size, rows: [Size], shares: [Share]) -> Line {
-  pooled = pooled_part(@lab, product, shares)
-  owners = rows.filter(row => {
+fn Draft.line(self, product: Size, take pooled: PooledPart?) -> Line {
+  owners = @rows_accepting(product).filter(row => {
     @rows[row].any(each => each.product == product) and row != pooled.map(part => part.rows[0])
   })
 
@@ -58,10 +54,7 @@ fn Draft.line(self, product: Size, rows: [Size], shares: [Share]) -> Line {
 }
 
 // A row first uses up the open packs of the other entries that it draws on.
-fn pooled_part(lab: Lab, product: Size, shares: [Share]) -> PooledPart? {
-  moved = shares.filter(share => share.product == product)
-  if moved.is_empty() { return none }
-
+fn pooled_part(lab: Lab, product: Size, shares: [Share]) -> PooledPart {
   var left_over = Map<Size, i128>()
   for other, drawn in shares.group_by(share => share.product) {
     if other == product { continue }
@@ -69,6 +62,7 @@ fn pooled_part(lab: Lab, product: Size, shares: [Share]) -> PooledPart? {
     left_over[other] = opened * lab.products[other].pack.amount - amount_in(drawn)
   }
 
+  moved = shares.filter(share => share.product == product)
   var lacking = Map.of(moved, share => (share.need, i128(share.amount)))
   for share in shares {
     if not may_replace(lab, share.need, product, share.product) { continue }

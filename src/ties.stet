@@ -27,9 +27,9 @@ type Swap { packs: List<Purchase>, baskets: Map<Size, Basket>, saving: i128 }
 type Draft {
   lab: read Lab,
   shortlists: [Shortlist],
-  sold_by: List<List<Size>>,            // by supplier: the products that some row accepts
-  first_rows: Map<Size, Size> = Map(),  // by product: the first row that accepts it
-  rows: List<List<Purchase>>,           // by need: the packs that aren't extra
+  sold_by: List<List<Size>>,                   // by supplier: the products that some row accepts
+  accepted_by: Map<Size, List<Size>> = Map(),  // by product: the rows that accept it
+  rows: List<List<Purchase>>,                  // by need: the packs that aren't extra
   baskets: List<Basket>,
   too_slow: Set<Size> = Set(),  // The products whose line has given way to a sooner one.
 }
@@ -50,18 +50,24 @@ fn Draft.settle(edit self, sharing: [Pool]) -> List<Share> {
   // goods without bringing back what was too slow.
   loop {
     shares = @favor_named_products(sharing, groups)
-    if not @favor_sooner_entries(shares) and not @favor_paid_shipping() { return shares }
+    if not @favor_sooner_entries(shares) and not @favor_paid_shipping() {
+      return shares.flat_map(divided => divided)
+    }
   }
 }
 
-// `groups` is by pool. Returns the pools' shares.
-fn Draft.favor_named_products(edit self, sharing: [Pool], groups: [List<Group>]) -> List<Share> {
+// `groups` is by pool, and so are the shares that it returns.
+fn Draft.favor_named_products(
+  edit self,
+  sharing: [Pool],
+  groups: [List<Group>],
+) -> List<List<Share>> {
   in_company = Set.of(sharing.filter(pool => pool.rows.size > 1).flat_map(pool => pool.rows))
   shortlists = @shortlists
 
   // One change can make another free. Each leaves less substitute or fewer open packs, so this
   // ends.
-  var shares = List<Share>(), has_changed = true
+  var shares = List<List<Share>>(), has_changed = true
   while has_changed {
     has_changed = false
     for row, shortlist in shortlists {
@@ -79,7 +85,7 @@ fn Draft.favor_named_products(edit self, sharing: [Pool], groups: [List<Group>])
         divided = divide(@lab, pool, groups[at], @packs_of(pool))
       }
 
-      shares.append(divided)
+      shares.push(divided)
     }
   }
 
@@ -96,11 +102,11 @@ fn Draft.new(lab: Lab, shortlists: [Shortlist], purchases: [Purchase]) -> Draft 
   }
 
   for row, shortlist in shortlists {
-    for product in shortlist.products {
-      if draft.first_rows.has(product) { continue }
-      draft.first_rows[product] = row
-      draft.sold_by[lab.products[product].supplier].push(product)
-    }
+    for product in shortlist.products { draft.accepted_by.get_or_insert(product, []).push(row) }
+  }
+
+  for product, _ in draft.accepted_by {
+    draft.sold_by[lab.products[product].supplier].push(product)
   }
 
   for purchase in purchases {
@@ -121,9 +127,12 @@ fn Draft.extras_of(self, products: [Size]) -> List<Purchase> {
   })
 }
 
+fn Draft.rows_accepting(self, product: Size) -> [Size] {
+  @accepted_by.get(product) else panic("only what some row accepts is bought")
+}
+
 fn Draft.extra(self, product: Size, packs: Amount) -> Purchase {
-  need = @first_rows.get(product) else panic("only what some row accepts is bought")
-  Purchase { need, product, packs, is_extra: true }
+  Purchase { need: @rows_accepting(product)[0], product, packs, is_extra: true }
 }
 
 // Gives these rows the swap's packs, in place of all that they had.
