@@ -142,7 +142,8 @@ fails, no order is printed.
 - Nothing in it arrives after its deadline or lacks a spec, and an item that has no substitute is
   never swapped.
 - No supplier's order is below its minimum.
-- Breaking ties for your products keeps to those rules, and doesn't raise the total.
+- Breaking ties, for your products, sooner entries or paid shipping, keeps to those rules, and doesn't
+  raise the total.
 - The order costs no more than the best one that the search found.
 - With `--share`, the total never exceeds a valid old order's. Nor does it exceed that of the order
   that the same run works out without sharing, at the same effort.
@@ -162,6 +163,10 @@ fails, no order is printed.
 - That a named product wins its ties, at any effort. Every swap is tried by hand, on labs of up to 6
   rows and by test/audit.py. That packs couldn't be shared out with less substitute is only tested on
   the small labs.
+- That a sooner entry wins its ties, at any effort, and never takes away a product that you name.
+  Every sooner entry is tried by hand, on the small labs and by test/audit.py. That you keep your
+  product is only tested on the small labs, and for rows that share, on what they get between them.
+- That the shipping is paid in a tie. Every choice of extra packs is tried on the small labs.
 - That `--together` changes nothing but the days and their notes. Only the printing is given the
   option, and test/audit.py compares runs with and without it.
 - That memory doesn't grow with the effort. slow/memory.py measures it, and is run by hand.
@@ -169,8 +174,8 @@ fails, no order is printed.
 - Converting units. No check would notice a wrong conversion, so every unit has a test, and so does
   each spacing of an x.
 - The rest of reading the files: that every good row is accepted and reaches the lab unchanged, with
-  the right supplier and day of the order, that today is the local date, and which names and specs
-  match.
+  the right supplier and day of the order, that today is the local date, which names and specs
+  match, and that a misspelled `own_pack` or a product that's capitalized in two ways is refused.
 - Printing, with the days, the "extra", "in place of", "held" and "sent ahead" notes, the two tables
   about sharing and their units, the warning that a search was cut short, and the exit code.
   test/audit.py works out every printed figure again, for lists of up to 1,000 rows. Most of its lists
