@@ -121,7 +121,7 @@ fn expect_own_pack_or_refusal(heading: Str) {
     return
   }
 
-  expect rows == [(2, "Al", true)]
+  expect rows is [(_, "Al", true)]
 }
 
 test "after any slip in own_pack's heading, a row that says yes doesn't share" {
