@@ -249,3 +249,10 @@ test "a row's own pack isn't taken for another row that names it" {
   lab = sharing_lab_of(["Taq,1,,,,,,yes", "Taq,1,,Cold,,,,"], catalog, ["A,0,,80,"])
   expect shared_out(lab, [buy(0, 1, 1), buy(1, 0, 1)]).shares == [draw(0, 1, 9), draw(1, 0, 1)]
 }
+
+test "rows still share a line that they've just moved to, which was another row's own" {
+  list = ["x,1,,,,,,", "x,3,,,,,,", "x,1,,,,,,yes"]
+  catalog = ["A,0,x,,,4,10,9,", "A,1,x,,,4,5,5,", "B,2,x,,,1,1,1,"]
+  lab = sharing_lab_of(list, catalog, ["A,20,,,", "B,20,,,"])
+  expect checked_order(lab, [buy(0, 0, 1), buy(2, 1, 1)]).purchases == [buy(0, 2, 4), buy(2, 2, 1)]
+}

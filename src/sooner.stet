@@ -17,10 +17,10 @@ type PooledPart {
 }
 
 // `shares` is by pool, and has to open all of the pools' packs. Returns false if no line gave way.
-fn Draft.favor_sooner_entries(edit self, shares: [List<Share>]) -> Bool {
+fn Draft.favor_sooner_entries(edit self, sharing: [Pool], shares: [List<Share>]) -> Bool {
   var pool_of = Map<Size, Size>()  // by product
-  for pool, divided in shares {
-    for share in divided { pool_of[share.product] = pool }
+  for at, pool in sharing {
+    for product in pool.products { pool_of[product] = at }
   }
 
   // The slowest line goes first, since one swap may rule out another.
@@ -29,7 +29,7 @@ fn Draft.favor_sooner_entries(edit self, shares: [List<Share>]) -> Bool {
   for product in reverse ordered.sorted_by(at => @lab.products[at].arrives) {
     pool = pool_of.get(product)
     if pool is some(at) and changed_pools.has(at) { continue }  // Its shares are out of date.
-    line = @line(product, pool.map(at => pooled_part(@lab, product, shares[at])))
+    line = @line(product, if pool is some(at) { shares[at] } else { [] })
     if line.users().is_empty() and @swap(line.extras, []) is some(dropped) {
       // Extra packs that save nothing need nothing in their place.
       @apply([], dropped)
@@ -45,7 +45,9 @@ fn Draft.favor_sooner_entries(edit self, shares: [List<Share>]) -> Bool {
   has_changed
 }
 
-fn Draft.line(self, product: Size, take pooled: PooledPart?) -> Line {
+// `shares` are those of the pool that accepts the product, if there is one.
+fn Draft.line(self, product: Size, shares: [Share]) -> Line {
+  pooled = pooled_part(@lab, product, shares)
   owners = @rows_accepting(product).filter(row => {
     @rows[row].any(each => each.product == product) and row != pooled.map(part => part.rows[0])
   })
@@ -54,7 +56,10 @@ fn Draft.line(self, product: Size, take pooled: PooledPart?) -> Line {
 }
 
 // A row first uses up the open packs of the other entries that it draws on.
-fn pooled_part(lab: Lab, product: Size, shares: [Share]) -> PooledPart {
+fn pooled_part(lab: Lab, product: Size, shares: [Share]) -> PooledPart? {
+  moved = shares.filter(share => share.product == product)
+  if moved.is_empty() { return none }
+
   var left_over = Map<Size, i128>()
   for other, drawn in shares.group_by(share => share.product) {
     if other == product { continue }
@@ -62,7 +67,6 @@ fn pooled_part(lab: Lab, product: Size, shares: [Share]) -> PooledPart {
     left_over[other] = opened * lab.products[other].pack.amount - amount_in(drawn)
   }
 
-  moved = shares.filter(share => share.product == product)
   var lacking = Map.of(moved, share => (share.need, i128(share.amount)))
   for share in shares {
     if not may_replace(lab, share.need, product, share.product) { continue }

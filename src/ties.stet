@@ -50,7 +50,7 @@ fn Draft.settle(edit self, sharing: [Pool]) -> List<Share> {
   // goods without bringing back what was too slow.
   loop {
     shares = @favor_named_products(sharing, groups)
-    if not @favor_sooner_entries(shares) and not @favor_paid_shipping() {
+    if not @favor_sooner_entries(sharing, shares) and not @favor_paid_shipping() {
       return shares.flat_map(divided => divided)
     }
   }
