@@ -1358,3 +1358,14 @@ test "shipping is paid if extra packs would cost the same, even when a minimum t
     }
   })
 }
+
+test "a sooner entry that only ties without sharing doesn't raise a shared total" with scenarios {
+  with_list("tips,1,,,,\ntips,1,,,,", () => {
+    // The search only gets as far as A and C, whose minimums are vast.
+    catalog = "A,S,tips,,,1,1,1,\nC,S,tips,,,1,2,1,\nB,L,tips,,,1000,30,9,\nB,Q,tips,,,1,30,1,\n"
+    write_file("catalog", catalog_header + catalog)
+    write_file("suppliers", suppliers_header + "A,0,,1000,\nB,0,,,\nC,0,,1000,\n")
+    expect run_command("{arguments} --effort 0").stdout.contains("2  Q    tips")
+    expect run_command("{arguments} --effort 0 --share").stdout.contains("Saving: 30.00\n")
+  })
+}
