@@ -70,8 +70,8 @@ the row. A substitute that saves a cent still wins.
 
 After that, the sooner entry wins ties. A line is replaced if packs of one entry with a shorter lead
 time, from any supplier, could take the place of all of it for no higher total, and without missing a
-minimum. That never gives you a substitute for packs of the product that you name. A slower entry that
-saves a cent still wins. Last, if extra packs would cost exactly the shipping that they save, the
+minimum. That never gives you a substitute for packs of the product that you name. A slower entry
+that saves a cent still wins. Last, if extra packs would cost exactly the shipping that they save, the
 shipping is paid.
 
 The units are nL, µL, mL, L and gal (US); ng, µg, mg, g, kg, oz and lb; pmol, nmol, µmol, mmol and
@@ -142,8 +142,8 @@ fails, no order is printed.
 - Nothing in it arrives after its deadline or lacks a spec, and an item that has no substitute is
   never swapped.
 - No supplier's order is below its minimum.
-- Breaking ties, for your products, sooner entries or paid shipping, keeps to those rules, and doesn't
-  raise the total.
+- Breaking ties, for your products, sooner entries or paid shipping, keeps to those rules, and
+  doesn't raise the total.
 - The order costs no more than the best one that the search found.
 - With `--share`, the total never exceeds a valid old order's. Nor does it exceed that of the order
   that the same run works out without sharing, at the same effort.

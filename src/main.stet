@@ -64,7 +64,8 @@ fn today() -> Date {
   local.to_local(Clock.now()).date
 }
 
-type Outcome { plan: Plan, is_cheapest: Bool }
+// If the plan shares nothing, `unhurried` is its order before any sooner entry won a tie.
+type Outcome { plan: Plan, is_cheapest: Bool, unhurried: List<Purchase> = [] }
 
 // Gives each row packs of its own. Returns none if the list is too costly.
 fn order_apart(
@@ -78,9 +79,11 @@ fn order_apart(
   proposal = search.propose(lab, shortlists, steps) catch _ { return none }
   chosen = Plan.choose(lab, shortlists, proposal.purchases, old_order)
     else fail failed_check("the new order")
-  plan = chosen.revise(ties.settle(lab, shortlists, chosen.purchases))
-    else fail failed_check("the new order")
-  Outcome { plan, is_cheapest: proposal.is_cheapest }
+  unhurried = ties.favor_named_products(lab, shortlists, chosen.purchases)
+  named = chosen.revise(unhurried) else fail failed_check("the new order")
+  plan =
+    named.revise(ties.settle(lab, shortlists, unhurried)) else fail failed_check("the new order")
+  Outcome { plan, is_cheapest: proposal.is_cheapest, unhurried }
 }
 
 // Lets rows share packs. Returns none if the list is too costly even so.
@@ -108,6 +111,9 @@ fn order_sharing(
   var rivals: List<List<Purchase>> = [proposal.purchases]
   if order_apart(lab, shortlists, old_order, steps) is some(apart) {
     rivals.push(apart.plan.purchases)
+
+    // A sooner entry that cost the same for each row may cost more once they share.
+    if apart.unhurried != apart.plan.purchases { rivals.push(apart.unhurried) }
   } else if validity.accepts(lab, shortlists, old_order) {
     rivals.push(old_order)
   }

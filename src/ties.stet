@@ -41,6 +41,17 @@ pub fn settle(lab: Lab, shortlists: [Shortlist], purchases: [Purchase]) -> List<
   draft.purchases()
 }
 
+// Like `settle`, but only breaks the ties for named products.
+pub fn favor_named_products(
+  lab: Lab,
+  shortlists: [Shortlist],
+  purchases: [Purchase],
+) -> List<Purchase> {
+  var draft = Draft(lab, shortlists, purchases)
+  _ = draft.favor_named_products([], [])
+  draft.purchases()
+}
+
 // Returns the shares of the rows that are `sharing`.
 fn Draft.settle(edit self, sharing: [Pool]) -> List<Share> {
   groups =
