@@ -64,16 +64,6 @@ catalog entries, such as `Gapdh` and `GAPDH`. That's the only time that case mat
 catalog only has `GAPDH`, a row that insists on `Gapdh` gets it, and the spec `10 MU/mL` is met by
 `10 mU/mL`.
 
-A product that you name wins ties. You get no substitute if just enough packs of one of its catalog
-entries could replace the row's for no higher total, or if the order's extra packs of it would meet
-the row. A substitute that saves a cent still wins.
-
-After that, the sooner entry wins ties. A line is replaced if packs of one entry with a shorter lead
-time, from any supplier, could take the place of all of it for no higher total, and without missing a
-minimum. That never gives you a substitute for packs of the product that you name. A slower entry
-that saves a cent still wins. Last, if extra packs would cost exactly the shipping that they save, the
-shipping is paid.
-
 The units are nL, µL, mL, L and gal (US); ng, µg, mg, g, kg, oz and lb; pmol, nmol, µmol, mmol and
 mol; U and kU; rxn, prep and test; and each, ea, pc, dozen or a bare number. Write u for µ if you like.
 
@@ -81,10 +71,30 @@ A pack or an amount is refused if an x, X or × touches the number before it and
 since `10X 500 mL` may be one bottle at tenfold strength. Write `10 x 500 mL` for ten, or put the
 strength in specs. With no spaces, as in `10X500ML`, the x is read as a count.
 
+## How the order is chosen
+The program looks for the lowest total, with shipping. It buys extra packs of something on the list
+when they're the cheapest way to reach a minimum order or free shipping, and marks them as extra. The
+old rule ignores minimums, so its order may be shown as invalid, and the new one may then cost more.
+
+### Ties
+Ties are broken by these three rules, in this order, at any effort and with any options. None of them
+misses a minimum or raises the total, so a substitute or a slower entry that saves a cent still wins.
+
+1. **The product that you name wins.** You get no substitute if just enough packs of one of its
+   acceptable catalog entries, from any supplier, could replace all of the row's packs, or if the
+   order's extra packs of it would meet the row.
+2. **The sooner entry wins.** A line is replaced if packs of one entry with a shorter lead time, from
+   any supplier, could take the place of all of it. That never gives you a substitute for packs of the
+   product that you name.
+3. **Paying shipping wins** over extra packs that cost exactly the shipping that they save. That's so
+   even if the minimum order still takes some extra packs, and they have to be different ones. Looking
+   for those stops after a million steps, whatever the effort, so such a tie can be missed.
+
 ## Sharing packs
-With `--share`, a pack may be divided among any rows that accept it, and a row may draw on several
-catalog entries. Each gets exactly its amount, except that an `own_pack` row gets whole packs with all
-that's in them. Two tables follow the orders. Line is the row's line in the list.
+Normally each row gets its own packs, so two rows for 1 L each buy two 4 L bottles if that's the only
+size. With `--share`, a pack may be divided among any rows that accept it, and a row may draw on
+several catalog entries. Each gets exactly its amount, except that an `own_pack` row gets whole packs
+with all that's in them. Two tables follow the orders. Line is the row's line in the list.
 
     Sharing out
       Line  Who        Item   Amount  Supplier  SKU  Notes
@@ -101,9 +111,10 @@ and the extra ones allow. Their packs of one entry give way to just enough of an
 less substitute for no higher total.
 
 ## Sending an order together
-With `--together`, the Arrives column shows the day on which that supplier's slowest line is ready,
-and a line that waits for it says how long. What you buy and pay doesn't change. A line is never held
-past the day that you need it. It keeps its own day instead, so ask the supplier to send it ahead.
+Normally each line arrives after its own lead time. With `--together`, the Arrives column shows the day
+on which that supplier's slowest line is ready, and a line that waits for it says how long. What you
+buy and pay doesn't change. A line is never held past the day that you need it. It keeps its own day
+instead, so ask the supplier to send it ahead.
 
     Packs  SKU  Item   Pack  Each  Amount  Arrives     Notes
         1  T    tips   1     5.00    5.00  2027-01-08  sent ahead to arrive in time
