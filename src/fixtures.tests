@@ -4,6 +4,7 @@ import ./lab { Amount, Lab, Purchase, Share }
 import ./sheets
 
 pub const list_header = "item,amount,needed_by,product,no_substitute,specs\n"
+pub const who_header = "item,amount,needed_by,product,no_substitute,specs,who\n"
 pub const sharing_header = "item,amount,needed_by,product,no_substitute,specs,who,own_pack\n"
 pub const catalog_header = "supplier,sku,item,product,specs,pack,price,lead_days,chilled\n"
 pub const suppliers_header = "supplier,shipping,free_from,minimum_order,chilled_shipping\n"

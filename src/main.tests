@@ -6,6 +6,35 @@ import ./old_module { OldModule }
 
 const arguments = "list catalog suppliers --date 2027-01-07"
 
+// The rows of the three files, without their headings. By default, A sells two sizes of tips.
+pub data Files {
+  list_headings: Text = list_header,
+  list: List<Text>,
+  catalog: List<Text> = ["A,S,tips,,,100,5,3,", "A,L,tips,,,1000,30,3,"],
+  suppliers: List<Text> = ["A,10,,,"],
+}
+
+fn write_files(files: Files) {
+  write_file("list", files.list_headings + files.list.join("\n"))
+  write_file("catalog", catalog_header + files.catalog.join("\n"))
+  write_file("suppliers", suppliers_header + files.suppliers.join("\n"))
+}
+
+// Plays a scene on a new machine that has these files.
+pub fn with_files(files: Files, scene: fn()) {
+  scenarios.run(main, autostart: false, () => {
+    write_files(files)
+    scene()
+  })
+}
+
+// Runs the command on these files. The order is placed on 2027-01-07.
+pub fn run_on(files: Files, options: Str = "") -> CommandResult {
+  var result: CommandResult? = none
+  with_files(files, () => { result = run_command("{arguments} {options}") })
+  result else panic("the scene was played")
+}
+
 fn with_list(rows: Str, scene: fn()) {
   scenarios.run(main, autostart: false, () => {
     write_file("list", list_header + rows)
@@ -88,95 +117,6 @@ test "extra packs that the minimum order takes aren't put down to free shipping 
     write_file("suppliers", suppliers_header + "A,5,120,100,\n")
     printed = run_command(arguments).stdout
     expect printed.contains("2 extra to reach the minimum order and free shipping\n")
-  })
-}
-
-// Returns what's printed for a list that asks for 500 U of ColdTaq, and allows substitutes.
-fn taq_order(catalog: [Str], suppliers: [Str], options: Str = "") -> Text {
-  write_file("list", list_header + "Taq,500 U,,ColdTaq,no,")
-  write_file("catalog", catalog_header + catalog.join("\n"))
-  write_file("suppliers", suppliers_header + suppliers.join("\n"))
-  result = run_command(arguments + options)
-  expect result.exit_code == 0
-  result.stdout
-}
-
-test "my product wins a tie on price, and loses by a cent" with scenarios {
-  with_list("", () => {
-    cold = "Fenn,F-2,Taq,ColdTaq,,500 U,80.00,2,"
-    options = each("", " --effort 0")
-    tied = taq_order(["Fenn,F-1,Taq,SwiftTaq,,500 U,80.00,2,", cold], ["Fenn,10.00,,,"], options)
-    expect tied.starts_with("""
-      Order from Fenn
-        Packs  SKU  Item           Pack    Each  Amount  Arrives     Notes
-            1  F-2  Taq (ColdTaq)  500 U  80.00   80.00  2027-01-09
-                    Shipping                      10.00
-                    Total                         90.00
-
-      """)
-
-    lost = taq_order(["Fenn,F-1,Taq,SwiftTaq,,500 U,79.99,2,", cold], ["Fenn,10.00,,,"], options)
-    expect lost.starts_with("""
-      Order from Fenn
-        Packs  SKU  Item            Pack    Each  Amount  Arrives     Notes
-            1  F-1  Taq (SwiftTaq)  500 U  79.99   79.99  2027-01-09  in place of ColdTaq
-                    Shipping                       10.00
-                    Total                          89.99
-
-      """)
-  })
-}
-
-test "my product wins a tie from another supplier, and the old rule's column stays" with scenarios {
-  with_list("", () => {
-    catalog = ["Fenn,F-1,Taq,SwiftTaq,,500 U,75.00,2,", "Polar,P-1,Taq,ColdTaq,,250 U,40.00,2,"]
-    expect taq_order(catalog, ["Fenn,15.00,,,", "Polar,10.00,,,"]) == """
-      Order from Polar
-        Packs  SKU  Item           Pack    Each  Amount  Arrives     Notes
-            2  P-1  Taq (ColdTaq)  250 U  40.00   80.00  2027-01-09
-                    Shipping                      10.00
-                    Total                         90.00
-
-      Comparison with the old rule (lowest unit price)
-                            Old    New
-        Suppliers             1      1
-        Goods             75.00  80.00
-        Shipping          15.00  10.00
-        Chilled shipping   0.00   0.00
-        Total             90.00  90.00
-        Saving: 0.00
-
-      """
-  })
-}
-
-test "my product wins a tie when the old order beats a search that's cut short" with scenarios {
-  with_list("", () => {
-    // The search starts from A's pack, which is far below A's minimum.
-    catalog = [
-      "A,1,Taq,QuickTaq,,500 U,50,2,",
-      "B,2,Taq,SwiftTaq,,1 kU,80,2,",
-      "B,3,Taq,ColdTaq,,500 U,80,2,",
-    ]
-
-    printed = taq_order(catalog, ["A,0,,500,", "B,0,,,"], " --effort 0")
-    expect printed.starts_with("Order from B") and printed.contains("Saving: 0.00")
-    expect printed.contains("(ColdTaq)") and not printed.contains("SwiftTaq")
-  })
-}
-
-test "when both products are bought to reach a minimum, the other is the extra" with scenarios {
-  with_list("", () => {
-    catalog = ["Fenn,F-1,Taq,SwiftTaq,,500 U,30.00,2,", "Fenn,F-2,Taq,ColdTaq,,500 U,70.00,2,"]
-    expect taq_order(catalog, ["Fenn,10.00,,100.00,"], each("", " --effort 0")).starts_with("""
-      Order from Fenn
-        Packs  SKU  Item            Pack    Each  Amount  Arrives     Notes
-            1  F-1  Taq (SwiftTaq)  500 U  30.00   30.00  2027-01-09  1 extra to reach the minimum order
-            1  F-2  Taq (ColdTaq)   500 U  70.00   70.00  2027-01-09
-                    Shipping                       10.00
-                    Total                         110.00
-
-      """)
   })
 }
 
@@ -543,102 +483,6 @@ test "a row that wants its own pack gets all that's in it" with scenarios {
           Chilled shipping   0.00   0.00
           Total             70.00  50.00
           Saving: 20.00
-
-        """,
-    }
-  })
-}
-
-test "a shared order's named product goes to the row that names it" with scenarios {
-  with_list("", () => {
-    write_file(
-      "list",
-      """
-        item,amount,needed_by,product,no_substitute,specs
-        Taq,500 U,,ColdTaq,no,
-        Taq,500 U,,,,
-        """,
-    )
-    write_file(
-      "catalog",
-      catalog_header + """
-        Fenn,F-1,Taq,ColdTaq,,500 U,70.00,2,
-        Fenn,F-2,Taq,SwiftTaq,,500 U,30.00,2,
-        """,
-    )
-    write_file("suppliers", suppliers_header + "Fenn,10.00,,100.00,")
-    expect run_command("{arguments} --share") == CommandResult {
-      stdout: """
-        Order from Fenn
-          Packs  SKU  Item            Pack    Each  Amount  Arrives     Notes
-              1  F-1  Taq (ColdTaq)   500 U  70.00   70.00  2027-01-09
-              1  F-2  Taq (SwiftTaq)  500 U  30.00   30.00  2027-01-09
-                      Shipping                       10.00
-                      Total                         110.00
-
-        Sharing out
-          Line  Who  Item            Amount  Supplier  SKU  Notes
-             2       Taq (ColdTaq)    500 U  Fenn      F-1
-             3       Taq (SwiftTaq)   500 U  Fenn      F-2
-
-        Comparison with the old rule (lowest unit price)
-                              Old     New
-          Suppliers             1       1
-          Goods             60.00  100.00
-          Shipping          10.00   10.00
-          Chilled shipping   0.00    0.00
-          Total             70.00  110.00
-          The old order isn't valid, so it couldn't have been placed.
-          It buys 60.00 from Fenn, whose minimum is 100.00.
-
-        """,
-    }
-  })
-}
-
-test "a named product wins a tie for the rows that share it" with scenarios {
-  with_list("", () => {
-    write_file(
-      "list",
-      """
-        item,amount,needed_by,product,no_substitute,specs
-        Taq,250 U,,,,
-        Taq,250 U,,ColdTaq,no,
-        """,
-    )
-    write_file(
-      "catalog",
-      catalog_header + """
-        Fenn,F-1,Taq,SwiftTaq,,2000 U,80.00,2,
-        Fenn,F-2,Taq,ColdTaq,,2000 U,80.00,2,
-        """,
-    )
-    write_file("suppliers", suppliers_header + "Fenn,10.00,,,")
-    expect run_command("{arguments} --share") == CommandResult {
-      stdout: """
-        Order from Fenn
-          Packs  SKU  Item           Pack     Each  Amount  Arrives     Notes
-              1  F-2  Taq (ColdTaq)  2000 U  80.00   80.00  2027-01-09
-                      Shipping                       10.00
-                      Total                          90.00
-
-        Sharing out
-          Line  Who  Item           Amount  Supplier  SKU  Notes
-             2       Taq (ColdTaq)   250 U  Fenn      F-2
-             3       Taq (ColdTaq)   250 U  Fenn      F-2
-
-        Left over
-          Item           Amount  Supplier  SKU
-          Taq (ColdTaq)  1.5 kU  Fenn      F-2
-
-        Comparison with the old rule (lowest unit price)
-                               Old    New
-          Suppliers              1      1
-          Goods             160.00  80.00
-          Shipping           10.00  10.00
-          Chilled shipping    0.00   0.00
-          Total             170.00  90.00
-          Saving: 80.00
 
         """,
     }
@@ -1174,198 +1018,5 @@ test "otherwise, a product still matches whatever its case" with scenarios {
 
         """,
     }
-  })
-}
-
-test "an extra pack doesn't hold up an order if a quick one costs the same" with scenarios {
-  with_list("", () => {
-    write_file("list", list_header + "tips,100,,,,")
-    write_file(
-      "catalog",
-      catalog_header + """
-        Fenn,A,tips,,,50,40.00,90,
-        Fenn,B,tips,,,100,40.00,1,
-        """,
-    )
-    write_file("suppliers", suppliers_header + "Fenn,10.00,,80.00,")
-    expect run_command("{arguments} --together") == CommandResult {
-      stdout: """
-        Order from Fenn
-          Packs  SKU  Item      Pack   Each  Amount  Arrives     Notes
-              2  B    tips      100   40.00   80.00  2027-01-08  1 extra to reach the minimum order
-                      Shipping                10.00
-                      Total                   90.00
-
-        Comparison with the old rule (lowest unit price)
-                              Old    New
-          Suppliers             1      1
-          Goods             40.00  80.00
-          Shipping          10.00  10.00
-          Chilled shipping   0.00   0.00
-          Total             50.00  90.00
-          The old order isn't valid, so it couldn't have been placed.
-          It buys 40.00 from Fenn, whose minimum is 80.00.
-
-        """,
-    }
-  })
-}
-
-test "a sooner entry wins a tie, but not against my product or a saving of a cent" with scenarios {
-  with_list("", () => {
-    write_file(
-      "list",
-      list_header + """
-        tips,100,,,,
-        Taq,500 U,,Cold,,
-        agar,100 g,,,,
-        gloves,100,,,,
-        """,
-    )
-    write_file(
-      "catalog",
-      catalog_header + """
-        Fenn,T1,tips,,,100,40.00,90,
-        Fenn,Q1,Taq,Swift,,500 U,60.00,1,
-        Fenn,Q2,Taq,Cold,,500 U,60.00,30,
-        Fenn,A1,agar,,,100 g,20.00,1,
-        Fenn,A2,agar,,,100 g,19.99,30,
-        Delta,T2,tips,,,50,20.00,2,
-        Delta,G,gloves,,,100,9.00,2,
-        """,
-    )
-    write_file(
-      "suppliers",
-      suppliers_header + """
-        Fenn,10.00,,,
-        Delta,14.00,,,
-        """,
-    )
-    expect run_command(arguments) == CommandResult {
-      stdout: """
-        Order from Fenn
-          Packs  SKU  Item        Pack    Each  Amount  Arrives     Notes
-              1  Q2   Taq (Cold)  500 U  60.00   60.00  2027-02-06
-              1  A2   agar        100 g  19.99   19.99  2027-02-06
-                      Shipping                   10.00
-                      Total                      89.99
-
-        Order from Delta
-          Packs  SKU  Item      Pack   Each  Amount  Arrives     Notes
-              2  T2   tips      50    20.00   40.00  2027-01-09
-              1  G    gloves    100    9.00    9.00  2027-01-09
-                      Shipping                14.00
-                      Total                   63.00
-
-        Comparison with the old rule (lowest unit price)
-                               Old     New
-          Suppliers              2       2
-          Goods             128.99  128.99
-          Shipping           24.00   24.00
-          Chilled shipping    0.00    0.00
-          Total             152.99  152.99
-          Saving: 0.00
-
-        """,
-    }
-  })
-}
-
-test "the soonest entry wins a tie for rows that share" with scenarios {
-  with_list("", () => {
-    write_file(
-      "list",
-      """
-        item,amount,needed_by,product,no_substitute,specs,who
-        water,300 mL,,,,,Cloning
-        water,600 mL,,,,,Teaching
-        """,
-    )
-    write_file(
-      "catalog",
-      catalog_header + """
-        Fenn,W1,water,,,1 L,20.00,60,
-        Fenn,W2,water,,,1 L,20.00,1,
-        Fenn,W3,water,,,1 L,20.00,7,
-        """,
-    )
-    write_file("suppliers", suppliers_header + "Fenn,10.00,,,")
-    expect run_command("{arguments} --share") == CommandResult {
-      stdout: """
-        Order from Fenn
-          Packs  SKU  Item      Pack   Each  Amount  Arrives     Notes
-              1  W2   water     1 L   20.00   20.00  2027-01-08
-                      Shipping                10.00
-                      Total                   30.00
-
-        Sharing out
-          Line  Who       Item   Amount  Supplier  SKU  Notes
-             2  Cloning   water  300 mL  Fenn      W2
-             3  Teaching  water  600 mL  Fenn      W2
-
-        Left over
-          Item   Amount  Supplier  SKU
-          water  100 mL  Fenn      W2
-
-        Comparison with the old rule (lowest unit price)
-                              Old    New
-          Suppliers             1      1
-          Goods             40.00  20.00
-          Shipping          10.00  10.00
-          Chilled shipping   0.00   0.00
-          Total             50.00  30.00
-          Saving: 20.00
-
-        """,
-    }
-  })
-}
-
-test "shipping is paid if extra packs would cost the same, even when a minimum takes some"
-    with scenarios {
-  with_list("", () => {
-    write_file("list", list_header + "Taq,500 U,,Cold,,")
-    write_file(
-      "catalog",
-      catalog_header + """
-        Fenn,S,Taq,Swift,,250 U,16.00,1,
-        Fenn,C,Taq,Cold,,250 U,25.00,1,
-        """,
-    )
-    write_file("suppliers", suppliers_header + "Fenn,32.00,107.00,75.00,")
-    result = run_command(arguments)
-    order = result.stdout.cut_text("Comparison").0
-    expect run_command("{arguments} --share").stdout.starts_with("{order}Sharing out")
-    expect result == CommandResult {
-      stdout: """
-        Order from Fenn
-          Packs  SKU  Item        Pack    Each  Amount  Arrives     Notes
-              3  C    Taq (Cold)  250 U  25.00   75.00  2027-01-08  1 extra to reach the minimum order
-                      Shipping                   32.00
-                      Total                     107.00
-
-        Comparison with the old rule (lowest unit price)
-                              Old     New
-          Suppliers             1       1
-          Goods             32.00   75.00
-          Shipping          32.00   32.00
-          Chilled shipping   0.00    0.00
-          Total             64.00  107.00
-          The old order isn't valid, so it couldn't have been placed.
-          It buys 32.00 from Fenn, whose minimum is 75.00.
-
-        """,
-    }
-  })
-}
-
-test "a sooner entry that only ties without sharing doesn't raise a shared total" with scenarios {
-  with_list("tips,1,,,,\ntips,1,,,,", () => {
-    // The search only gets as far as A and C, whose minimums are vast.
-    catalog = "A,S,tips,,,1,1,1,\nC,S,tips,,,1,2,1,\nB,L,tips,,,1000,30,9,\nB,Q,tips,,,1,30,1,\n"
-    write_file("catalog", catalog_header + catalog)
-    write_file("suppliers", suppliers_header + "A,0,,1000,\nB,0,,,\nC,0,,1000,\n")
-    expect run_command("{arguments} --effort 0").stdout.contains("2  Q    tips")
-    expect run_command("{arguments} --effort 0 --share").stdout.contains("Saving: 30.00\n")
   })
 }
