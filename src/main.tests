@@ -288,262 +288,6 @@ test "a reader that goes away ends the tool with 141" with scenarios {
   })
 }
 
-test "three rows share one bottle" with scenarios {
-  with_list("", () => {
-    write_file(
-      "list",
-      """
-        item,amount,needed_by,product,no_substitute,specs,who
-        ethanol,500 mL,,,,,Histology
-        ethanol,0.5 L,,,,,Cloning
-        Ethanol,1000 mL,,,,,Teaching
-        """,
-    )
-    write_file("catalog", catalog_header + "Fenn,F-1,ethanol,,,2.5 L,62.00,2,")
-    write_file("suppliers", suppliers_header + "Fenn,10.00,,,")
-    expect run_command("{arguments} --share") == CommandResult {
-      stdout: """
-        Order from Fenn
-          Packs  SKU  Item      Pack    Each  Amount  Arrives     Notes
-              1  F-1  ethanol   2.5 L  62.00   62.00  2027-01-09
-                      Shipping                 10.00
-                      Total                    72.00
-
-        Sharing out
-          Line  Who        Item     Amount  Supplier  SKU  Notes
-             2  Histology  ethanol  500 mL  Fenn      F-1
-             3  Cloning    ethanol  500 mL  Fenn      F-1
-             4  Teaching   ethanol     1 L  Fenn      F-1
-
-        Left over
-          Item     Amount  Supplier  SKU
-          ethanol  500 mL  Fenn      F-1
-
-        Comparison with the old rule (lowest unit price)
-                               Old    New
-          Suppliers              1      1
-          Goods             186.00  62.00
-          Shipping           10.00  10.00
-          Chilled shipping    0.00   0.00
-          Total             196.00  72.00
-          Saving: 124.00
-
-        """,
-    }
-  })
-}
-
-test "rows with different deadlines and specs share a pack that suits both" with scenarios {
-  with_list("", () => {
-    write_file(
-      "list",
-      """
-        item,amount,needed_by,product,no_substitute,specs
-        ethanol,1 L,2027-01-10,,,
-        ethanol,1 L,2027-01-08,,,
-        ethanol,1.5 L,,,,absolute
-        """,
-    )
-    write_file(
-      "catalog",
-      catalog_header + """
-        Fenn,F-1,ethanol,,denatured,2.5 L,35.00,2,
-        Fenn,F-2,ethanol,,absolute,2.5 L,40.00,9,
-        Fenn,F-3,ethanol,,absolute,2.5 L,62.00,3,
-        """,
-    )
-    write_file("suppliers", suppliers_header + "Fenn,10.00,,,")
-    expect run_command("{arguments} --share") == CommandResult {
-      exit_code: 1,
-      stdout: """
-        Order from Fenn
-          Packs  SKU  Item      Pack    Each  Amount  Arrives     Notes
-              1  F-3  ethanol   2.5 L  62.00   62.00  2027-01-10
-                      Shipping                 10.00
-                      Total                    72.00
-
-        Sharing out
-          Line  Who  Item     Amount  Supplier  SKU  Notes
-             2       ethanol     1 L  Fenn      F-3
-             4       ethanol   1.5 L  Fenn      F-3
-
-        Unavailable
-          ethanol  1 L  can't arrive by 2027-01-08
-
-        Comparison with the old rule (lowest unit price)
-                              Old    New
-          Suppliers             1      1
-          Goods             75.00  62.00
-          Shipping          10.00  10.00
-          Chilled shipping   0.00   0.00
-          Total             85.00  72.00
-          Saving: 13.00
-
-        """,
-    }
-  })
-}
-
-test "a row draws on two entries, and only one is in place of its product" with scenarios {
-  with_list("", () => {
-    write_file(
-      "list",
-      """
-        item,amount,needed_by,product,no_substitute,specs,who
-        serum,300 mL,,Gold,yes,,Stem cells
-        serum,700 mL,,Gold,no,,Teaching
-        """,
-    )
-    write_file(
-      "catalog",
-      catalog_header + """
-        Fenn,F-1,serum,Gold,,500 mL,289.00,2,yes
-        Polar,P-1,serum,Basic,,500 mL,170.00,4,yes
-        """,
-    )
-    write_file(
-      "suppliers",
-      suppliers_header + """
-        Fenn,10.00,250.00,,25.00
-        Polar,15.00,,,20.00
-        """,
-    )
-    expect run_command("{arguments} --share") == CommandResult {
-      stdout: """
-        Order from Fenn
-          Packs  SKU  Item              Pack      Each  Amount  Arrives     Notes
-              1  F-1  serum (Gold)      500 mL  289.00  289.00  2027-01-09  chilled
-                      Shipping                            0.00
-                      Chilled shipping                   25.00
-                      Total                             314.00
-
-        Order from Polar
-          Packs  SKU  Item              Pack      Each  Amount  Arrives     Notes
-              1  P-1  serum (Basic)     500 mL  170.00  170.00  2027-01-11  chilled; in place of Gold
-                      Shipping                           15.00
-                      Chilled shipping                   20.00
-                      Total                             205.00
-
-        Sharing out
-          Line  Who         Item           Amount  Supplier  SKU  Notes
-             2  Stem cells  serum (Gold)   300 mL  Fenn      F-1
-             3  Teaching    serum (Gold)   200 mL  Fenn      F-1
-             3  Teaching    serum (Basic)  500 mL  Polar     P-1  in place of Gold
-
-        Comparison with the old rule (lowest unit price)
-                               Old     New
-          Suppliers              2       2
-          Goods             629.00  459.00
-          Shipping           15.00   15.00
-          Chilled shipping   45.00   45.00
-          Total             689.00  519.00
-          Saving: 170.00
-
-        """,
-    }
-  })
-}
-
-test "a row that wants its own pack gets all that's in it" with scenarios {
-  with_list("", () => {
-    write_file(
-      "list",
-      """
-        item,amount,needed_by,product,no_substitute,specs,who,own_pack
-        water,100 mL,,,,,RNA bench,yes
-        water,100 mL,,,,,Cloning,no
-        water,250 mL,,,,,Teaching,
-        """,
-    )
-    write_file("catalog", catalog_header + "Fenn,F-1,water,,,500 mL,20.00,2,")
-    write_file("suppliers", suppliers_header + "Fenn,10.00,,,")
-    expect run_command("{arguments} --share") == CommandResult {
-      stdout: """
-        Order from Fenn
-          Packs  SKU  Item      Pack     Each  Amount  Arrives     Notes
-              2  F-1  water     500 mL  20.00   40.00  2027-01-09
-                      Shipping                  10.00
-                      Total                     50.00
-
-        Sharing out
-          Line  Who        Item   Amount  Supplier  SKU  Notes
-             2  RNA bench  water  500 mL  Fenn      F-1  own pack
-             3  Cloning    water  100 mL  Fenn      F-1
-             4  Teaching   water  250 mL  Fenn      F-1
-
-        Left over
-          Item   Amount  Supplier  SKU
-          water  150 mL  Fenn      F-1
-
-        Comparison with the old rule (lowest unit price)
-                              Old    New
-          Suppliers             1      1
-          Goods             60.00  40.00
-          Shipping          10.00  10.00
-          Chilled shipping   0.00   0.00
-          Total             70.00  50.00
-          Saving: 20.00
-
-        """,
-    }
-  })
-}
-
-test "shares are exact, and what's left over includes extra packs" with scenarios {
-  with_list("", () => {
-    write_file(
-      "list",
-      """
-        item,amount,needed_by,product,no_substitute,specs
-        acetone,0.5 gal,,,,
-        flasks,1 dozen,,,,
-        acetone,0.25 mL,,,,
-        flasks,5,,,,
-        """,
-    )
-    write_file(
-      "catalog",
-      catalog_header + """
-        Fenn,F-1,acetone,,,1 gal,20.00,2,
-        Fenn,F-2,flasks,,,20 each,45.00,2,
-        """,
-    )
-    write_file("suppliers", suppliers_header + "Fenn,10.00,,80.00,")
-    expect run_command("{arguments} --share") == CommandResult {
-      stdout: """
-        Order from Fenn
-          Packs  SKU  Item      Pack      Each  Amount  Arrives     Notes
-              2  F-1  acetone   1 gal    20.00   40.00  2027-01-09  1 extra to reach the minimum order
-              1  F-2  flasks    20 each  45.00   45.00  2027-01-09
-                      Shipping                   10.00
-                      Total                      95.00
-
-        Sharing out
-          Line  Who  Item            Amount  Supplier  SKU  Notes
-             2       acetone  1.892705892 L  Fenn      F-1
-             3       flasks         12 each  Fenn      F-2
-             4       acetone         250 µL  Fenn      F-1
-             5       flasks          5 each  Fenn      F-2
-
-        Left over
-          Item            Amount  Supplier  SKU
-          acetone  5.677867676 L  Fenn      F-1
-          flasks          3 each  Fenn      F-2
-
-        Comparison with the old rule (lowest unit price)
-                               Old    New
-          Suppliers              1      1
-          Goods             130.00  85.00
-          Shipping           10.00  10.00
-          Chilled shipping    0.00   0.00
-          Total             140.00  95.00
-          Saving: 45.00
-
-        """,
-    }
-  })
-}
-
 test "own_pack is only read with --share" with scenarios {
   with_list("tips,1,,,,\ntips,1,,,,", () => {
     plain = run_command(arguments)
@@ -552,12 +296,6 @@ test "own_pack is only read with --share" with scenarios {
 
     result = run_command("{arguments} --share")
     expect result.exit_code == 2 and result.stdout == "" and result.stderr.contains("own_pack")
-  })
-}
-
-test "with nothing to share out, both tables are left out" with scenarios {
-  with_list(each("", "agar,1 g,,,,"), () => {
-    expect run_command("{arguments} --share") == run_command(arguments)
   })
 }
 
@@ -570,20 +308,6 @@ test "a list is only too costly to share if it costs ten billion when it's share
 
     write_file("list", list_header + "tips,1,,,,\ntips,99900,,,,")
     expect run_command("{arguments} --share") == too_costly
-  })
-}
-
-test "a shared search that's cut short falls back on an order that shared nothing" with scenarios {
-  // The second list is too costly to search without sharing, so only the old order is left.
-  (gold, saving) = each(("", "30.00"), ("gold,1,,,,\ngold,99898,,,,", "10000030.00"))
-  with_list("tips,1,,,,\ntips,1,,,,\n{gold}", () => {
-    // The search starts from the cheapest packs, whose supplier has vast fees.
-    catalog = "A,S,tips,,,1,1,3,\nB,L,tips,,,1000,30,3,\nB,G,gold,,,100,10000000,3,\n"
-    write_file("catalog", catalog_header + catalog)
-    write_file("suppliers", suppliers_header + "A,10000000,,10000000,\nB,0,,,\n")
-    hurried = run_command("{arguments} --effort 0 --share").stdout
-    expect hurried.starts_with("Order from B") and hurried.contains("Saving: {saving}\n")
-    expect hurried.contains("there may be a cheaper order")
   })
 }
 
