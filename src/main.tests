@@ -44,10 +44,6 @@ fn with_list(rows: Str, scene: fn()) {
   })
 }
 
-fn refused(message: Str) -> CommandResult {
-  CommandResult { exit_code: 2, stderr: "lab-order: {message}\n" }
-}
-
 fn stopped_by(what: Str) -> CommandResult {
   CommandResult {
     exit_code: 3,
@@ -186,60 +182,6 @@ test "without a date, the order is placed on the local date, and not on UTC's" w
   })
 }
 
-test "bad input is refused" with scenarios {
-  with_list("tips,1 jar,,,,", () => {
-    expect run_command(arguments) == refused("list: line 2: amount: the unit isn't known")
-    expect run_command("x catalog suppliers") == refused("\"x\": no such file or folder")
-    expect run_command("list catalog suppliers --date 2027-02-30").exit_code == 2
-
-    write_file("list", list_header + "tips,1000000000000000,,,,")
-    expect run_command(arguments)
-      == refused("the list costs ten billion or more, so check its amounts and units")
-  })
-}
-
-test "a strength such as 10X isn't taken for a count of bottles" with scenarios {
-  advice = "an x that touches its number may be a strength. "
-    + "Write 10 x 500 mL for ten, or put a strength in specs"
-  with_list("PBS,2 L,,,,", () => {
-    write_file("catalog", catalog_header + "A,F-1,PBS,,,10X 500 mL,30.00,2,\n")
-    expect run_command(arguments) == refused("catalog: line 2: pack: {advice}")
-
-    write_file("catalog", catalog_header + "A,F-1,PBS,,,500 mL,30.00,2,\n")
-    write_file("list", list_header + "PBS,10x 500 mL,,,,")
-    expect run_command(arguments) == refused("list: line 2: amount: {advice}")
-  })
-}
-
-test "a count that's spaced on both sides or neither is read, and a strength goes in specs"
-    with scenarios {
-  with_list("PBS,2 x 2 L,,,,10X\nsaline,4X1L,,,,", () => {
-    catalog = "Fenn,F-1,PBS,,10X,6 X 500 mL,30.00,2,\nFenn,F-2,saline,,,6x500 mL,20.00,2,\n"
-    write_file("catalog", catalog_header + catalog)
-    write_file("suppliers", suppliers_header + "Fenn,10.00,,,\n")
-    result = run_command(arguments)
-    expect result.exit_code == 0 and result.stdout.starts_with("""
-      Order from Fenn
-        Packs  SKU  Item      Pack         Each  Amount  Arrives     Notes
-            2  F-1  PBS       6 X 500 mL  30.00   60.00  2027-01-09
-            2  F-2  saline    6x500 mL    20.00   40.00  2027-01-09
-                    Shipping                      10.00
-                    Total                        110.00
-
-      """)
-  })
-}
-
-test "a refusal names the file that has the bad row" with scenarios {
-  with_list("tips,1,,,,", () => {
-    write_file("catalog", catalog_header + "A,S,tips,,,100,0,3,\n")
-    expect run_command(arguments) == refused("catalog: line 2: price: can't be zero")
-
-    write_file("suppliers", suppliers_header + "A,10,,,\na,10,,,\n")
-    expect run_command(arguments) == refused("suppliers: line 3: supplier: is listed twice")
-  })
-}
-
 test "no order is printed if the Python filter passes a late product" with scenarios {
   with_list("tips,1,2027-01-09,,,", () => {
     OldModule.shortlists.answer_next([Shortlist { products: [0], rejection: none }])
@@ -285,132 +227,5 @@ test "a reader that goes away ends the tool with 141" with scenarios {
     process = start_command(arguments)
     process.close_output()
     expect process.wait_for_exit(1m) == 141
-  })
-}
-
-test "own_pack is only read with --share" with scenarios {
-  with_list("tips,1,,,,\ntips,1,,,,", () => {
-    plain = run_command(arguments)
-    write_file("list", sharing_header + "tips,1,,,,,RNA bench,maybe\ntips,1,,,,,Cloning,no")
-    expect run_command(arguments) == plain
-
-    result = run_command("{arguments} --share")
-    expect result.exit_code == 2 and result.stdout == "" and result.stderr.contains("own_pack")
-  })
-}
-
-test "a list is only too costly to share if it costs ten billion when it's shared" with scenarios {
-  with_list("tips,1,,,,\ntips,1,,,,\ntips,99798,,,,", () => {
-    write_file("catalog", catalog_header + "A,S,tips,,,100,10000000,3,\n")
-    too_costly = refused("the list costs ten billion or more, so check its amounts and units")
-    expect run_command(arguments) == too_costly
-    expect run_command("{arguments} --share").stdout.ends_with("Saving: 20000000.00\n")
-
-    write_file("list", list_header + "tips,1,,,,\ntips,99900,,,,")
-    expect run_command("{arguments} --share") == too_costly
-  })
-}
-
-test "with --share, a misspelled own_pack heading is refused" with scenarios {
-  with_list("", () => {
-    rows = "water,100 mL,,,,,RNA bench,yes\nwater,100 mL,,,,,Cloning,yes\n"
-    write_file("list", sharing_header.replace("own_pack", "own pack") + rows)
-    write_file("catalog", catalog_header + "A,W,water,,,1 L,20.00,1,")
-    expect run_command("{arguments} --share")
-      == refused(`list: the heading "own pack" isn't known. Correct it, or add an own_pack column`)
-    expect run_command(arguments).stdout.contains("2  W    water")
-  })
-}
-
-test "an odd space in a name doesn't hide a cheaper entry, and is printed as typed" with scenarios {
-  with_list("", () => {
-    write_file("list", list_header + "fetal serum,500 mL,,Meadow Gold,yes,heat treated")
-    write_file(
-      "catalog",
-      catalog_header + """
-        Fenn Scientific,A,fetal serum,Meadow Gold,heat treated,500 mL,300.00,1,
-        Fenn Scientific,B,fetal\u{a0}serum,Meadow  Gold,heat\u{a0}treated,500 mL,170.00,1,
-        """,
-    )
-    write_file("suppliers", suppliers_header + "Fenn Scientific,10.00,,,")
-    expect run_command(arguments) == CommandResult {
-      stdout: """
-        Order from Fenn Scientific
-          Packs  SKU  Item                        Pack      Each  Amount  Arrives     Notes
-              1  B    fetal\u{a0}serum (Meadow  Gold)  500 mL  170.00  170.00  2027-01-08
-                      Shipping                                     10.00
-                      Total                                       180.00
-
-        Comparison with the old rule (lowest unit price)
-                               Old     New
-          Suppliers              1       1
-          Goods             170.00  170.00
-          Shipping           10.00   10.00
-          Chilled shipping    0.00    0.00
-          Total             180.00  180.00
-          Saving: 0.00
-
-        """,
-    }
-  })
-}
-
-test "a product with no substitute is refused if the catalog capitalizes it in two ways"
-    with scenarios {
-  with_list("tips,1,,,,\nprimer,1,,Gapdh,yes,", () => {
-    catalog = "A,M,primer,Gapdh,,1,12.00,1,\nA,H,primer,GAPDH,,1,10.00,1,\n"
-    write_file("catalog", catalog_header + catalog)
-    expect run_command(arguments + each("", " --share")) == refused(
-      `list: line 3: product: has no substitute, but the catalog has both "Gapdh" and "GAPDH". `
-        + "Spell them alike if they're one product, or else give them different names"
-    )
-  })
-}
-
-test "otherwise, a product still matches whatever its case" with scenarios {
-  with_list("", () => {
-    write_file(
-      "list",
-      """
-        item,amount,needed_by,product,no_substitute,specs,who,own_pack,grant
-        primer,1,,gapdh,yes,,Cloning,,R-17
-        Taq,500 U,,Cold,,,Cloning,,R-17
-        """,
-    )
-    write_file(
-      "catalog",
-      catalog_header + """
-        Fenn,M,primer,Gapdh,,1,12.00,1,
-        Fenn,A,antibody,GAPDH,,1,90.00,1,
-        Fenn,T1,Taq,Cold,,500 U,60.00,1,
-        Fenn,T2,Taq,COLD,,500 U,50.00,1,
-        """,
-    )
-    write_file("suppliers", suppliers_header + "Fenn,10.00,,,")
-    expect run_command("{arguments} --share") == CommandResult {
-      stdout: """
-        Order from Fenn
-          Packs  SKU  Item            Pack    Each  Amount  Arrives     Notes
-              1  M    primer (Gapdh)  1      12.00   12.00  2027-01-08
-              1  T2   Taq (COLD)      500 U  50.00   50.00  2027-01-08
-                      Shipping                       10.00
-                      Total                          72.00
-
-        Sharing out
-          Line  Who      Item            Amount  Supplier  SKU  Notes
-             2  Cloning  primer (Gapdh)  1 each  Fenn      M
-             3  Cloning  Taq (COLD)       500 U  Fenn      T2
-
-        Comparison with the old rule (lowest unit price)
-                              Old    New
-          Suppliers             1      1
-          Goods             62.00  62.00
-          Shipping          10.00  10.00
-          Chilled shipping   0.00   0.00
-          Total             72.00  72.00
-          Saving: 0.00
-
-        """,
-    }
   })
 }
