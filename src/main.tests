@@ -1,6 +1,8 @@
-// These tests run the real main, and the real Python, on a simulated machine.
+// These tests run the real main, and the real Python, on a simulated machine. This file has the
+// helpers, and then the tests of plain orders, of the order's date and of a wrong answer from the
+// Python. The others are in main_input, main_sharing, main_ties and main_together.tests.
 import server/scenarios { CommandResult, move_clock, run_command, start_command, write_file }
-import ./fixtures { buy, catalog_header, list_header, sharing_header, suppliers_header }
+import ./fixtures { buy, catalog_header, list_header, suppliers_header }
 import ./lab { Purchase, Shortlist }
 import ./old_module { OldModule }
 
@@ -35,114 +37,110 @@ pub fn run_on(files: Files, options: Str = "") -> CommandResult {
   result else panic("the scene was played")
 }
 
-fn with_list(rows: Str, scene: fn()) {
-  scenarios.run(main, autostart: false, () => {
-    write_file("list", list_header + rows)
-    write_file("catalog", catalog_header + "A,S,tips,,,100,5,3,\nA,L,tips,,,1000,30,3,\n")
-    write_file("suppliers", suppliers_header + "A,10,,,\n")
-    scene()
-  })
-}
+test "an order is printed" with scenarios {
+  files = Files { list: ["tips,1100,2027-01-10,,,"] }
+  expect run_on(files) == CommandResult {
+    stdout: """
+      Order from A
+        Packs  SKU  Item      Pack   Each  Amount  Arrives     Notes
+            1  S    tips      100    5.00    5.00  2027-01-10
+            1  L    tips      1000  30.00   30.00  2027-01-10
+                    Shipping                10.00
+                    Total                   45.00
 
-fn stopped_by(what: Str) -> CommandResult {
-  CommandResult {
-    exit_code: 3,
-    stderr: "lab-order: {what} failed its check, so no order is shown. This is a bug\n",
+      Comparison with the old rule (lowest unit price)
+                            Old    New
+        Suppliers             1      1
+        Goods             60.00  35.00
+        Shipping          10.00  10.00
+        Chilled shipping   0.00   0.00
+        Total             70.00  45.00
+        Saving: 25.00
+
+      """,
   }
 }
 
-test "an order is printed" with scenarios {
-  with_list("tips,1100,2027-01-10,,,", () => {
-    expect run_command(arguments) == CommandResult {
-      stdout: """
-        Order from A
-          Packs  SKU  Item      Pack   Each  Amount  Arrives     Notes
-              1  S    tips      100    5.00    5.00  2027-01-10
-              1  L    tips      1000  30.00   30.00  2027-01-10
-                      Shipping                10.00
-                      Total                   45.00
+test "a row that repeats another gets packs of its own, or is listed again" with scenarios {
+  unsold = Files { list: ["gloves,100,,,,", "gloves,100,,,,"] }
+  expect run_on(unsold).stdout.count("gloves  100  not in the catalog") == 2
 
-        Comparison with the old rule (lowest unit price)
-                              Old    New
-          Suppliers             1      1
-          Goods             60.00  35.00
-          Shipping          10.00  10.00
-          Chilled shipping   0.00   0.00
-          Total             70.00  45.00
-          Saving: 25.00
-
-        """,
-    }
+  result = run_on(Files {
+    ..unsold,
+    catalog: ["Fenn,F-1,gloves,,,100 each,9.00,2,"],
+    suppliers: ["Fenn,10.00,,,"],
   })
+
+  expect result.exit_code == 0 and result.stdout.starts_with("""
+    Order from Fenn
+      Packs  SKU  Item      Pack      Each  Amount  Arrives     Notes
+          2  F-1  gloves    100 each  9.00   18.00  2027-01-09
+                  Shipping                   10.00
+                  Total                      28.00
+
+    """)
+}
+
+test "an empty list costs nothing" with scenarios {
+  result = run_on(Files { list: [] })
+  expect result.exit_code == 0 and result.stdout.ends_with("Saving: 0.00\n")
 }
 
 test "the rest is ordered when something is unavailable, and the exit code is 1" with scenarios {
-  with_list("tips,1,2027-01-09,,,\ntips,1,,,,", () => {
-    result = run_command(arguments)
-    expect result.exit_code == 1
-    expect result.stdout.contains("Order from A") and result.stdout.contains("can't arrive by")
-  })
-}
-
-test "a search that's cut short says so, and still doesn't cost more than the old order"
-    with scenarios {
-  with_list("tips,1,,,,", () => {
-    // The search starts from the cheapest pack, which here is far below its supplier's minimum.
-    write_file("catalog", catalog_header + "A,S,tips,,,1,1,3,\nB,L,tips,,,1000,30,3,\n")
-    write_file("suppliers", suppliers_header + "A,0,,500,\nB,0,,,\n")
-    hurried = run_command("{arguments} --effort 0").stdout
-    expect hurried.starts_with("Order from B") and hurried.contains("Saving: 0.00")
-    expect hurried.contains("there may be a cheaper order")
-  })
+  files = Files { list: ["tips,1,2027-01-09,,,", "tips,1,,,,"] }
+  result = run_on(files)
+  expect result.exit_code == 1
+  expect result.stdout.contains("Order from A") and result.stdout.contains("can't arrive by")
 }
 
 test "an extra pack isn't said to be in place of a product that was bought" with scenarios {
-  with_list("serum,1,,Gold,,\nserum,1,,Plain,yes,", () => {
-    write_file("catalog", catalog_header + "A,G,serum,Gold,,1,3,0,\nA,P,serum,Plain,,1,5,0,\n")
-    write_file("suppliers", suppliers_header + "A,0,,13,\n")
-    printed = run_command(arguments).stdout
-    expect printed.contains("1  G    serum (Gold)") and printed.contains("2  P    serum (Plain)")
-    expect printed.contains("1 extra") and not printed.contains("in place of")
-  })
+  files = Files {
+    list: ["serum,1,,Gold,,", "serum,1,,Plain,yes,"],
+    catalog: ["A,G,serum,Gold,,1,3,0,", "A,P,serum,Plain,,1,5,0,"],
+    suppliers: ["A,0,,13,"],
+  }
+
+  printed = run_on(files).stdout
+  expect printed.contains("1  G    serum (Gold)") and printed.contains("2  P    serum (Plain)")
+  expect printed.contains("1 extra") and not printed.contains("in place of")
 }
 
 test "extra packs that the minimum order takes aren't put down to free shipping alone"
     with scenarios {
-  with_list("tips,1,,,,", () => {
-    write_file("catalog", catalog_header + "A,S,tips,,,100,40,3,\n")
-    write_file("suppliers", suppliers_header + "A,5,120,100,\n")
-    printed = run_command(arguments).stdout
-    expect printed.contains("2 extra to reach the minimum order and free shipping\n")
-  })
+  files = Files {
+    list: ["tips,1,,,,"],
+    catalog: ["A,S,tips,,,100,40,3,"],
+    suppliers: ["A,5,120,100,"],
+  }
+
+  printed = run_on(files).stdout
+  expect printed.contains("2 extra to reach the minimum order and free shipping\n")
 }
 
-test "a row that repeats another gets packs of its own, or is listed again" with scenarios {
-  with_list("gloves,100,,,,\ngloves,100,,,,", () => {
-    expect run_command(arguments).stdout.count("gloves  100  not in the catalog") == 2
+test "a search that's cut short says so, and still doesn't cost more than the old order"
+    with scenarios {
+  // The search starts from the cheapest pack, which here is far below its supplier's minimum.
+  files = Files {
+    list: ["tips,1,,,,"],
+    catalog: ["A,S,tips,,,1,1,3,", "B,L,tips,,,1000,30,3,"],
+    suppliers: ["A,0,,500,", "B,0,,,"],
+  }
 
-    write_file("catalog", catalog_header + "Fenn,F-1,gloves,,,100 each,9.00,2,\n")
-    write_file("suppliers", suppliers_header + "Fenn,10.00,,,\n")
-    result = run_command(arguments)
-    expect result.exit_code == 0 and result.stdout.starts_with("""
-      Order from Fenn
-        Packs  SKU  Item      Pack      Each  Amount  Arrives     Notes
-            2  F-1  gloves    100 each  9.00   18.00  2027-01-09
-                    Shipping                   10.00
-                    Total                      28.00
-
-      """)
-  })
+  hurried = run_on(files, "--effort 0").stdout
+  expect hurried.starts_with("Order from B") and hurried.contains("Saving: 0.00")
+  expect hurried.contains("there may be a cheaper order")
 }
 
-test "an empty list costs nothing" with scenarios {
-  with_list("", () => {
-    result = run_command(arguments)
-    expect result.exit_code == 0 and result.stdout.ends_with("Saving: 0.00\n")
+test "a reader that goes away ends the tool with 141" with scenarios {
+  with_files(Files { list: ["tips,1,,,,"] }, () => {
+    process = start_command(arguments)
+    process.close_output()
+    expect process.wait_for_exit(1m) == 141
   })
 }
 
 test "the order is placed today unless a date is given" with scenarios {
-  with_list("tips,1,,,,", () => {
+  with_files(Files { list: ["tips,1,,,,"] }, () => {
     arrives = time.date(Clock.now() + 72h)
     expect run_command("list catalog suppliers").stdout.contains("{arrives}")
   })
@@ -172,60 +170,57 @@ test "without a date, the order is placed on the local date, and not on UTC's" w
     ("PST8", "2027-01-07T08:00:00Z", "2027-01-11", "2027-01-12"),
   )
 
+  files = Files {
+    list: ["tips,1,,,,", "tips,2,{last_too_soon},,,"],
+    catalog: ["A,S,tips,,,100,5,5,"],
+  }
+
   in_zone(name, now, () => {
-    write_file("list", list_header + "tips,1,,,,\ntips,2,{last_too_soon},,,")
-    write_file("catalog", catalog_header + "A,S,tips,,,100,5,5,\n")
-    write_file("suppliers", suppliers_header + "A,10,,,\n")
+    write_files(files)
     result = run_command("list catalog suppliers")
     expect result.exit_code == 1 and result.stdout.contains("5.00  {arrives}\n")
     expect result.stdout.contains("tips  2  can't arrive by {last_too_soon}\n")
   })
 }
 
+fn stopped_by(what: Str) -> CommandResult {
+  CommandResult {
+    exit_code: 3,
+    stderr: "lab-order: {what} failed its check, so no order is shown. This is a bug\n",
+  }
+}
+
 test "no order is printed if the Python filter passes a late product" with scenarios {
-  with_list("tips,1,2027-01-09,,,", () => {
-    OldModule.shortlists.answer_next([Shortlist { products: [0], rejection: none }])
-    result = run_command(arguments)
-    expect result.exit_code == 3 and result.stdout == ""
-  })
+  files = Files { list: ["tips,1,2027-01-09,,,"] }
+  OldModule.shortlists.answer_next([Shortlist { products: [0], rejection: none }])
+  result = run_on(files)
+  expect result.exit_code == 3 and result.stdout == ""
 }
 
 test "no order is printed if the Python filter passes a product that lacks a spec" with scenarios {
-  with_list("tips,1,,,,filtered; sterile", () => {
-    write_file("catalog", catalog_header + "A,S,tips,,filtered,100,5,3,\n")
-    OldModule.shortlists.answer_next([Shortlist { products: [0], rejection: none }])
-    result = run_command(arguments)
-    expect result.exit_code == 3 and result.stdout == ""
-  })
+  files = Files { list: ["tips,1,,,,filtered; sterile"], catalog: ["A,S,tips,,filtered,100,5,3,"] }
+  OldModule.shortlists.answer_next([Shortlist { products: [0], rejection: none }])
+  result = run_on(files)
+  expect result.exit_code == 3 and result.stdout == ""
 }
 
 test "no order is printed if the Python filter drops a product that would do" with scenarios {
-  with_list("tips,1,,,,", () => {
-    OldModule.shortlists.answer_next([
-      each(
-        Shortlist { products: [], rejection: :other_item },
-        Shortlist { products: [1], rejection: none },
-      ),
-    ])
+  files = Files { list: ["tips,1,,,,"] }
+  OldModule.shortlists.answer_next([
+    each(
+      Shortlist { products: [], rejection: :other_item },
+      Shortlist { products: [1], rejection: none },
+    ),
+  ])
 
-    expect run_command(arguments) == stopped_by("the old filter")
-  })
+  expect run_on(files) == stopped_by("the old filter")
 }
 
 test "no order is printed if the old order leaves out a need or has a spare pack" with scenarios {
-  with_list("tips,1,,,,", () => {
-    wrong: List<List<Purchase>> = [[], [buy(0, 1, 2)]]
-    for purchases in wrong {
-      OldModule.order.answer_next(purchases)
-      expect run_command(arguments) == stopped_by("the old order")
-    }
-  })
-}
-
-test "a reader that goes away ends the tool with 141" with scenarios {
-  with_list("tips,1,,,,", () => {
-    process = start_command(arguments)
-    process.close_output()
-    expect process.wait_for_exit(1m) == 141
-  })
+  files = Files { list: ["tips,1,,,,"] }
+  wrong: List<List<Purchase>> = [[], [buy(0, 1, 2)]]
+  for purchases in wrong {
+    OldModule.order.answer_next(purchases)
+    expect run_on(files) == stopped_by("the old order")
+  }
 }
