@@ -61,6 +61,51 @@ test "an order is printed" with scenarios {
   }
 }
 
+test "one supplier's dearer goods beat three suppliers' shipping" with scenarios {
+  files = Files {
+    list: ["ethanol,3 L,,,,", "serum,500 mL,,,,", "Taq,0.5 kU,,,,"],
+    catalog: [
+      "Fenn,F-1,ethanol,,,2.5 L,62.00,2,",
+      "Fenn,F-2,ethanol,,,500 mL,18.00,2,",
+      "Fenn,F-3,serum,,,500 mL,180.00,2,yes",
+      "Fenn,F-4,Taq,,,250 U,45.00,2,yes",
+      "Delta,D-1,ethanol,,,5 L,85.00,2,",
+      "Polar,P-1,serum,,,500 mL,170.00,2,yes",
+      "Helix,H-1,Taq,,,500 U,80.00,2,yes",
+    ],
+    suppliers: [
+      "Fenn,16.00,350.00,,25.00",
+      "Delta,14.00,,,",
+      "Polar,15.00,,,20.00",
+      "Helix,12.00,,,30.00",
+    ],
+  }
+
+  expect run_on(files) == CommandResult {
+    stdout: """
+      Order from Fenn
+        Packs  SKU  Item              Pack      Each  Amount  Arrives     Notes
+            1  F-1  ethanol           2.5 L    62.00   62.00  2027-01-09
+            1  F-2  ethanol           500 mL   18.00   18.00  2027-01-09
+            1  F-3  serum             500 mL  180.00  180.00  2027-01-09  chilled
+            2  F-4  Taq               250 U    45.00   90.00  2027-01-09  chilled
+                    Shipping                            0.00
+                    Chilled shipping                   25.00
+                    Total                             375.00
+
+      Comparison with the old rule (lowest unit price)
+                             Old     New
+        Suppliers              3       1
+        Goods             335.00  350.00
+        Shipping           41.00    0.00
+        Chilled shipping   50.00   25.00
+        Total             426.00  375.00
+        Saving: 51.00
+
+      """,
+  }
+}
+
 test "a row that repeats another gets packs of its own, or is listed again" with scenarios {
   unsold = Files { list: ["gloves,100,,,,", "gloves,100,,,,"] }
   expect run_on(unsold).stdout.count("gloves  100  not in the catalog") == 2
@@ -93,6 +138,47 @@ test "the rest is ordered when something is unavailable, and the exit code is 1"
   expect result.stdout.contains("Order from A") and result.stdout.contains("can't arrive by")
 }
 
+test "each row that's unavailable is listed with its reason" with scenarios {
+  files = Files {
+    list: [
+      "agar,100 g,,,,",
+      "serum,1 L,,Silver,yes,",
+      "serum,1 L,,,,sterile",
+      "serum,1 kg,,,,",
+      "serum,1 L,2027-01-10,,,",
+    ],
+    catalog: ["Fenn,F-1,serum,Gold,,1 L,300.00,3,"],
+    suppliers: ["Fenn,10.00,,,"],
+  }
+
+  expect run_on(files) == CommandResult {
+    exit_code: 1,
+    stdout: """
+      Order from Fenn
+        Packs  SKU  Item          Pack    Each  Amount  Arrives     Notes
+            1  F-1  serum (Gold)  1 L   300.00  300.00  2027-01-10
+                    Shipping                     10.00
+                    Total                       310.00
+
+      Unavailable
+        agar            100 g  not in the catalog
+        serum (Silver)  1 L    nobody sells this product, and it has no substitute
+        serum           1 L    not sold with these specs: sterile
+        serum           1 kg   not sold by mass
+
+      Comparison with the old rule (lowest unit price)
+                             Old     New
+        Suppliers              1       1
+        Goods             300.00  300.00
+        Shipping           10.00   10.00
+        Chilled shipping    0.00    0.00
+        Total             310.00  310.00
+        Saving: 0.00
+
+      """,
+  }
+}
+
 test "an extra pack isn't said to be in place of a product that was bought" with scenarios {
   files = Files {
     list: ["serum,1,,Gold,,", "serum,1,,Plain,yes,"],
@@ -115,6 +201,35 @@ test "extra packs that the minimum order takes aren't put down to free shipping 
 
   printed = run_on(files).stdout
   expect printed.contains("2 extra to reach the minimum order and free shipping\n")
+}
+
+test "extra packs go past the minimum if free shipping saves more than they cost" with scenarios {
+  files = Files {
+    list: ["tips,100,,,,"],
+    catalog: ["Fenn,F-1,tips,,,100,20.00,2,"],
+    suppliers: ["Fenn,25.00,60.00,40.00,"],
+  }
+
+  expect run_on(files) == CommandResult {
+    stdout: """
+      Order from Fenn
+        Packs  SKU  Item      Pack   Each  Amount  Arrives     Notes
+            3  F-1  tips      100   20.00   60.00  2027-01-09  2 extra to reach the minimum order and free shipping
+                    Shipping                 0.00
+                    Total                   60.00
+
+      Comparison with the old rule (lowest unit price)
+                            Old    New
+        Suppliers             1      1
+        Goods             20.00  60.00
+        Shipping          25.00   0.00
+        Chilled shipping   0.00   0.00
+        Total             45.00  60.00
+        The old order isn't valid, so it couldn't have been placed.
+        It buys 20.00 from Fenn, whose minimum is 40.00.
+
+      """,
+  }
 }
 
 test "a search that's cut short says so, and still doesn't cost more than the old order"

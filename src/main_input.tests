@@ -27,6 +27,26 @@ test "a refusal names the file that has the bad row" with scenarios {
     == refused("suppliers: line 3: supplier: is listed twice")
 }
 
+test "a price of zero is refused, even for an item that isn't on the list" with scenarios {
+  files = Files {
+    list: ["tips,100,,,,"],
+    catalog: ["Fenn,F-1,tips,,,100,20.00,2,", "Fenn,F-2,antibody,,,1,0.00,2,"],
+    suppliers: ["Fenn,10.00,,,"],
+  }
+
+  expect run_on(files) == refused("catalog: line 3: price: can't be zero")
+}
+
+test "a list that costs exactly ten billion is refused" with scenarios {
+  files = Files {
+    list: ["tips,1000,,,,"],
+    catalog: ["Fenn,F-1,tips,,,1,10000000.00,2,"],
+    suppliers: ["Fenn,10.00,,,"],
+  }
+
+  expect run_on(files) == refused(too_costly)
+}
+
 test "a list is only too costly to share if it costs ten billion when it's shared" with scenarios {
   files = Files {
     list: ["tips,1,,,,", "tips,1,,,,", "tips,99798,,,,"],

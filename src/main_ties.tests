@@ -336,3 +336,37 @@ test "shipping is paid if extra packs would cost the same, even when a minimum t
       """,
   }
 }
+
+test "a sooner extra pack wins over paying the shipping" with scenarios {
+  files = Files {
+    list: ["tips,900,,,,"],
+    catalog: [
+      "Fenn,F-1,tips,,,900,50.00,1,",
+      "Fenn,F-2,tips,,,100,25.00,30,",
+      "Fenn,F-3,tips,,,200,57.00,1,",
+    ],
+    suppliers: ["Fenn,32.00,107.00,75.00,"],
+  }
+
+  expect run_on(files) == CommandResult {
+    stdout: """
+      Order from Fenn
+        Packs  SKU  Item      Pack   Each  Amount  Arrives     Notes
+            1  F-1  tips      900   50.00   50.00  2027-01-08
+            1  F-3  tips      200   57.00   57.00  2027-01-08  1 extra to reach the minimum order and free shipping
+                    Shipping                 0.00
+                    Total                  107.00
+
+      Comparison with the old rule (lowest unit price)
+                            Old     New
+        Suppliers             1       1
+        Goods             50.00  107.00
+        Shipping          32.00    0.00
+        Chilled shipping   0.00    0.00
+        Total             82.00  107.00
+        The old order isn't valid, so it couldn't have been placed.
+        It buys 50.00 from Fenn, whose minimum is 75.00.
+
+      """,
+  }
+}

@@ -291,3 +291,81 @@ test "a line that holding would make late is sent ahead, and the rest is still h
 
     """)
 }
+
+test "a line may be held until the very day that it's needed" with scenarios {
+  files = Files {
+    list: ["tips,100,2027-01-11,,,", "serum,500 mL,2027-01-12,,,", "agar,100 g,,,,"],
+    catalog: [
+      "Fenn,F-1,tips,,,100,20.00,1,",
+      "Fenn,F-2,serum,,,500 mL,170.00,2,",
+      "Fenn,F-3,agar,,,100 g,30.00,5,",
+    ],
+    suppliers: ["Fenn,10.00,,,"],
+  }
+
+  expect run_on(files, "--together") == CommandResult {
+    stdout: """
+      Order from Fenn
+        Packs  SKU  Item      Pack      Each  Amount  Arrives     Notes
+            1  F-1  tips      100      20.00   20.00  2027-01-08  sent ahead to arrive in time
+            1  F-2  serum     500 mL  170.00  170.00  2027-01-12  held 3 days
+            1  F-3  agar      100 g    30.00   30.00  2027-01-12
+                    Shipping                   10.00
+                    Total                     230.00
+
+      Comparison with the old rule (lowest unit price)
+                             Old     New
+        Suppliers              1       1
+        Goods             220.00  220.00
+        Shipping           10.00   10.00
+        Chilled shipping    0.00    0.00
+        Total             230.00  230.00
+        Saving: 0.00
+
+      """,
+  }
+}
+
+test "a shared line is sent ahead for one row that can't wait" with scenarios {
+  files = Files {
+    list_headings: sharing_header,
+    list: [
+      "ethanol,1 L,,,,,Teaching,",
+      "ethanol,500 mL,2027-01-10,,,,Cloning,",
+      "agar,100 g,,,,,Teaching,",
+    ],
+    catalog: ["Fenn,F-1,ethanol,,,2.5 L,62.00,2,", "Fenn,F-3,agar,,,100 g,30.00,5,"],
+    suppliers: ["Fenn,10.00,,,"],
+  }
+
+  expect run_on(files, "--share --together") == CommandResult {
+    stdout: """
+      Order from Fenn
+        Packs  SKU  Item      Pack    Each  Amount  Arrives     Notes
+            1  F-1  ethanol   2.5 L  62.00   62.00  2027-01-09  sent ahead to arrive in time
+            1  F-3  agar      100 g  30.00   30.00  2027-01-12
+                    Shipping                 10.00
+                    Total                   102.00
+
+      Sharing out
+        Line  Who       Item     Amount  Supplier  SKU  Notes
+           2  Teaching  ethanol     1 L  Fenn      F-1
+           3  Cloning   ethanol  500 mL  Fenn      F-1
+           4  Teaching  agar      100 g  Fenn      F-3
+
+      Left over
+        Item     Amount  Supplier  SKU
+        ethanol     1 L  Fenn      F-1
+
+      Comparison with the old rule (lowest unit price)
+                             Old     New
+        Suppliers              1       1
+        Goods             154.00   92.00
+        Shipping           10.00   10.00
+        Chilled shipping    0.00    0.00
+        Total             164.00  102.00
+        Saving: 62.00
+
+      """,
+  }
+}
