@@ -2,10 +2,9 @@
 // and calls none of them.
 import random { Rng }
 import ./bill
-import ./fixtures { january, lab_of }
+import ./fixtures { january, lab_of, plan_of }
 import ./lab { Lab, Name, Need, Preference, Product, Quantity, Supplier }
 import ./old_module
-import ./plan { Plan }
 import ./search
 
 pub fn will_do(need: Need, product: Product) -> Bool {
@@ -134,8 +133,7 @@ fn check_against_model(lab: Lab) {
   // With any budget the order is valid, and is only called the cheapest if it is.
   for steps in [0, 30, 100, 300, 1000, 3000, 10_000, 100_000_000] {
     hurried = search.propose(lab, shortlists, steps)
-    expect Plan.choose(lab, shortlists, hurried.purchases, old_module.order(lab, shortlists))
-      is not none
+    expect plan_of(lab, hurried.purchases) is not none
     if hurried.is_cheapest {
       expect bill.from_all(lab, hurried.purchases).total() == lowest
     }
@@ -194,7 +192,7 @@ test "amounts and prices of any size give a valid order, unless the list is too 
     }
 
     expect goods_without_mixing(lab, splits_packs: true) < ten_billion
-    plan = Plan.choose(lab, shortlists, proposal.purchases, old_module.order(lab, shortlists))
+    plan = plan_of(lab, proposal.purchases)
     expect plan is not none
     if proposal.is_cheapest { expect plan?.purchases == proposal.purchases }
   }

@@ -1,4 +1,4 @@
-import ./fixtures { buy, draw, lab_of }
+import ./fixtures { buy, draw, lab_of, plan_of }
 import ./old_module
 
 fn sample() -> Lab {
@@ -16,11 +16,6 @@ fn sample() -> Lab {
   lab_of(["serum,1 L,2027-01-10,Gold,yes,"], catalog, ["A,5,,,", "B,5,,80,"])
 }
 
-fn choose(proposed: List<Purchase>, lab: Lab) -> Plan? {
-  shortlists = old_module.shortlists(lab)
-  Plan.choose(lab, shortlists, proposed, old_module.order(lab, shortlists))
-}
-
 test "a late, swapped, mismeasured, unrelated, unlisted or unknown product is refused" {
   // This is as if a broken filter had passed every product but the last.
   shortlist = Shortlist { products: [0, 1, 2, 3, 4, 5, 6], rejection: none }
@@ -28,34 +23,34 @@ test "a late, swapped, mismeasured, unrelated, unlisted or unknown product is re
 }
 
 test "an order that falls short is refused" {
-  expect choose([], sample()) is none
-  expect choose([buy(0, 0, 1)], sample()) is none
-  expect choose([buy(0, 0, 2)], sample()) is not none
+  expect plan_of(sample(), []) is none
+  expect plan_of(sample(), [buy(0, 0, 1)]) is none
+  expect plan_of(sample(), [buy(0, 0, 2)]) is not none
 }
 
 test "an order has to reach the minimum" {
-  expect choose([buy(0, 2, 1)], sample()) is none
-  expect choose([buy(0, 2, 2)], sample()) is not none
+  expect plan_of(sample(), [buy(0, 2, 1)]) is none
+  expect plan_of(sample(), [buy(0, 2, 2)]) is not none
 }
 
 test "a valid old order replaces a dearer proposal, but not a cheaper one" {
   catalog = ["A,0,serum,,,500 mL,30,3,", "A,1,serum,,,1 L,50,3,"]
   lab = lab_of(["serum,500 mL,,,,"], catalog, ["A,5,,,"])
-  expect choose([buy(0, 0, 2)], lab)?.purchases == [buy(0, 1, 1)]
-  expect choose([buy(0, 0, 1)], lab)?.purchases == [buy(0, 0, 1)]
+  expect plan_of(lab, [buy(0, 0, 2)])?.purchases == [buy(0, 1, 1)]
+  expect plan_of(lab, [buy(0, 0, 1)])?.purchases == [buy(0, 0, 1)]
 }
 
 test "a cheaper old order that misses a minimum isn't used" {
   catalog = ["B,0,serum,,,1 L,40,3,", "A,1,serum,,,1 L,50,3,"]
   lab = lab_of(["serum,1 L,,,,"], catalog, ["A,5,,,", "B,5,,80,"])
-  plan = choose([buy(0, 1, 1)], lab) else panic("the proposal is valid")
+  plan = plan_of(lab, [buy(0, 1, 1)]) else panic("the proposal is valid")
   expect plan.purchases == [buy(0, 1, 1)] and not plan.is_old_valid
 }
 
 test "a revision has to be valid, and cost no more" {
   catalog = ["A,0,x,,,1,40,3,", "A,1,x,,,1,40,3,", "A,2,x,,,1,40.01,3,", "B,3,x,,,1,40,3,"]
   lab = lab_of(["x,1,,,,"], catalog, ["A,5,,,", "B,5,,80,"])
-  plan = choose([buy(0, 0, 1)], lab) else panic("the proposal is valid")
+  plan = plan_of(lab, [buy(0, 0, 1)]) else panic("the proposal is valid")
   expect plan.revise([buy(0, 1, 1)])?.purchases == [buy(0, 1, 1)]
   expect plan.revise([buy(0, each(2, 3), 1)]) is none
   expect plan.revise([]) is none

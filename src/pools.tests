@@ -1,4 +1,4 @@
-import ./fixtures { lab_of, sharing_lab_of }
+import ./fixtures { lab_of }
 import ./old_module
 
 const catalog: [Str; 4] = [
@@ -9,7 +9,7 @@ const catalog: [Str; 4] = [
 ]
 
 fn pools_of(list: [Str]) -> List<Pool> {
-  lab = sharing_lab_of(list, catalog, ["A,0,,,"])
+  lab = lab_of(list, catalog, ["A,0,,,"], is_sharing: true)
   find(lab, old_module.shortlists(lab))
 }
 

@@ -1,10 +1,7 @@
-import ./fixtures { buy, draw, extra, lab_of, sharing_lab_of }
-import ./old_module
+import ./fixtures { buy, draw, extra, lab_of, plan_of }
 
-fn report_of(lab: Lab, purchases: List<Purchase>) -> Text {
-  shortlists = old_module.shortlists(lab)
-  plan = Plan.choose(lab, shortlists, purchases, old_module.order(lab, shortlists))
-  text(plan else panic("the test's order is valid"), true)
+fn report_of(lab: Lab, purchases: List<Purchase>, shares: List<Share>? = none) -> Text {
+  text(plan_of(lab, purchases, shares) else panic("the test's order is valid"), true)
 }
 
 test "each supplier gets one order, with one row for each product" {
@@ -14,8 +11,7 @@ test "each supplier gets one order, with one row for each product" {
     ["A,10,,,25", "B,9,15,,"],
   )
 
-  extra = Purchase { ..buy(0, 1, 1), is_extra: true }
-  expect report_of(lab, [buy(0, 1, 1), buy(1, 0, 2), buy(2, 1, 2), extra]) == """
+  expect report_of(lab, [buy(0, 1, 1), buy(1, 0, 2), buy(2, 1, 2), extra(0, 1, 1)]) == """
     Order from A
       Packs  SKU  Item              Pack     Each  Amount  Arrives     Notes
           2  S-1  serum (Plain)     500 mL  50.00  100.00  2027-01-10  chilled; in place of Gold
@@ -43,7 +39,7 @@ test "each supplier gets one order, with one row for each product" {
 
 test "an old order that misses a minimum is called invalid, and no saving is given" {
   lab = lab_of(["tips,1,,,,"], ["A,T,tips,,,1,4,0,"], ["A,0,,10,"])
-  report = report_of(lab, [buy(0, 0, 1), Purchase { ..buy(0, 0, 2), is_extra: true }])
+  report = report_of(lab, [buy(0, 0, 1), extra(0, 0, 2)])
   expect report.contains("2 extra to reach the minimum order")
   expect report.ends_with("""
       Total             4.00  12.00
@@ -63,7 +59,7 @@ test "extra packs are only for free shipping if it saves something and takes mor
     ("A,0,12,10,", "the minimum order"),
   ] {
     lab = lab_of(["tips,1,,,,"], ["A,T,tips,,,1,4,0,"], [terms])
-    report = report_of(lab, [buy(0, 0, 1), Purchase { ..buy(0, 0, 2), is_extra: true }])
+    report = report_of(lab, [buy(0, 0, 1), extra(0, 0, 2)])
     expect report.contains("2 extra to reach {goal}\n")
   }
 }
@@ -95,7 +91,7 @@ test "a catalog's control characters don't reach the terminal" {
 }
 
 test "shares and what's left over come after the orders, and before what's unavailable" {
-  lab = sharing_lab_of(
+  lab = lab_of(
     [
       "serum,0.1 L,,,,,Al,",
       "agar,1 g,,,,,Bo,",
@@ -104,13 +100,12 @@ test "shares and what's left over come after the orders, and before what's unava
     ],
     ["A,S-0,serum,Basic,,1 L,30,3,", "A,S-1,serum,Plain,,500 mL,10,3,"],
     ["A,0,,50,"],
+    is_sharing: true,
   )
 
-  shortlists = old_module.shortlists(lab)
   purchases: List<Purchase> = [buy(0, 1, 1), buy(2, 1, 1), extra(0, 0, 1)]
   shares: List<Share> = [draw(0, 1, 100_000_000), draw(2, 1, 500_000_000), draw(3, 1, 400_000_000)]
-  plan = Plan.share(lab, shortlists, purchases, shares, old_module.order(lab, shortlists), [])
-  expect text(plan else panic("the test's order is valid"), true).starts_with("""
+  expect report_of(lab, purchases, shares).starts_with("""
     Order from A
       Packs  SKU  Item           Pack     Each  Amount  Arrives     Notes
           1  S-0  serum (Basic)  1 L     30.00   30.00  2027-01-10  1 extra to reach the minimum order

@@ -1,6 +1,6 @@
 // Checks how an order is shared out, on drawn labs and by example.
 import random { Rng }
-import ./fixtures { buy, draw, extra, lab_of, sharing_lab_of }
+import ./fixtures { buy, draw, extra, lab_of }
 import ./lab { Lab, Purchase, Share }
 import ./model { count, named, wild, will_do }
 import ./old_module
@@ -246,13 +246,13 @@ test "when rows name different products of one pack, the larger amount wins the 
 
 test "a row's own pack isn't taken for another row that names it" {
   catalog = ["A,0,Taq,Swift,,9,10,0,", "A,1,Taq,Cold,,9,70,0,"]
-  lab = sharing_lab_of(["Taq,1,,,,,,yes", "Taq,1,,Cold,,,,"], catalog, ["A,0,,80,"])
+  lab = lab_of(["Taq,1,,,,,,yes", "Taq,1,,Cold,,,,"], catalog, ["A,0,,80,"], is_sharing: true)
   expect shared_out(lab, [buy(0, 1, 1), buy(1, 0, 1)]).shares == [draw(0, 1, 9), draw(1, 0, 1)]
 }
 
 test "rows still share a line that they've just moved to, which was another row's own" {
   list = ["x,1,,,,,,", "x,3,,,,,,", "x,1,,,,,,yes"]
   catalog = ["A,0,x,,,4,10,9,", "A,1,x,,,4,5,5,", "B,2,x,,,1,1,1,"]
-  lab = sharing_lab_of(list, catalog, ["A,20,,,", "B,20,,,"])
+  lab = lab_of(list, catalog, ["A,20,,,", "B,20,,,"], is_sharing: true)
   expect checked_order(lab, [buy(0, 0, 1), buy(2, 1, 1)]).purchases == [buy(0, 2, 4), buy(2, 2, 1)]
 }

@@ -1,4 +1,4 @@
-import ./fixtures { buy, draw, sharing_lab_of }
+import ./fixtures { buy, draw, extra, lab_of }
 import ./old_module
 
 // The first two rows share, and the third wants its own pack.
@@ -7,7 +7,7 @@ fn sample() -> Lab {
   catalog = [
     "A,0,x,Gold,,10,5,0,", "A,1,x,Plain,,10,4,0,", "B,2,x,Plain,,10,4,0,", "A,3,y,,,1,1,0,",
   ]
-  sharing_lab_of(list, catalog, ["A,0,,,", "B,0,,50,"])
+  lab_of(list, catalog, ["A,0,,,", "B,0,,50,"], is_sharing: true)
 }
 
 fn is_accepted(purchases: [Purchase], shares: [Share]) -> Bool {
@@ -32,14 +32,12 @@ test "a row only draws on a product that it accepts, even if another row bought 
 }
 
 test "a pack is extra if no row draws on it, and only then" {
-  extra = Purchase { ..buy(0, 0, 1), is_extra: true }
-  expect is_accepted([buy(0, 0, 3), extra], fair)
+  expect is_accepted([buy(0, 0, 3), extra(0, 0, 1)], fair)
   expect not is_accepted([buy(0, 0, 4)], fair)
-  expect not is_accepted([buy(0, 0, 2), extra], fair)
-  expect left_over(sample(), [buy(0, 0, 3), extra], fair) == [19, 0, 0, 0]
+  expect not is_accepted([buy(0, 0, 2), extra(0, 0, 1)], fair)
+  expect left_over(sample(), [buy(0, 0, 3), extra(0, 0, 1)], fair) == [19, 0, 0, 0]
 }
 
 test "an order that's shared still can't miss a minimum, or hold what isn't on the list" {
-  extra = Purchase { ..buy(1, each(2, 3), 1), is_extra: true }
-  expect not is_accepted([buy(0, 0, 3), extra], fair)
+  expect not is_accepted([buy(0, 0, 3), extra(1, each(2, 3), 1)], fair)
 }

@@ -1,29 +1,24 @@
 // Checks the rules about ties on drawn labs, by making each swap by hand and billing the result.
 import random
-import ./fixtures { buy, extra, lab_of }
+import ./fixtures { buy, extra, lab_of, plan_of }
 import ./old_module
-import ./plan { Plan }
 import ./search
 import ./tie_rules { amount, expect_row_wins_ties, is_for, random_order, tied_lab }
 
-// Each row is met without the extras, and has no substitute or wait that it could do without.
-fn expect_ties_settled(plan: Plan) {
-  for row, need in plan.lab.needs {
+// Once the ties are broken, each row is met without the extras, and has no substitute or wait that
+// it could do without.
+fn expect_ties_settled(lab: Lab, proposed: List<Purchase>) {
+  chosen = plan_of(lab, proposed) else panic("the proposed order is valid")
+  plan = chosen.revise(settle(lab, chosen.shortlists, chosen.purchases))
+    else panic("breaking ties keeps an order valid, and never raises its total")
+  for row, need in lab.needs {
     own = plan.purchases.filter(each => is_for(each, row))
-    expect amount(plan.lab, own) >= need.wanted.amount or plan.shortlists[row].rejection is not none
-    expect_row_wins_ties(plan.lab, plan.purchases, row)
+    expect amount(lab, own) >= need.wanted.amount or plan.shortlists[row].rejection is not none
+    expect_row_wins_ties(lab, plan.purchases, row)
   }
 
-  tie_rules.expect_no_needless_wait(plan.lab, plan.purchases)
-  tie_rules.expect_shipping_wins_ties(plan.lab, plan.purchases)
-}
-
-fn plan_for(lab: Lab, proposed: List<Purchase>) -> Plan {
-  shortlists = old_module.shortlists(lab)
-  chosen = Plan.choose(lab, shortlists, proposed, old_module.order(lab, shortlists))
-    else panic("the proposed order is valid")
-  chosen.revise(settle(lab, shortlists, chosen.purchases))
-    else panic("breaking ties keeps an order valid, and never raises its total")
+  tie_rules.expect_no_needless_wait(lab, plan.purchases)
+  tie_rules.expect_shipping_wins_ties(lab, plan.purchases)
 }
 
 test "with any budget, a substitute or a wait has to save something" (seed: u32) {
@@ -32,7 +27,7 @@ test "with any budget, a substitute or a wait has to save something" (seed: u32)
     lab = tied_lab(edit rng)
     for steps in [0, 300, 100_000_000] {
       proposal = search.propose(lab, old_module.shortlists(lab), steps)
-      expect_ties_settled(plan_for(lab, proposal.purchases))
+      expect_ties_settled(lab, proposal.purchases)
     }
   }
 }
@@ -43,7 +38,7 @@ test "whatever valid order is proposed, a substitute or a wait has to save somet
     // High minimums call for extras, and often void the old order, which would be cheaper.
     var lab = tied_lab(edit rng)
     for edit terms in lab.suppliers { terms.minimum = rng.below(40) }
-    expect_ties_settled(plan_for(lab, random_order(edit rng, lab)))
+    expect_ties_settled(lab, random_order(edit rng, lab))
   }
 }
 
@@ -57,8 +52,8 @@ test "extra packs for free shipping have to save something" (seed: u32) {
     drawn = tied_lab(edit rng)
     lab = tie_rules.with_shipping_ties(edit rng, drawn)
     searched = search.propose(lab, old_module.shortlists(lab), 100_000_000).purchases
-    expect_ties_settled(plan_for(lab, searched))
-    expect_ties_settled(plan_for(lab, random_order(edit rng, lab)))
+    expect_ties_settled(lab, searched)
+    expect_ties_settled(lab, random_order(edit rng, lab))
   }
 }
 
