@@ -8,7 +8,7 @@ import ./old_module
 import ./search
 
 // Many round prices and an odd one make a supplier's minimum hard to reach exactly.
-fn random_lab(edit rng: Rng) -> Lab {
+fn one_seller_lab(edit rng: Rng) -> Lab {
   var list = List<Text>(), catalog = List<Text>(), suppliers = List<Text>()
   for supplier in 0..3 {
     suppliers.push("{supplier},{rng.below(40)},{rng.below(1000)},{rng.below(1000)},{rng.below(30)}")
@@ -29,7 +29,7 @@ fn charge(lab: Lab, supplier: Size, steps: Int) -> Int {
 
 test "with any budget, extra packs of a single product wouldn't have cost less" (seed: u32) {
   var rng = random.new(seed)
-  lab = random_lab(edit rng)
+  lab = one_seller_lab(edit rng)
   proposal = search.propose(lab, old_module.shortlists(lab), each(0, 200_000))
   needed = List.filled_by(lab.needs.size, at => buy(at, at, 1))
   for at, product in lab.products {
@@ -48,7 +48,7 @@ test "with any budget, a supplier of two products charges what it would if it we
   seed: u32,
 ) {
   var rng = random.new(seed)
-  lab = random_lab(edit rng)
+  lab = one_seller_lab(edit rng)
   steps = each(0, 200_000)
   for supplier in 0..lab.suppliers.size {
     items =

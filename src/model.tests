@@ -68,7 +68,7 @@ pub fn count(amount: Int) -> Quantity { Quantity { dimension: "count", amount } 
 
 // Prices are a few cents, so ties, thresholds that are hit exactly and savings of a cent are
 // common.
-pub fn random_lab(edit rng: Rng) -> Lab {
+pub fn small_lab(edit rng: Rng) -> Lab {
   items = 1 + rng.below(4)
   suppliers = List.filled_by(3, at => Supplier {
     name: named(at),
@@ -109,7 +109,7 @@ pub fn random_lab(edit rng: Rng) -> Lab {
 
 test "the search finds the lowest total, and only what can't be had is unavailable" (seed: u32) {
   var rng = random.new(seed)
-  for _ in 0..25 { check_against_model(random_lab(edit rng)) }
+  for _ in 0..25 { check_against_model(small_lab(edit rng)) }
 }
 
 fn check_against_model(lab: Lab) {
@@ -141,8 +141,27 @@ fn check_against_model(lab: Lab) {
 }
 
 // Returns a number from 1 to `most`, of any order of magnitude.
-pub fn wild(edit rng: Rng, most: Int) -> Int {
+fn wild(edit rng: Rng, most: Int) -> Int {
   if rng.below(8) == 0 { most } else { 1 + rng.below(max(most >> rng.below(60), 1)) }
+}
+
+const most_cents = 1_000_000_000
+const most_amount = 1_000_000_000_000_000_000
+
+// Redraws every amount, and every sum of money but the chilled fees, up to the limits.
+pub fn draw_wild_numbers(edit rng: Rng, edit lab: Lab) {
+  for edit terms in lab.suppliers {
+    terms.shipping = wild(edit rng, most_cents)
+    terms.free_from = wild(edit rng, most_cents)
+    terms.minimum = wild(edit rng, most_cents)
+  }
+
+  for edit product in lab.products {
+    product.price = wild(edit rng, most_cents)
+    product.pack = count(wild(edit rng, most_amount))
+  }
+
+  for edit need in lab.needs { need.wanted = count(wild(edit rng, most_amount)) }
 }
 
 pub const ten_billion = 1_000_000_000_000
@@ -168,23 +187,10 @@ test "amounts and prices of any size give a valid order, unless the list is too 
   seed: u32,
 ) {
   var rng = random.new(seed)
-  most_cents = 1_000_000_000
-  most_amount = 1_000_000_000_000_000_000
   for _ in 0..10 {
-    var lab = random_lab(edit rng)
-    for edit terms in lab.suppliers {
-      terms.shipping = wild(edit rng, most_cents)
-      terms.free_from = wild(edit rng, most_cents)
-      terms.minimum = wild(edit rng, most_cents)
-      terms.chilled_fee = wild(edit rng, most_cents)
-    }
-
-    for edit product in lab.products {
-      product.price = wild(edit rng, most_cents)
-      product.pack = count(wild(edit rng, most_amount))
-    }
-
-    for edit need in lab.needs { need.wanted = count(wild(edit rng, most_amount)) }
+    var lab = small_lab(edit rng)
+    draw_wild_numbers(edit rng, edit lab)
+    for edit terms in lab.suppliers { terms.chilled_fee = wild(edit rng, most_cents) }
     shortlists = old_module.shortlists(lab)
     proposal = search.propose(lab, shortlists, 200_000) catch search.TooCostly(_) {
       expect goods_without_mixing(lab, splits_packs: false) >= ten_billion
@@ -210,7 +216,7 @@ test "a list is refused when its cheapest goods cost ten billion, and not a cent
 ) {
   var rng = random.new(seed)
   for _ in 0..5 {
-    lab = random_lab(edit rng)
+    lab = small_lab(edit rng)
     no_fees =
       lab.suppliers.map(terms => Supplier { ..terms, shipping: 0, minimum: 0, chilled_fee: 0 })
     room = ten_billion - lowest_total(Lab { ..lab, suppliers: no_fees })

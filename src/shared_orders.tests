@@ -2,7 +2,7 @@
 import random { Rng }
 import ./fixtures { buy, draw, extra, lab_of }
 import ./lab { Lab, Purchase, Share }
-import ./model { count, named, wild, will_do }
+import ./model { named, will_do }
 import ./old_module
 import ./sharing
 import ./bill
@@ -12,7 +12,7 @@ import ./search
 import ./ties { SharedOrder }
 
 // There are few items, so most rows have others to share with.
-fn sharing_lab(edit rng: Rng) -> Lab {
+fn tied_sharing_lab(edit rng: Rng) -> Lab {
   var lab = tied_lab(edit rng)
   items = 1 + rng.below(3)
   for edit product in lab.products { product.item = named(rng.below(items)) }
@@ -130,7 +130,7 @@ fn searched(lab: Lab, steps: Int) -> List<Purchase> {
 test "with any budget, the search's order is shared out by the rules" (seed: u32) {
   var rng = random.new(seed)
   for _ in 0..20 {
-    lab = sharing_lab(edit rng)
+    lab = tied_sharing_lab(edit rng)
     for steps in [0, 1000, 100_000_000] { expect_shared_out_well(lab, searched(lab, steps)) }
   }
 }
@@ -138,7 +138,7 @@ test "with any budget, the search's order is shared out by the rules" (seed: u32
 test "any valid order that shares nothing is shared out by the rules" (seed: u32) {
   var rng = random.new(seed)
   for _ in 0..40 {
-    var lab = sharing_lab(edit rng)
+    var lab = tied_sharing_lab(edit rng)
     for edit terms in lab.suppliers { terms.minimum = rng.below(2) * rng.below(40) }
     expect_shared_out_well(lab, random_order(edit rng, lab))
   }
@@ -147,7 +147,7 @@ test "any valid order that shares nothing is shared out by the rules" (seed: u32
 test "a shared order's extra packs for free shipping have to save something" (seed: u32) {
   var rng = random.new(seed)
   for _ in 0..20 {
-    drawn = sharing_lab(edit rng)
+    drawn = tied_sharing_lab(edit rng)
     lab = tie_rules.with_shipping_ties(edit rng, drawn)
     expect_shared_out_well(lab, searched(lab, 100_000_000))
     expect_shared_out_well(lab, random_order(edit rng, lab))
@@ -157,7 +157,7 @@ test "a shared order's extra packs for free shipping have to save something" (se
 test "an item's sharing rows never end up with more substitute between them" (seed: u32) {
   var rng = random.new(seed)
   for _ in 0..40 {
-    lab = sharing_lab(edit rng)
+    lab = tied_sharing_lab(edit rng)
     before = random_order(edit rng, lab)
     shares = shared_out(lab, before).shares
     var gained = Map<Text, Int>()
@@ -177,22 +177,9 @@ test "an item's sharing rows never end up with more substitute between them" (se
 
 test "amounts and prices of any size are shared out, unless the list is too costly" (seed: u32) {
   var rng = random.new(seed)
-  most_cents = 1_000_000_000
-  most_amount = 1_000_000_000_000_000_000
   for _ in 0..10 {
-    var lab = sharing_lab(edit rng)
-    for edit terms in lab.suppliers {
-      terms.shipping = wild(edit rng, most_cents)
-      terms.free_from = wild(edit rng, most_cents)
-      terms.minimum = wild(edit rng, most_cents)
-    }
-
-    for edit product in lab.products {
-      product.price = wild(edit rng, most_cents)
-      product.pack = count(wild(edit rng, most_amount))
-    }
-
-    for edit need in lab.needs { need.wanted = count(wild(edit rng, most_amount)) }
+    var lab = tied_sharing_lab(edit rng)
+    model.draw_wild_numbers(edit rng, edit lab)
     proposed = searched(lab, 200_000) catch search.TooCostly(_) {
       expect model.goods_without_mixing(lab, splits_packs: false) >= model.ten_billion
       continue

@@ -9,7 +9,7 @@ import ./validity
 
 // Most rows name a product, and there are few prices, so that ties are common.
 pub fn tied_lab(edit rng: Rng) -> Lab {
-  var lab = model.random_lab(edit rng)
+  var lab = model.small_lab(edit rng)
   for edit need in lab.needs {
     if rng.below(4) > 0 { need.preference = :preferred(named(rng.below(2))) }
   }

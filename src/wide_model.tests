@@ -129,7 +129,7 @@ fn Pricing.draw(self, edit rng: Rng, least: Int, most: Int) -> Int {
 
 // In half of the labs, orders of any size differ from each other, or miss a target, by a cent or
 // two.
-fn random_lab(edit rng: Rng) -> Lab {
+fn wide_lab(edit rng: Rng) -> Lab {
   unit = [100, 1000, 100_000, 20_000_000][rng.below(4)]
   pricing = Pricing { unit, jitter: if rng.below(2) == 0 { 3 } else { unit } }
   suppliers = List.filled_by(1 + rng.below(12), at => Supplier {
@@ -172,7 +172,7 @@ fn random_lab(edit rng: Rng) -> Lab {
 test "with little memory the order is valid, and is only called the cheapest if it is" (seed: u32) {
   var rng = random.new(seed)
   for _ in 0..10 {
-    lab = random_lab(edit rng)
+    lab = wide_lab(edit rng)
     shortlists = old_module.shortlists(lab)
     lowest = lowest_total(lab)
     for entries in [0, 25, 50, 100, 400] {
@@ -188,7 +188,7 @@ test "with little memory the order is valid, and is only called the cheapest if 
 test "the search finds the lowest total with up to 12 suppliers, at any price" (seed: u32) {
   var rng = random.new(seed)
   for _ in 0..10 {
-    lab = random_lab(edit rng)
+    lab = wide_lab(edit rng)
     shortlists = old_module.shortlists(lab)
     lowest = lowest_total(lab)
     for steps in [300, 3000, 30_000, 100_000_000] {
@@ -203,8 +203,8 @@ test "the search finds the lowest total with up to 12 suppliers, at any price" (
 }
 
 // The rows are for one or two items, and accept different products of them.
-fn sharing_lab(edit rng: Rng) -> Lab {
-  var lab = random_lab(edit rng)
+fn wide_sharing_lab(edit rng: Rng) -> Lab {
+  var lab = wide_lab(edit rng)
   items = 1 + rng.below(2)
   for edit product in lab.products {
     product.item = named(rng.below(items))
@@ -229,7 +229,7 @@ fn sharing_lab(edit rng: Rng) -> Lab {
 test "the search finds the lowest total when rows share packs" (seed: u32) {
   var rng = random.new(seed)
   for _ in 0..10 {
-    lab = sharing_lab(edit rng)
+    lab = wide_sharing_lab(edit rng)
     shortlists = old_module.shortlists(lab)
     lowest = lowest_total(lab, is_sharing: true)
     for steps in [0, 300, 3000, 30_000, 100_000_000] {
