@@ -209,7 +209,7 @@ def audit_order(supplier, rows, by_sku):
     return lines
 
 
-def sharings(needs, products, packs):
+def allotments(needs, products, packs):
     """Yields each way to give all the packs to the needs, so that each is met with none to spare."""
     if not needs:
         if not any(packs):
@@ -221,7 +221,7 @@ def sharings(needs, products, packs):
         over = sum(count * size for count, size in zip(taken, sizes)) - need.ml
         if over >= 0 and all(over < size for count, size in zip(taken, sizes) if count):
             left = [most - count for most, count in zip(packs, taken)]
-            yield from ([taken, *rest] for rest in sharings(needs[1:], products, left))
+            yield from ([taken, *rest] for rest in allotments(needs[1:], products, left))
 
 
 def is_needless_swap(need, taken, order, sold):
@@ -260,18 +260,18 @@ def is_needless_wait(line, users, packs_needed, order, candidates):
 
 
 def audit_item(needs, lines, order, sold):
-    """The order doesn't say which row a pack is for, so some way to share them has to fit its notes,
+    """The order doesn't say which row a pack is for, so some way to allot them has to fit its notes,
     and have no needless substitute or wait.
     """
-    def replaced(sharing, at):
-        preferred = {need.preferred_maker for need, taken in zip(needs, sharing) if taken[at]}
+    def replaced(allotment, at):
+        preferred = {need.preferred_maker for need, taken in zip(needs, allotment) if taken[at]}
         return sorted(preferred - {"", lines[at].product.maker})
 
-    def waits(sharing, at):
+    def waits(allotment, at):
         sizes = [PACKS[product.pack] * (other != at) for other, product in enumerate(products)]
         short = [
             (need, need.ml - sum(count * size for count, size in zip(taken, sizes)))
-            for need, taken in zip(needs, sharing) if taken[at]
+            for need, taken in zip(needs, allotment) if taken[at]
         ]
         return short and is_needless_wait(
             lines[at], [need for need, _ in short],
@@ -281,13 +281,13 @@ def audit_item(needs, lines, order, sold):
     assert all(any(will_do(need, line.product) for need in needs) for line in lines), lines
     products, packs = [line.product for line in lines], [line.packs - line.extra for line in lines]
     assert any(
-        all(line.in_place_of == replaced(sharing, at) for at, line in enumerate(lines))
-        and not any(waits(sharing, at) for at in range(len(lines)))
+        all(line.in_place_of == replaced(allotment, at) for at, line in enumerate(lines))
+        and not any(waits(allotment, at) for at in range(len(lines)))
         and not any(
             is_needless_swap(need, Counter(dict(zip(products, taken))), order, sold)
-            for need, taken in zip(needs, sharing)
+            for need, taken in zip(needs, allotment)
         )
-        for sharing in sharings(needs, products, packs)
+        for allotment in allotments(needs, products, packs)
     ), (needs, lines)
     seen["a line for several rows"] += len(needs) > len(lines)
     seen["in place of two products"] += any(len(line.in_place_of) == 2 for line in lines)
@@ -330,7 +330,7 @@ def audit_replacements(shares, order, sold):
     for product in sold[replaced.item]:
         if all(will_do(share.need, product) for share in shares) and substitute(product) < substitute(replaced):
             swapped = [*rest, Line(product, packs_for(product, shares))]
-            assert total(swapped) > total(order) or any(b.goods < s.minimum for s, b in bills(swapped).items())
+            assert not is_no_worse(swapped, order), (replaced, product)
 
 
 def audit_shares(sections, needs, order, sold, by_sku):
@@ -497,74 +497,111 @@ def audit_together(suppliers, products, needs, options):
         for item, lines in grouped(delivered, lambda line: line.product.item).items():
             available = [need for need in wanted[item] if not why_unavailable(need, sold[item])]
             packs = [line.packs - line.extra for line in lines]
-            assert any(sharings(available, [line.product for line in lines], packs)), lines
+            assert any(allotments(available, [line.product for line in lines], packs)), lines
 
 
-for seed in range(10):
-    for size in [(5, 6), (30, 6), (60, 10)]:
+def check_plain_lists():
+    for seed in range(10):
+        for size in [(5, 6), (30, 6), (60, 10)]:
+            rng = random.Random(seed)
+            lab = generate(rng, *size)
+            lowest = audit(*lab)
+            assert lowest is not None, (seed, size)
+
+            # No model is fast enough at this size, but the lowest total can't depend on the search's path.
+            assert audit(*disguise(rng, *lab, factor=997)) == 997 * lowest, (seed, size)
+
+
+def check_a_thousand_items():
+    audit(*generate(random.Random(0), 1000, 30))
+
+
+def check_specs_and_repeated_items():
+    """Short lists are the likeliest to need extra packs. Lab 51 is too hard to settle, even with fifty
+    times this effort, so its order is the best that was found.
+    """
+    for seed, size in enumerate([(3, 3)] * 40 + [(15, 6)] * 10 + [(30, 10)] * 5):
         rng = random.Random(seed)
-        lab = generate(rng, *size)
-        lowest = audit(*lab)
-        assert lowest is not None, (seed, size)
+        lowest = audit(*complicate(rng, *generate(rng, *size)), ["--effort", "100"])
+        assert lowest is not None or seed == 51, (seed, size)
 
-        # No model is fast enough at this size, but the lowest total can't depend on the search's path.
-        assert audit(*disguise(rng, *lab, factor=997)) == 997 * lowest, (seed, size)
-audit(*generate(random.Random(0), 1000, 30))
 
-# Short lists are the likeliest to need extra packs. Lab 51 is too hard to settle, even with fifty
-# times this effort, so its order is the best that was found.
-for seed, size in enumerate([(3, 3)] * 40 + [(15, 6)] * 10 + [(30, 10)] * 5):
-    rng = random.Random(seed)
-    lowest = audit(*complicate(rng, *generate(rng, *size)), ["--effort", "100"])
-    assert lowest is not None or seed == 51, (seed, size)
+def check_extras_for_free_shipping():
+    """Extra packs seldom earn free shipping unless shipping is dear."""
+    for seed in range(20):
+        rng = random.Random(seed)
+        assert audit(*complicate(rng, *generate(rng, 3, 3, shipping=(4000, 9000)))) is not None, seed
 
-# Extra packs seldom earn free shipping unless shipping is dear.
-for seed in range(20):
-    rng = random.Random(seed)
-    assert audit(*complicate(rng, *generate(rng, 3, 3, shipping=(4000, 9000)))) is not None, seed
 
-# Packs that reach a minimum just below the threshold often earn free shipping too.
-for seed in range(40):
-    assert audit(*generate(random.Random(seed), 2, 3, minimums=[9500, 24500])) is not None, seed
+def check_extras_for_both_goals():
+    """Packs that reach a minimum just below the threshold often earn free shipping too."""
+    for seed in range(40):
+        assert audit(*generate(random.Random(seed), 2, 3, minimums=[9500, 24500])) is not None, seed
 
-# A named product wins ties, and then a sooner entry, whether or not the search is cut short.
-for seed in range(40):
-    rng = random.Random(seed)
-    lab = complicate(rng, *generate(rng, 3, 3, minimums=(0, 10000, 25000)))
-    audit(*lab, ["--effort", "0"])
-    for effort in ["0", "10"]:
-        audit(*with_ties(*lab), ["--effort", effort])
 
-# With --share, some forty rows for 15 items from 8 suppliers are settled, by any path.
-for seed in range(8):
-    rng = random.Random(seed)
-    lab = with_own_packs(rng, *complicate(rng, *generate(rng, 15, 8), rows_each=(1, 5)))
-    lowest = audit_sharing(lab, 100)
-    assert lowest is not None, seed
-    assert audit(*disguise(rng, *lab, factor=997), ["--share", "--effort", "100"]) == 997 * lowest, seed
+def check_ties():
+    """A named product wins ties, and then a sooner entry, whether or not the search is cut short."""
+    for seed in range(40):
+        rng = random.Random(seed)
+        lab = complicate(rng, *generate(rng, 3, 3, minimums=(0, 10000, 25000)))
+        audit(*lab, ["--effort", "0"])
+        for effort in ["0", "10"]:
+            audit(*with_ties(*lab), ["--effort", effort])
 
-for seed in range(10):
-    rng = random.Random(seed)
-    lab = with_own_packs(rng, *complicate(rng, *generate(rng, 4, 4, minimums=(0, 10000, 25000))))
-    for effort in [0, 10]:
-        audit_sharing(with_ties(*lab), effort)
 
-# These have a thousand rows, for many items and for few.
-for items, rows_each in [(330, (1, 5)), (4, (250, 250))]:
-    rng = random.Random(0)
-    audit_sharing(complicate(rng, *generate(rng, items, 20), rows_each), 20)
+def check_shared_lists():
+    """With --share, some forty rows for 15 items from 8 suppliers are settled, by any path."""
+    for seed in range(8):
+        rng = random.Random(seed)
+        lab = with_own_packs(rng, *complicate(rng, *generate(rng, 15, 8), rows_each=(1, 5)))
+        lowest = audit_sharing(lab, 100)
+        assert lowest is not None, seed
+        assert audit(*disguise(rng, *lab, factor=997), ["--share", "--effort", "100"]) == 997 * lowest, seed
 
-# Holding orders changes nothing else, whether or not rows share and the search is cut short.
-for seed, size in enumerate([(3, 3)] * 6 + [(15, 6)] * 3 + [(330, 20)]):
-    rng = random.Random(seed)
-    lab = with_own_packs(rng, *complicate(rng, *generate(rng, *size)))
-    for sharing in [[], ["--share"]]:
-        audit_together(*lab, ["--effort", str(seed % 2 * 10), *sharing])
 
-for case in [
-    "free shipping", "the minimum order", "the minimum order and free shipping",
-    "a line for several rows", "in place of two products",
-    "a row that draws on two entries", "own and shared packs of one entry",
-    "a line that's held", "a line that's sent ahead",
-]:
-    assert seen[case] > 0, case
+def check_shared_ties():
+    for seed in range(10):
+        rng = random.Random(seed)
+        lab = with_own_packs(rng, *complicate(rng, *generate(rng, 4, 4, minimums=(0, 10000, 25000))))
+        for effort in [0, 10]:
+            audit_sharing(with_ties(*lab), effort)
+
+
+def check_a_thousand_shared_rows():
+    """These have a thousand rows, for many items and for few."""
+    for items, rows_each in [(330, (1, 5)), (4, (250, 250))]:
+        rng = random.Random(0)
+        audit_sharing(complicate(rng, *generate(rng, items, 20), rows_each), 20)
+
+
+def check_held_orders():
+    """Holding orders changes nothing else, whether or not rows share and the search is cut short."""
+    for seed, size in enumerate([(3, 3)] * 6 + [(15, 6)] * 3 + [(330, 20)]):
+        rng = random.Random(seed)
+        lab = with_own_packs(rng, *complicate(rng, *generate(rng, *size)))
+        for options in [[], ["--share"]]:
+            audit_together(*lab, ["--effort", str(seed % 2 * 10), *options])
+
+
+def check_rare_cases_were_seen():
+    for case in [
+        "free shipping", "the minimum order", "the minimum order and free shipping",
+        "a line for several rows", "in place of two products",
+        "a row that draws on two entries", "own and shared packs of one entry",
+        "a line that's held", "a line that's sent ahead",
+    ]:
+        assert seen[case] > 0, case
+
+
+if __name__ == "__main__":
+    check_plain_lists()
+    check_a_thousand_items()
+    check_specs_and_repeated_items()
+    check_extras_for_free_shipping()
+    check_extras_for_both_goals()
+    check_ties()
+    check_shared_lists()
+    check_shared_ties()
+    check_a_thousand_shared_rows()
+    check_held_orders()
+    check_rare_cases_were_seen()  # This counts on all of the others, so it comes last.
