@@ -1,9 +1,9 @@
 // Finds a lower bound on every order that makes certain choices about the suppliers.
 //
 // Spending targets tie the needs together, and Lagrangian relaxation unties them. Whoever spends at
-// least T pays no less than a share d of T, plus their prices less that same share. So for any
-// discounts, the fees, the shares of the targets and each need's cheapest discounted cover add up
-// to a lower bound. The discounts only decide how tight it is.
+// least T pays no less than a fraction d of T, plus their prices less that same fraction. So for
+// any discounts, the fees, the fractions of the targets and each need's cheapest discounted cover
+// add up to a lower bound. The discounts only decide how tight it is.
 import ./budget { Budget }
 import ./covers { Cover, Offer }
 import ./market { Deal, Demand, Market }

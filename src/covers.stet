@@ -51,8 +51,8 @@ pub fn all_under(
   take walk.found
 }
 
-// Sorts the offers by unit cost. Returns the amount rounded up to a multiple of what all the sizes
-// share, which has the same covers and gives tighter bounds.
+// Sorts the offers by unit cost. Returns the amount rounded up to a multiple of the sizes' greatest
+// common divisor, which has the same covers and gives tighter bounds.
 fn prepare(edit offers: List<Offer>, amount: Amount) -> Int {
   offers.sort_with((a, b) => i128(a.cost) * b.size < i128(b.cost) * a.size)
   var step = 0

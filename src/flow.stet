@@ -5,11 +5,11 @@ import ./lab { Amount }
 
 pub type Fit = refused | substitute | welcome
 
-// `fits` is by entry.
+// `fits` is by slot, which is a product's position in its pool.
 pub data Want { amount: Amount, fits: List<Fit> }
-pub data Supply { entry: Size, amount: i128 }
+pub data Supply { slot: Size, amount: i128 }
 
-pub fn Want.accepts(self, entry: Size) -> Bool { @fits[entry] is not :refused }
+pub fn Want.accepts(self, slot: Size) -> Bool { @fits[slot] is not :refused }
 
 // How a path reaches a supply: `want` draws on it, and gives up as much of the supply `released`.
 // `cost` is how much more substitute the whole path hands out, for each unit that it carries.
@@ -70,7 +70,7 @@ fn Flow.cheapest_path(edit self, want: Size) -> Size? {
       if cost >= best.cost { break }
       @steps += 1
       if other == want or @drawn(other, supply) == 0 { continue }
-      @reach_from(other, supply, cost - cost_of(@wants[other].fits[@left[supply].entry]), edit best)
+      @reach_from(other, supply, cost - cost_of(@wants[other].fits[@left[supply].slot]), edit best)
     }
   }
 
@@ -80,7 +80,7 @@ fn Flow.cheapest_path(edit self, want: Size) -> Size? {
 fn Flow.reach_from(edit self, want: Size, released: Size?, cost_so_far: Int, edit best: End) {
   @steps += 1 + @left.size
   for supply in 0..@left.size {
-    fit = @wants[want].fits[@left[supply].entry]
+    fit = @wants[want].fits[@left[supply].slot]
     cost = cost_so_far + cost_of(fit)
     if fit is :refused or (@links[supply] is some(known) and known.cost <= cost) { continue }
     @links[supply] = Link { want, released, cost }

@@ -8,10 +8,10 @@ fn least_substitute(wants: [Want], stock: List<Int>) -> Int? {
     for _ in 0..want.amount {
       var next = Map<List<Int>, Int>()
       for left, cost in costs {
-        for entry, fit in want.fits {
-          if fit is :refused or left[entry] == 0 { continue }
+        for slot, fit in want.fits {
+          if fit is :refused or left[slot] == 0 { continue }
           var after = copy left
-          after[entry] -= 1
+          after[slot] -= 1
           edit least = next.get_or_insert(after, Int.max_value())
           least = min(least, if fit is :substitute { cost + 1 } else { cost })
         }
@@ -34,7 +34,7 @@ test "wants are met whenever they can be, with the least substitute" (seed: u32)
     })
 
     var flow = Flow(wants)
-    for entry, amount in stock { flow.add(Supply { entry, amount }) }
+    for slot, amount in stock { flow.add(Supply { slot, amount }) }
     for filled in 1..=wants.size {
       least = least_substitute(wants[..filled], stock)
       expect (flow.fill(filled - 1) > 0) == (least is none)
@@ -42,11 +42,11 @@ test "wants are met whenever they can be, with the least substitute" (seed: u32)
 
       var substitute = 0, left = copy stock
       for at, want in wants[..filled] {
-        expect List.filled_by(4, entry => flow.drawn(at, entry)).sum() == want.amount
-        for entry, fit in want.fits {
-          drawn = flow.drawn(at, entry)
-          left[entry] -= drawn
-          expect left[entry] >= 0 and (drawn == 0 or (drawn > 0 and fit is not :refused))
+        expect List.filled_by(4, slot => flow.drawn(at, slot)).sum() == want.amount
+        for slot, fit in want.fits {
+          drawn = flow.drawn(at, slot)
+          left[slot] -= drawn
+          expect left[slot] >= 0 and (drawn == 0 or (drawn > 0 and fit is not :refused))
           if fit is :substitute { substitute += drawn }
         }
       }
@@ -63,8 +63,8 @@ test "an earlier want makes way for a later one, but never gets less" {
   ]
 
   var flow = Flow(wants)
-  flow.add(Supply { entry: 0, amount: 6 })
-  flow.add(Supply { entry: 1, amount: 2 })
+  flow.add(Supply { slot: 0, amount: 6 })
+  flow.add(Supply { slot: 1, amount: 2 })
   expect flow.fill(0) == 0
   expect flow.fill(1) == 2
   expect (flow.drawn(0, 0), flow.drawn(0, 1), flow.drawn(1, 0)) == (3, 2, 3)

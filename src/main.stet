@@ -98,14 +98,14 @@ fn order_sharing(
   // The cheapest order that shares nothing isn't enough to call this one the cheapest.
   claim if succeeds and result is some(outcome) {
     any pools.find(_, _) returned found_pools {
-      any search.propose(sharing: searched) returned found {
+      any search.propose(pools: searched) returned found {
         searched == found_pools and outcome.is_cheapest == found.is_cheapest
       }
     }
   }
 
-  sharing = pools.find(lab, shortlists)
-  proposal = search.propose(lab, shortlists, steps, sharing: sharing) catch _ { return none }
+  pools = pools.find(lab, shortlists)
+  proposal = search.propose(lab, shortlists, steps, pools: pools) catch _ { return none }
 
   // A search that's cut short may do worse than one that shares nothing, or than the old rule.
   var rivals: List<List<Purchase>> = [proposal.purchases]
@@ -118,7 +118,7 @@ fn order_sharing(
     rivals.push(old_order)
   }
 
-  orders = rivals.map(purchases => ties.share_out(lab, shortlists, sharing, purchases))
+  orders = rivals.map(purchases => ties.share_out(lab, shortlists, pools, purchases))
   best = orders.min_by(order => bill.from_all(lab, order.purchases).total())
     else panic("there's the proposal")
   plan = Plan.share(lab, shortlists, best.purchases, best.shares, old_order, rivals)

@@ -30,9 +30,9 @@ pub type Market {
   sold_by: List<List<Stock>>,  // by supplier
 }
 
-pub fn Market.new(lab: Lab, shortlists: [Shortlist], sharing: [Pool] = []) -> Market {
+pub fn Market.new(lab: Lab, shortlists: [Shortlist], pools: [Pool] = []) -> Market {
   var market = Market { sold_by: List.filled(lab.suppliers.size, List<Stock>()) }
-  pooled_rows = Set.of(sharing.flat_map(pool => pool.rows))
+  pooled_rows = Set.of(pools.flat_map(pool => pool.rows))
   for need, shortlist in shortlists {
     if shortlist.products.is_empty() { continue }
     stock = shortlist.products.map(product => stock_of(lab, product))
@@ -47,7 +47,7 @@ pub fn Market.new(lab: Lab, shortlists: [Shortlist], sharing: [Pool] = []) -> Ma
     market.demands.push(Demand { need, wanted: :amount(lab.needs[need].wanted.amount), stock })
   }
 
-  for pool in sharing { market.demands.push(demand_of(lab, shortlists, pool)) }
+  for pool in pools { market.demands.push(demand_of(lab, shortlists, pool)) }
   market.demands.sort_by(demand => demand.need)
   for at, supplier in lab.suppliers { market.deals.push(deals_of(supplier, market.sold_by[at])) }
   market
@@ -64,7 +64,7 @@ fn demand_of(lab: Lab, shortlists: [Shortlist], pool: Pool) -> Demand {
 
 // Returns the row that packs of a product are put down to: the first that accepts it.
 fn Demand.need_for(self, product: Size) -> Size {
-  if @wanted is :pooled(pool, _) { pool.first_rows[pool.entry(product)] } else { @need }
+  if @wanted is :pooled(pool, _) { pool.first_rows[pool.slot(product)] } else { @need }
 }
 
 // One hard demand mustn't use up the whole search. Stopping early only lowers the floor.
@@ -78,13 +78,13 @@ pub fn Demand.cheapest(
   edit budget: Budget,
 ) -> Cheapest? {
   steps = if @wanted is :amount(_) { steps_for_a_cover } else { steps_for_a_pooled_cover }
-  var share = Budget(steps + 2 * @stock.size)
+  var cover_budget = Budget(steps + 2 * @stock.size)
   found = match @wanted {
-    :amount(amount) => covers.cheapest(offers, amount, limit, edit share)
-    :pooled(pool, wants) => pooled_covers.cheapest(offers, pool, wants, limit, edit share)
+    :amount(amount) => covers.cheapest(offers, amount, limit, edit cover_budget)
+    :pooled(pool, wants) => pooled_covers.cheapest(offers, pool, wants, limit, edit cover_budget)
   }
 
-  budget.spend(share.used)
+  budget.spend(cover_budget.used)
   found
 }
 
@@ -219,9 +219,10 @@ fn Market.least_surcharge(
     offers = @sold_by[supplier]
       .filter(stock => deal.allows(stock))
       .map(stock => Offer { product: stock.product, size: stock.price, cost: stock.price })
-    var share = Budget(max(budget.left(), least_steps_for_extras + 2 * offers.size))
-    found = covers.cheapest(offers.sorted_by(offer => -offer.cost), shortfall, room, edit share)
-    budget.spend(share.used)
+    var extras_budget = Budget(max(budget.left(), least_steps_for_extras + 2 * offers.size))
+    found =
+      covers.cheapest(offers.sorted_by(offer => -offer.cost), shortfall, room, edit extras_budget)
+    budget.spend(extras_budget.used)
     extras = found else continue
     if extras.cover.cost < room {
       best = Surcharge { cents: deal.fee + extras.cover.cost, extras: extras.cover.packs }

@@ -29,11 +29,11 @@ pub fn improve(
   for demand in 0..market.demands.size {
     // One demand may fill the capacity, and those after it still get an equal part each.
     most = max(capacity - kept, capacity / market.demands.size)
-    var share = Budget(steps_each)
-    (found, is_all) = options_for(market, relaxed, demand, room, most, edit share)
+    var demand_budget = Budget(steps_each)
+    (found, is_all) = options_for(market, relaxed, demand, room, most, edit demand_budget)
     options = found.filter(option => option.spent.sum() < best.total)
     kept += options.size
-    budget.spend(share.used + (options.size + 10) * market.deals.size)
+    budget.spend(demand_budget.used + (options.size + 10) * market.deals.size)
     if not is_all { has_every_option = false }
     if options.is_empty() { return is_all }
     levels.push(Level { demand, options })

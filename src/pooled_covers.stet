@@ -9,7 +9,7 @@ const steps_to_keep = 100
 
 // An offer whose size is cut down to what the rows that accept it want in all. That changes no
 // cover, and keeps a large pack from looking cheap for a small want.
-type Candidate { entry: Size, offer: Offer }
+type Candidate { slot: Size, offer: Offer }
 
 // Some packs of the candidate at a position.
 type Pick { at: Size, count: Int }
@@ -61,9 +61,9 @@ fn candidates_of(
 ) -> List<Candidate> {
   budget.spend(offers.size * (6 + wants.size))
   var candidates = offers.map(offer => {
-    entry = pool.entry(offer.product)
-    wanted = wants.sum(want => i128(if want.accepts(entry) { want.amount } else { 0 }))
-    Candidate { entry, offer: Offer { ..offer, size: Int(min(i128(offer.size), wanted)) } }
+    slot = pool.slot(offer.product)
+    wanted = wants.sum(want => i128(if want.accepts(slot) { want.amount } else { 0 }))
+    Candidate { slot, offer: Offer { ..offer, size: Int(min(i128(offer.size), wanted)) } }
   })
 
   candidates.sort_with(
@@ -80,7 +80,7 @@ fn undominated(candidates: [Candidate], wants: [Want], edit budget: Budget) -> L
     is_dominated = kept.any(other => {
       other.offer.size >= candidate.offer.size
         and other.offer.cost <= candidate.offer.cost
-        and wants.all(want => want.accepts(other.entry) or not want.accepts(candidate.entry))
+        and wants.all(want => want.accepts(other.slot) or not want.accepts(candidate.slot))
     })
 
     if not is_dominated { kept.push(candidate) }
@@ -118,7 +118,7 @@ fn Walk.new(
     for is_accepted in [false, true] {
       for position in start..start + wants.size {
         turn = turns[position]
-        if wants[turn.want].accepts(candidate.entry) != is_accepted { continue }
+        if wants[turn.want].accepts(candidate.slot) != is_accepted { continue }
         turns.push(if is_accepted { Turn { ..turn, cheapest: at } } else { turn })
       }
     }
@@ -162,7 +162,7 @@ fn Walk.extend(edit self, from: Size, cost: Int, short: i128, edit budget: Budge
     if offer.cost >= @limit - cost { continue }
     if @must_stop(budget) or (at > from and @bound(at, cost, edit budget) is none) { return }
 
-    useful = short - @shortfall(Supply { entry: @candidates[at].entry, amount: short }, edit budget)
+    useful = short - @shortfall(Supply { slot: @candidates[at].slot, amount: short }, edit budget)
     enough = (useful + offer.size - 1) / offer.size
     affordable = (@limit - 1 - cost) / offer.cost
     for count in reverse 1..=Int(min(enough, i128(affordable))) {
@@ -189,7 +189,7 @@ fn Walk.supply_chosen(edit self) {
   @flow.clear()
   for pick in @chosen {
     candidate = @candidates[pick.at]
-    @flow.add(Supply { entry: candidate.entry, amount: i128(pick.count) * candidate.offer.size })
+    @flow.add(Supply { slot: candidate.slot, amount: i128(pick.count) * candidate.offer.size })
   }
 }
 

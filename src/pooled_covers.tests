@@ -16,8 +16,8 @@ fn meets(offers: [Offer], wants: [Want], taken: [Int]) -> Bool {
     for at, want in wants {
       if ((set >> at) & 1) == 0 { continue }
       asked += want.amount
-      for entry, offer in offers {
-        if want.fits[entry] is not :refused { accepted[entry] = taken[entry] * offer.size }
+      for slot, offer in offers {
+        if want.fits[slot] is not :refused { accepted[slot] = taken[slot] * offer.size }
       }
     }
 
@@ -33,10 +33,10 @@ fn plain_covers(offers: [Offer], wants: [Want]) -> List<(Int, List<Int>)> {
   for number in 0..17 * 17 * 17 {
     taken: List<Int> = [number % 17, number / 17 % 17, number / 289]
     if not meets(offers, wants, taken) { continue }
-    has_spare = [0, 1, 2].any(entry => {
+    has_spare = [0, 1, 2].any(slot => {
       var fewer = copy taken
-      fewer[entry] -= 1
-      taken[entry] > 0 and meets(offers, wants, fewer)
+      fewer[slot] -= 1
+      taken[slot] > 0 and meets(offers, wants, fewer)
     })
 
     if not has_spare {

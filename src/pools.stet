@@ -4,11 +4,11 @@ import ./flow { Fit, Want }
 import ./lab { Amount, Lab, Shortlist }
 
 // Rows that are linked by products that they accept, in list order, and those products, in catalog
-// order. No other pool accepts any of them. A product's entry is its position in `products`.
+// order. No other pool accepts any of them. A product's slot is its position in `products`.
 pub data Pool {
   rows: List<Size>,
   products: List<Size>,
-  first_rows: List<Size>,  // by entry: the first row that accepts it
+  first_rows: List<Size>,  // by slot: the first row that accepts it
 }
 
 // Rows that every product fits in the same way, and what they want between them.
@@ -31,16 +31,16 @@ pub fn find(lab: Lab, shortlists: [Shortlist]) -> List<Pool> {
       for product in shortlists[row].products { first_rows[product] = row }
     }
 
-    entries = first_rows.entry_list().sorted_by(entry => entry.key)
+    by_product = first_rows.entry_list().sorted_by(pair => pair.key)
     Pool {
       rows: members,
-      products: entries.map(entry => entry.key),
-      first_rows: entries.map(entry => entry.value),
+      products: by_product.map(pair => pair.key),
+      first_rows: by_product.map(pair => pair.value),
     }
   })
 }
 
-pub fn Pool.entry(self, product: Size) -> Size { @products.partition_point(each => each < product) }
+pub fn Pool.slot(self, product: Size) -> Size { @products.partition_point(each => each < product) }
 
 // `fit` is given a row and a product that it accepts.
 pub fn Pool.groups(
@@ -52,7 +52,7 @@ pub fn Pool.groups(
   var groups = List<Group>(), latest = Map<List<Fit>, Size>()
   for row in @rows {
     var fits = List.filled(@products.size, Fit.refused)
-    for product in shortlists[row].products { fits[@entry(product)] = fit(row, product) }
+    for product in shortlists[row].products { fits[@slot(product)] = fit(row, product) }
 
     // Rows that want more than an Amount between them make several groups.
     amount = lab.needs[row].wanted.amount

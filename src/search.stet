@@ -19,10 +19,10 @@ const final_rounds = 30
 const steps_to_complete = 5000
 const first_allowance = 100_000
 
-// Memory is counted in entries of some 30 bytes. A waiting branch, or a cover that's being mixed,
+// Memory is counted in blocks of some 30 bytes. A waiting branch, or a cover that's being mixed,
 // takes one for each supplier and a few besides.
-const default_entries = 8_000_000
-const entries_besides = 10
+const default_memory_blocks = 8_000_000
+const blocks_besides = 10
 
 pub data TooCostly {}
 
@@ -33,7 +33,9 @@ pub data Proposal { purchases: List<Purchase>, is_cheapest: Bool }
 // is decided, mixing covers may take `allowance` steps before the other branches get their turn.
 type Branch { terms: Terms, bound: Int, spent: List<Int>, allowance: Int = first_allowance }
 
-fn is_sooner(a: Branch, b: Branch) -> Bool { (a.allowance, a.bound) < (b.allowance, b.bound) }
+// A branch that has used up an allowance waits for those that haven't. Otherwise the lowest bound
+// goes first.
+fn has_priority(a: Branch, b: Branch) -> Bool { (a.allowance, a.bound) < (b.allowance, b.bound) }
 
 type Search {
   market: Market,
@@ -44,21 +46,21 @@ type Search {
   gave_up: Bool = false,  // Some branch was dropped unfinished.
 }
 
-// The packs for a pool that's `sharing` aren't yet divided. Each is put down to one of its rows.
+// The packs for a pool aren't yet divided. Each is put down to one of its rows.
 pub fn propose(
   lab: Lab,
   shortlists: [Shortlist],
   steps: Int,
-  entries: Size = default_entries,
-  sharing: [Pool] = [],
+  memory_blocks: Size = default_memory_blocks,
+  pools: [Pool] = [],
 ) -> Proposal {
-  capacity = entries / (lab.suppliers.size + entries_besides)
-  var search = Search.start(Market(lab, shortlists, sharing), steps, capacity)
+  capacity = memory_blocks / (lab.suppliers.size + blocks_besides)
+  var search = Search.start(Market(lab, shortlists, pools), steps, capacity)
   if search.best.total > max_total_to_improve {
     return Proposal { purchases: search.best.purchases, is_cheapest: false }
   }
 
-  while not search.budget.is_spent() { search.descend(search.waiting.pop(is_sooner) else break) }
+  while not search.budget.is_spent() { search.descend(search.waiting.pop(has_priority) else break) }
 
   is_cheapest = not search.gave_up and not search.budget.is_spent()
   Proposal { purchases: search.best.purchases, is_cheapest }
@@ -80,7 +82,7 @@ fn Search.start(take market: Market, steps: Int, capacity: Int) -> Search {
     else fail TooCostly {}
   best = market.complete(root.covers, Int.max_value(), edit budget) else panic("there's no limit")
   var waiting = Heap<Branch>()
-  waiting.push(branch_of(market, root), is_sooner)
+  waiting.push(branch_of(market, root), has_priority)
   Search { market, best, budget: Budget(steps), capacity, waiting }
 }
 
@@ -105,11 +107,11 @@ fn Search.descend(edit self, take start: Branch) {
 
 // If too many branches are waiting, drops the less promising half.
 fn Search.postpone(edit self, take branch: Branch) {
-  @waiting.push(branch, is_sooner)
+  @waiting.push(branch, has_priority)
   if @waiting.size <= @capacity { return }
 
   median = @waiting.unordered().map(each => each.bound).sorted()[@waiting.size / 2]
-  @waiting.retain(each => each.bound < median, is_sooner)
+  @waiting.retain(each => each.bound < median, has_priority)
   if median < @limit() { @gave_up = true }
 }
 
@@ -147,9 +149,12 @@ fn Search.split(edit self, branch: Branch, supplier: Size) -> List<Branch> {
 
 // The covers that gave a bound are often a good order too.
 fn Search.try_order(edit self, relaxed: Relaxed) {
-  var share = Budget(steps_to_complete + 2 * relaxed.covers.size)
-  if @market.complete(relaxed.covers, @best.total, edit share) is some(order) { @best = order }
-  @budget.spend(share.used)
+  var order_budget = Budget(steps_to_complete + 2 * relaxed.covers.size)
+  if @market.complete(relaxed.covers, @best.total, edit order_budget) is some(order) {
+    @best = order
+  }
+
+  @budget.spend(order_budget.used)
 }
 
 fn Search.finish(edit self, take branch: Branch) {
@@ -157,9 +162,9 @@ fn Search.finish(edit self, take branch: Branch) {
   @try_order(relaxed)
 
   has_all_that_is_left = branch.allowance >= @budget.left()
-  var share = Budget(min(branch.allowance, @budget.left()))
-  is_done = mixing.improve(@market, relaxed, @capacity, edit @best, edit share)
-  @budget.spend(share.used)
+  var mixing_budget = Budget(min(branch.allowance, @budget.left()))
+  is_done = mixing.improve(@market, relaxed, @capacity, edit @best, edit mixing_budget)
+  @budget.spend(mixing_budget.used)
   if is_done { return }
   if has_all_that_is_left {
     @gave_up = true

@@ -55,8 +55,8 @@ test "a search that's cut short at any point doesn't claim to have the cheapest 
     }
   }
 
-  for entries in 0..1200 by 12 {
-    proposal = propose(lab, shortlists, 1_000_000, entries)
+  for memory_blocks in 0..1200 by 12 {
+    proposal = propose(lab, shortlists, 1_000_000, memory_blocks)
     if proposal.is_cheapest {
       expect bill.from_all(lab, proposal.purchases).total() == 73_000
     }

@@ -10,11 +10,11 @@ pub data SharedOrder { purchases: List<Purchase>, shares: List<Share> }
 pub fn share_out(
   lab: Lab,
   shortlists: [Shortlist],
-  sharing: [Pool],
+  pools: [Pool],
   purchases: [Purchase],
 ) -> SharedOrder {
   var draft = Draft(lab, shortlists, purchases)
-  var shares = draft.settle(sharing)
+  var shares = draft.settle(pools)
   shares.append(draft.own_pack_shares())
   shares.sort_by(share => (share.need, share.product))
   SharedOrder { purchases: draft.purchases(), shares }
@@ -50,7 +50,7 @@ fn divide(lab: Lab, pool: Pool, groups: [Group], packs: [Purchase]) -> List<Shar
   var flow = Flow(wants), products = List<Size>()
   for product, same in packs.group_by(each => each.product) {
     amount = same.sum(each => i128(each.packs) * pack_size(lab, each))
-    flow.add(Supply { entry: pool.entry(product), amount })
+    flow.add(Supply { slot: pool.slot(product), amount })
     products.push(product)
   }
 

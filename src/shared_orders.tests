@@ -124,7 +124,7 @@ fn expect_shared_out_well(lab: Lab, proposed: [Purchase]) {
 
 fn searched(lab: Lab, steps: Int) -> List<Purchase> {
   shortlists = old_module.shortlists(lab)
-  search.propose(lab, shortlists, steps, sharing: pools.find(lab, shortlists)).purchases
+  search.propose(lab, shortlists, steps, pools: pools.find(lab, shortlists)).purchases
 }
 
 test "with any budget, the search's order is shared out by the rules" (seed: u32) {

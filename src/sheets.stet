@@ -219,10 +219,10 @@ fn ProductRow.to_product(self, supplier: Size, ordered_on: Date) -> Product {
   }
 }
 
-fn NeedRow.to_need(self, line: Size, sharing: SharingCells) -> Need {
+fn NeedRow.to_need(self, line: Size, cells: SharingCells) -> Need {
   // Every later check relies on these, and none could tell that one had been lost.
   claim if succeeds { result.deadline == @needed_by }
-  claim if succeeds { result.wants_own_pack == (sharing.own_pack == true) }
+  claim if succeeds { result.wants_own_pack == (cells.own_pack == true) }
   claim if succeeds {
     (result.preference is :no_substitute(_)) == (@no_substitute == true)
   }
@@ -247,8 +247,8 @@ fn NeedRow.to_need(self, line: Size, sharing: SharingCells) -> Need {
     preference,
     specs: spec_keys(@specs),
     line,
-    who: unicode.trim(sharing.who),
-    wants_own_pack: sharing.own_pack else false,
+    who: unicode.trim(cells.who),
+    wants_own_pack: cells.own_pack else false,
   }
 }
 

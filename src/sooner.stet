@@ -17,9 +17,9 @@ type PooledPart {
 }
 
 // `shares` is by pool, and has to open all of the pools' packs. Returns false if no line gave way.
-fn Draft.favor_sooner_entries(edit self, sharing: [Pool], shares: [List<Share>]) -> Bool {
+fn Draft.favor_sooner_entries(edit self, pools: [Pool], shares: [List<Share>]) -> Bool {
   var pool_of = Map<Size, Size>()  // by product
-  for at, pool in sharing {
+  for at, pool in pools {
     for product in pool.products { pool_of[product] = at }
   }
 

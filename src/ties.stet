@@ -52,16 +52,16 @@ pub fn favor_named_products(
   draft.purchases()
 }
 
-// Returns the shares of the rows that are `sharing`.
-fn Draft.settle(edit self, sharing: [Pool]) -> List<Share> {
+// Returns the shares of the pools' rows.
+fn Draft.settle(edit self, pools: [Pool]) -> List<Share> {
   groups =
-    sharing.map(pool => pool.groups(@lab, @shortlists, (row, product) => fit(@lab, row, product)))
+    pools.map(pool => pool.groups(@lab, @shortlists, (row, product) => fit(@lab, row, product)))
 
   // This ends, since a sooner entry never brings back a substitute, and paying shipping lowers the
   // goods without bringing back what was too slow.
   loop {
-    shares = @favor_named_products(sharing, groups)
-    if not @favor_sooner_entries(sharing, shares) and not @favor_paid_shipping() {
+    shares = @favor_named_products(pools, groups)
+    if not @favor_sooner_entries(pools, shares) and not @favor_paid_shipping() {
       return shares.flat_map(divided => divided)
     }
   }
@@ -70,10 +70,10 @@ fn Draft.settle(edit self, sharing: [Pool]) -> List<Share> {
 // `groups` is by pool, and so are the shares that it returns.
 fn Draft.favor_named_products(
   edit self,
-  sharing: [Pool],
+  pools: [Pool],
   groups: [List<Group>],
 ) -> List<List<Share>> {
-  in_company = Set.of(sharing.filter(pool => pool.rows.size > 1).flat_map(pool => pool.rows))
+  in_company = Set.of(pools.filter(pool => pool.rows.size > 1).flat_map(pool => pool.rows))
   shortlists = @shortlists
 
   // One change can make another free. Each leaves less substitute or fewer open packs, so this
@@ -88,7 +88,7 @@ fn Draft.favor_named_products(
     }
 
     shares.clear()
-    for at, pool in sharing {
+    for at, pool in pools {
       var divided = divide(@lab, pool, groups[at], @packs_of(pool))
       while @improvement(pool, groups[at], divided) is some(swap) {
         @apply(pool.rows, swap)

@@ -175,8 +175,8 @@ test "with little memory the order is valid, and is only called the cheapest if 
     lab = wide_lab(edit rng)
     shortlists = old_module.shortlists(lab)
     lowest = lowest_total(lab)
-    for entries in [0, 25, 50, 100, 400] {
-      proposal = search.propose(lab, shortlists, 1_000_000, entries)
+    for memory_blocks in [0, 25, 50, 100, 400] {
+      proposal = search.propose(lab, shortlists, 1_000_000, memory_blocks)
       expect validity.accepts(lab, shortlists, proposal.purchases)
       if proposal.is_cheapest {
         expect bill.from_all(lab, proposal.purchases).total() == lowest
@@ -233,7 +233,7 @@ test "the search finds the lowest total when rows share packs" (seed: u32) {
     shortlists = old_module.shortlists(lab)
     lowest = lowest_total(lab, is_sharing: true)
     for steps in [0, 300, 3000, 30_000, 100_000_000] {
-      proposal = search.propose(lab, shortlists, steps, sharing: pools.find(lab, shortlists))
+      proposal = search.propose(lab, shortlists, steps, pools: pools.find(lab, shortlists))
       total = bill.from_all(lab, proposal.purchases).total()
       expect proposal.is_cheapest or steps < 100_000_000
       expect if proposal.is_cheapest { total == lowest } else { total >= lowest }
