@@ -36,14 +36,14 @@ pub spec fn is_right(lab: Lab, shortlists: [Shortlist]) -> Bool {
     and every at, need in lab.needs { is_shortlist(lab, need, shortlists[at]) }
 }
 
-pub proof fn lists_what_will_do(lab: Lab, shortlists: [Shortlist], need: Int) {
-  require is_right(lab, shortlists), 0 <= need < lab.needs.size
-  claim every at in shortlists[need].products {
-    at < lab.products.size and validity.may_buy(lab.needs[need], lab.products[at])
+pub proof fn lists_what_will_do(lab: Lab, shortlists: [Shortlist], row: Int) {
+  require is_right(lab, shortlists), 0 <= row < lab.needs.size
+  claim every at in shortlists[row].products {
+    at < lab.products.size and validity.may_buy(lab.needs[row], lab.products[at])
   }
 
   claim every at, product in lab.products {
-    if validity.may_buy(lab.needs[need], product) { shortlists[need].products.has(at) }
+    if validity.may_buy(lab.needs[row], product) { shortlists[row].products.has(at) }
   }
 }
 

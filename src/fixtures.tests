@@ -34,12 +34,10 @@ pub fn plan_of(lab: Lab, purchases: List<Purchase>, shares: List<Share>? = none)
   }
 }
 
-pub fn buy(need: Size, product: Size, packs: Amount) -> Purchase {
-  Purchase { need, product, packs }
-}
+pub fn buy(row: Size, product: Size, packs: Amount) -> Purchase { Purchase { row, product, packs } }
 
-pub fn draw(need: Size, product: Size, amount: Amount) -> Share { Share { need, product, amount } }
+pub fn draw(row: Size, product: Size, amount: Amount) -> Share { Share { row, product, amount } }
 
-pub fn extra(need: Size, product: Size, packs: Amount) -> Purchase {
-  Purchase { need, product, packs, is_extra: true }
+pub fn extra(row: Size, product: Size, packs: Amount) -> Purchase {
+  Purchase { row, product, packs, is_extra: true }
 }

@@ -16,13 +16,13 @@ spec fn is_in_time(need: Need, day: Date) -> Bool {
 spec fn suits(plan: Plan, product: Int, day: Date) -> Bool {
   (every purchase in plan.purchases {
     if purchase.product == product and not purchase.is_extra {
-      plan.lab.needs.get(purchase.need) is some(need) and is_in_time(need, day)
+      plan.lab.needs.get(purchase.row) is some(need) and is_in_time(need, day)
     }
   })
     and (if plan.shares is some(shares) {
       every share in shares {
         if share.product == product {
-          plan.lab.needs.get(share.need) is some(need) and is_in_time(need, day)
+          plan.lab.needs.get(share.row) is some(need) and is_in_time(need, day)
         }
       }
     })
@@ -49,14 +49,14 @@ pub fn delivery(plan: Plan, product: Size) -> Delivery {
   claim not any purchase in plan.purchases {
     purchase.product == product
       and not purchase.is_extra
-      and plan.lab.needs[purchase.need].deadline is some(deadline)
+      and plan.lab.needs[purchase.row].deadline is some(deadline)
       and deadline < result.arrives
   }
 
   claim if plan.shares is some(shares) {
     not any share in shares {
       share.product == product
-        and plan.lab.needs[share.need].deadline is some(deadline)
+        and plan.lab.needs[share.row].deadline is some(deadline)
         and deadline < result.arrives
     }
   }
@@ -106,12 +106,12 @@ fn can_wait(plan: Plan, product: Size, day: Date) -> Bool {
   needs = plan.lab.needs
   for purchase in plan.purchases {
     if purchase.product != product or purchase.is_extra { continue }
-    if is_late(needs[purchase.need], day) { return false }
+    if is_late(needs[purchase.row], day) { return false }
   }
 
   if plan.shares is some(shares) {
     for share in shares {
-      if share.product == product and is_late(needs[share.need], day) { return false }
+      if share.product == product and is_late(needs[share.row], day) { return false }
     }
   }
 

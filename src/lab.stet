@@ -1,4 +1,5 @@
 // What the three input files describe. Records refer to each other by position in a Lab's lists.
+// So a `row` is a position in the shopping list, and a `need` is what that row asks for.
 import time { Date }
 
 // These two limits keep the arithmetic exact: ten million in money, and a thousand tonnes.
@@ -21,7 +22,7 @@ pub data Supplier {
   chilled_fee: Cents,
 }
 
-// One row of the catalog: a pack of a maker's product, from one supplier.
+// One entry of the catalog: a pack of a maker's product, from one supplier.
 pub data Product {
   supplier: Size,
   sku: Text,
@@ -37,7 +38,7 @@ pub data Product {
 
 pub type Preference = any_product | preferred(Name) | no_substitute(Name)
 
-// One row of the shopping list. The last three fields only matter when rows share packs.
+// What one row of the list asks for. The last three fields only matter when rows share packs.
 pub data Need {
   item: Name,
   wanted: Quantity,
@@ -69,9 +70,9 @@ pub type Rejection = other_item | other_product | lacks_specs | other_dimension 
 pub data Shortlist { products: List<Size>, rejection: Rejection? }
   where products.is_empty() == (rejection is not none)
 
-// Whole packs of a product, bought for a need. Extra packs only serve to reach a minimum order or
+// Whole packs of a product, bought for a row. Extra packs only serve to reach a minimum order or
 // free shipping.
-pub data Purchase { need: Size, product: Size, packs: Amount, is_extra: Bool = false }
+pub data Purchase { row: Size, product: Size, packs: Amount, is_extra: Bool = false }
 
-// How much of a product a need gets, when rows share packs.
-pub data Share { need: Size, product: Size, amount: Int } where amount >= 1
+// How much of a product a row gets, when rows share packs.
+pub data Share { row: Size, product: Size, amount: Int } where amount >= 1

@@ -17,8 +17,8 @@ pub data Stock { product: Size, supplier: Size, size: Int, price: Int, is_chille
 // Rows that all accept the same products are as simple to meet as one row.
 pub type Wanted = amount(Amount) | pooled(Pool, List<Want>)
 
-// A need that can be met, or a pool of them. `need` is the first one's position in the list.
-pub data Demand { need: Size, wanted: Wanted, stock: List<Stock> }
+// A need that can be met, or a pool of them. `row` is the first one's position in the list.
+pub data Demand { row: Size, wanted: Wanted, stock: List<Stock> }
 
 pub data Order { purchases: List<Purchase>, total: Int }
 
@@ -26,29 +26,29 @@ pub type Market {
   pub readonly demands: List<Demand> = [],
   pub readonly deals: List<List<Deal>> = [],  // by supplier
   stock: Map<Size, Stock> = Map(),  // by product
-  first_need: Map<Size, Size> = Map(),  // by product: the need that its extra packs are bought for
+  first_row: Map<Size, Size> = Map(),  // by product: the row that its extra packs are bought for
   sold_by: List<List<Stock>>,  // by supplier
 }
 
 pub fn Market.new(lab: Lab, shortlists: [Shortlist], pools: [Pool] = []) -> Market {
   var market = Market { sold_by: List.filled(lab.suppliers.size, List<Stock>()) }
   pooled_rows = Set.of(pools.flat_map(pool => pool.rows))
-  for need, shortlist in shortlists {
+  for row, shortlist in shortlists {
     if shortlist.products.is_empty() { continue }
     stock = shortlist.products.map(product => stock_of(lab, product))
     for each in stock {
       if market.stock.has(each.product) { continue }
       market.stock[each.product] = each
-      market.first_need[each.product] = need
+      market.first_row[each.product] = row
       market.sold_by[each.supplier].push(each)
     }
 
-    if pooled_rows.has(need) { continue }
-    market.demands.push(Demand { need, wanted: :amount(lab.needs[need].wanted.amount), stock })
+    if pooled_rows.has(row) { continue }
+    market.demands.push(Demand { row, wanted: :amount(lab.needs[row].wanted.amount), stock })
   }
 
   for pool in pools { market.demands.push(demand_of(lab, shortlists, pool)) }
-  market.demands.sort_by(demand => demand.need)
+  market.demands.sort_by(demand => demand.row)
   for at, supplier in lab.suppliers { market.deals.push(deals_of(supplier, market.sold_by[at])) }
   market
 }
@@ -56,15 +56,15 @@ pub fn Market.new(lab: Lab, shortlists: [Shortlist], pools: [Pool] = []) -> Mark
 fn demand_of(lab: Lab, shortlists: [Shortlist], pool: Pool) -> Demand {
   wants = pool.groups(lab, shortlists, (_, _) => :welcome).map(group => group.want)
   Demand {
-    need: pool.rows[0],
+    row: pool.rows[0],
     wanted: if wants is [only] { :amount(only.amount) } else { :pooled(pool, wants) },
     stock: pool.products.map(product => stock_of(lab, product)),
   }
 }
 
 // Returns the row that packs of a product are put down to: the first that accepts it.
-fn Demand.need_for(self, product: Size) -> Size {
-  if @wanted is :pooled(pool, _) { pool.first_rows[pool.slot(product)] } else { @need }
+fn Demand.row_for(self, product: Size) -> Size {
+  if @wanted is :pooled(pool, _) { pool.first_rows[pool.slot(product)] } else { @row }
 }
 
 // One hard demand mustn't use up the whole search. Stopping early only lowers the floor.
@@ -167,7 +167,7 @@ pub fn Market.complete(self, chosen: [Cover], limit: Int, edit budget: Budget) -
       stock = @stock_in(packs)
       if stock.is_chilled { has_chilled[stock.supplier] = true }
       purchases.push(Purchase {
-        need: @demands[at].need_for(packs.product),
+        row: @demands[at].row_for(packs.product),
         product: packs.product,
         packs: packs.count,
       })
@@ -183,8 +183,8 @@ pub fn Market.complete(self, chosen: [Cover], limit: Int, edit budget: Budget) -
       try @least_surcharge(supplier, goods, has_chilled[supplier], limit - total, edit budget)
     total += surcharge.cents
     for packs in surcharge.extras {
-      need = @first_need.get(packs.product) else panic("only shortlisted products are bought")
-      purchases.push(Purchase { need, product: packs.product, packs: packs.count, is_extra: true })
+      row = @first_row.get(packs.product) else panic("only shortlisted products are bought")
+      purchases.push(Purchase { row, product: packs.product, packs: packs.count, is_extra: true })
     }
   }
 

@@ -125,7 +125,7 @@ fn check_against_model(lab: Lab) {
 
   // The packs that are marked as extra really aren't needed.
   for at, need in lab.needs {
-    needed = proposal.purchases.filter(each => each.need == at and not each.is_extra)
+    needed = proposal.purchases.filter(each => each.row == at and not each.is_extra)
     amount = needed.sum(each => each.packs * lab.products[each.product].pack.amount)
     expect amount >= need.wanted.amount or shortlists[at].products.is_empty()
   }

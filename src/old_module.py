@@ -27,10 +27,10 @@ def shortlists(needs, products):
 
 def order(needs, products):
     purchases = []
-    for index, (need, positions, candidates) in enumerate(with_candidates(needs, products)):
+    for row, (need, positions, candidates) in enumerate(with_candidates(needs, products)):
         if picked := lab_order.pick(need, candidates):
             at, packs = picked
-            purchases.append(Purchase(index, positions[at], packs))
+            purchases.append(Purchase(row, positions[at], packs))
     return purchases
 
 

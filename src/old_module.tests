@@ -40,5 +40,5 @@ test "an unavailable need has the reason of the product that came closest" {
 test "the old order has the lowest unit price for each need that can be met" {
   lab = lab_with(["agar,1 g,,,,", "serum,100 mL,,,,", "tips,97,,,,"])
   expect order(lab, shortlists(lab))
-    == [Purchase { need: 1, product: 2, packs: 1 }, Purchase { need: 2, product: 0, packs: 2 }]
+    == [Purchase { row: 1, product: 2, packs: 1 }, Purchase { row: 2, product: 0, packs: 2 }]
 }

@@ -13,7 +13,7 @@ spec fn beats(at: Int, product: Product, other_at: Int, other: Product) -> Bool 
 
 // Just enough packs of the acceptable product that has the lowest unit price.
 spec fn is_pick(lab: Lab, purchase: Purchase) -> Bool {
-  lab.needs.get(purchase.need) is some(need)
+  lab.needs.get(purchase.row) is some(need)
     and lab.products.get(purchase.product) is some(picked)
     and validity.may_buy(need, picked)
     and not purchase.is_extra
@@ -31,7 +31,7 @@ spec fn is_available(lab: Lab, need: Need) -> Bool {
 // One pick for each need that can be met, and nothing else.
 pub spec fn is_old_order(lab: Lab, purchases: [Purchase]) -> Bool {
   (every purchase in purchases { is_pick(lab, purchase) }) and every at, need in lab.needs {
-    purchases.count(purchase => purchase.need == at) == if is_available(lab, need) { 1 } else { 0 }
+    purchases.count(purchase => purchase.row == at) == if is_available(lab, need) { 1 } else { 0 }
   }
 }
 
@@ -42,10 +42,10 @@ pub fn confirms(lab: Lab, shortlists: [Shortlist], purchases: [Purchase]) -> Boo
   var picks = List.filled(lab.needs.size, 0)
   for done, purchase in purchases {
     invariant every earlier in purchases[..done] { is_pick(lab, earlier) }
-    invariant every at, count in picks { count == purchases[..done].count(each => each.need == at) }
+    invariant every at, count in picks { count == purchases[..done].count(each => each.row == at) }
 
     if not confirms_pick(lab, shortlists, purchase) { return false }
-    picks[purchase.need] += 1
+    picks[purchase.row] += 1
   }
 
   for at, shortlist in shortlists {
@@ -60,10 +60,10 @@ fn confirms_pick(lab: Lab, shortlists: [Shortlist], purchase: Purchase) -> Bool 
   proved require filter.is_right(lab, shortlists)
   claim result == is_pick(lab, purchase)
 
-  need = lab.needs.get(purchase.need) else return false
+  need = lab.needs.get(purchase.row) else return false
   picked = lab.products.get(purchase.product) else return false
-  rivals = shortlists[purchase.need].products
-  proof filter.lists_what_will_do(lab, shortlists, purchase.need)
+  rivals = shortlists[purchase.row].products
+  proof filter.lists_what_will_do(lab, shortlists, purchase.row)
   if purchase.is_extra or not rivals.has(purchase.product) { return false }
   if purchase.packs != need.wanted.amount.ceil_div(picked.pack.amount) { return false }
   not rivals.any(at => is_preferred(at, lab.products[at], purchase.product, picked))
@@ -79,7 +79,7 @@ fn is_preferred(at: Size, product: Product, other_at: Size, other: Product) -> B
 pub proof fn meets_every_need(lab: Lab, shortlists: [Shortlist], purchases: [Purchase]) {
   require filter.is_right(lab, shortlists), is_old_order(lab, purchases)
   claim every purchase in purchases { validity.is_allowed(lab, shortlists, purchase) } by {
-    filter.lists_what_will_do(lab, shortlists, purchase.need)
+    filter.lists_what_will_do(lab, shortlists, purchase.row)
   }
 
   claim validity.meets_needs(lab, shortlists, purchases)
@@ -93,14 +93,14 @@ pub proof fn meets_every_need(lab: Lab, shortlists: [Shortlist], purchases: [Pur
   }
 }
 
-proof fn one_pick_is_enough(lab: Lab, purchases: [Purchase], need: Int) {
-  require 0 <= need < lab.needs.size, every purchase in purchases { is_pick(lab, purchase) }
-  claim validity.exact_amount(lab, purchases, need) >= 0
-  claim if purchases.count(purchase => purchase.need == need) > 0 {
-    validity.exact_amount(lab, purchases, need) >= lab.needs[need].wanted.amount
+proof fn one_pick_is_enough(lab: Lab, purchases: [Purchase], row: Int) {
+  require 0 <= row < lab.needs.size, every purchase in purchases { is_pick(lab, purchase) }
+  claim validity.exact_amount(lab, purchases, row) >= 0
+  claim if purchases.count(purchase => purchase.row == row) > 0 {
+    validity.exact_amount(lab, purchases, row) >= lab.needs[row].wanted.amount
   }
 
   if purchases.size > 0 {
-    one_pick_is_enough(lab, purchases[..purchases.size - 1], need)
+    one_pick_is_enough(lab, purchases[..purchases.size - 1], row)
   }
 }

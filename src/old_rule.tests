@@ -15,8 +15,8 @@ fn is_confirmed(purchases: [Purchase]) -> Bool {
   confirms(lab, old_module.shortlists(lab), purchases)
 }
 
-const tips = Purchase { need: 0, product: 1, packs: 2 }
-const gloves = Purchase { need: 2, product: 4, packs: 2 }
+const tips = Purchase { row: 0, product: 1, packs: 2 }
+const gloves = Purchase { row: 2, product: 4, packs: 2 }
 
 test "the old order has one purchase for each need that can be met" {
   expect is_confirmed([tips, gloves])

@@ -134,23 +134,23 @@ pub proof fn does_no_harm(plan: Plan) {
   }
 
   // Nothing is bought for a need that I'm told is unavailable.
-  claim every purchase in plan.purchases { plan.shortlists[purchase.need].rejection is none }
+  claim every purchase in plan.purchases { plan.shortlists[purchase.row].rejection is none }
 
   // Nothing comes after the day that I need it.
   claim not any purchase in plan.purchases {
-    plan.lab.needs[purchase.need].deadline is some(deadline)
+    plan.lab.needs[purchase.row].deadline is some(deadline)
       and deadline < plan.lab.products[purchase.product].arrives
   }
 
   // I never get another product in place of the one that I insisted on.
   claim not any purchase in plan.purchases {
-    plan.lab.needs[purchase.need].preference is :no_substitute(name)
+    plan.lab.needs[purchase.row].preference is :no_substitute(name)
       and plan.lab.products[purchase.product].name.key != name.key
   }
 
   // Nothing lacks a spec that I asked for, such as being sterile.
   claim not any purchase in plan.purchases {
-    any wanted in plan.lab.needs[purchase.need].specs {
+    any wanted in plan.lab.needs[purchase.row].specs {
       not plan.lab.products[purchase.product].specs.has(wanted)
     }
   }
@@ -182,7 +182,7 @@ pub proof fn sharing_does_no_harm(plan: Plan, shares: List<Share>) {
 
   // Someone else's pack never brings me a product that's late, swapped or lacks a spec.
   claim every share in shares {
-    need = plan.lab.needs[share.need]
+    need = plan.lab.needs[share.row]
     product = plan.lab.products[share.product]
     not (need.deadline is some(deadline) and deadline < product.arrives)
       and not (need.preference is :no_substitute(name) and product.name.key != name.key)

@@ -49,7 +49,7 @@ fn order(plan: Plan, supplier: Size, is_together: Bool) -> Text {
 
   // A product has one row, even if it's bought for several needs.
   var by_product = Map<Size, List<Purchase>>()
-  for purchase in plan.purchases.sorted_by(each => (each.need, each.product)) {
+  for purchase in plan.purchases.sorted_by(each => (each.row, each.product)) {
     if lab.products[purchase.product].supplier != supplier { continue }
     by_product.get_or_insert(purchase.product, []).push(purchase)
   }
@@ -59,8 +59,8 @@ fn order(plan: Plan, supplier: Size, is_together: Bool) -> Text {
   ]
   for position, purchases in by_product {
     users = match plan.shares {
-      none => purchases.filter(each => not each.is_extra).map(each => each.need)
-      some(shares) => shares.filter(each => each.product == position).map(each => each.need)
+      none => purchases.filter(each => not each.is_extra).map(each => each.row)
+      some(shares) => shares.filter(each => each.product == position).map(each => each.row)
     }
 
     delivery = if is_together {
@@ -88,7 +88,7 @@ fn goal_of_extras(terms: Supplier, needed: Bill, charges: Bill) -> Text {
   if earns_free_shipping { "the minimum order and free shipping" } else { "the minimum order" }
 }
 
-// `users` are the needs that get some of the product.
+// `users` are the rows that get some of the product.
 fn product_row(
   lab: Lab,
   position: Size,
@@ -102,8 +102,8 @@ fn product_row(
   extra = purchases.sum(purchase => if purchase.is_extra { purchase.packs } else { 0 })
   var notes = List<Text>()
   if product.is_chilled { notes.push("chilled") }
-  for need in users {
-    if lab.needs[need].replaced_by(product) is some(name) {
+  for row in users {
+    if lab.needs[row].replaced_by(product) is some(name) {
       notes.push_unique("in place of {name.text}")
     }
   }
@@ -132,16 +132,16 @@ fn total_row(label: Str, cents: Int) -> List<Text> { ["", "", label, "", "", mon
 fn sharing_out(lab: Lab, shares: [Share]) -> Text {
   var rows: List<List<Text>> = [["Line", "Who", "Item", "Amount", "Supplier", "SKU", "Notes"]]
   for share in shares {
-    need = lab.needs[share.need]
+    need = lab.needs[share.row]
     product = lab.products[share.product]
     var notes = List<Text>()
     if need.wants_own_pack { notes.push("own pack") }
     if need.replaced_by(product) is some(name) { notes.push("in place of {name.text}") }
 
-    var row: List<Text> = ["{need.line}", need.who]
-    row.append(portion(lab, product, share.amount))
-    row.push(notes.join("; "))
-    rows.push(row)
+    var cells: List<Text> = ["{need.line}", need.who]
+    cells.append(portion(lab, product, share.amount))
+    cells.push(notes.join("; "))
+    rows.push(cells)
   }
 
   "Sharing out\n" + indented_table(rows, [:right, :left, :left, :right])

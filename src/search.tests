@@ -7,7 +7,7 @@ import ./old_module
 fn proposed(lab: Lab) -> List<Purchase> {
   proposal = propose(lab, old_module.shortlists(lab), 1_000_000)
   expect proposal.is_cheapest
-  proposal.purchases.sorted_by(each => (each.need, each.product))
+  proposal.purchases.sorted_by(each => (each.row, each.product))
 }
 
 const two_needs: [Str; 2] = ["x,1,,,,", "y,1,,,,"]

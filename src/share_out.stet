@@ -16,17 +16,17 @@ pub fn share_out(
   var draft = Draft(lab, shortlists, purchases)
   var shares = draft.settle(pools)
   shares.append(draft.own_pack_shares())
-  shares.sort_by(share => (share.need, share.product))
+  shares.sort_by(share => (share.row, share.product))
   SharedOrder { purchases: draft.purchases(), shares }
 }
 
 fn Draft.own_pack_shares(self) -> List<Share> {
   var shares = List<Share>()
-  for need, packs in @rows {
-    if not @lab.needs[need].wants_own_pack { continue }
+  for row, packs in @rows {
+    if not @lab.needs[row].wants_own_pack { continue }
     for product, same in packs.group_by(each => each.product) {
       shares.push(Share {
-        need,
+        row,
         product,
         amount: same.sum(each => each.packs * pack_size(@lab, each)),
       })
@@ -62,8 +62,8 @@ fn divide(lab: Lab, pool: Pool, groups: [Group], packs: [Purchase]) -> List<Shar
   var shares = List<Share>()
   for want, group in groups {
     var supply: Size = 0, left = flow.drawn(want, 0)
-    for need in group.rows {
-      var short: Int = lab.needs[need].wanted.amount
+    for row in group.rows {
+      var short: Int = lab.needs[row].wanted.amount
       while short > 0 {
         while left == 0 {
           supply += 1
@@ -71,7 +71,7 @@ fn divide(lab: Lab, pool: Pool, groups: [Group], packs: [Purchase]) -> List<Shar
         }
 
         amount = min(short, left)
-        shares.push(Share { need, product: products[supply], amount })
+        shares.push(Share { row, product: products[supply], amount })
         short -= amount
         left -= amount
       }
@@ -102,7 +102,7 @@ fn Draft.improvement(self, pool: Pool, groups: [Group], shares: [Share]) -> Swap
 }
 
 fn substitute_in(lab: Lab, shares: [Share]) -> i128 {
-  amount_in(shares.filter(share => fit(lab, share.need, share.product) is :substitute))
+  amount_in(shares.filter(share => fit(lab, share.row, share.product) is :substitute))
 }
 
 fn amount_in(shares: [Share]) -> i128 { shares.sum(share => i128(share.amount)) }
@@ -129,7 +129,7 @@ fn Draft.best_replacement(self, pool: Pool, shares: [Share], replaced: Size) -> 
   moved = shares.filter(share => share.product == replaced)
   var by_name = Map<Text, i128>()
   for share in moved {
-    if @lab.needs[share.need].preference is :preferred(name) {
+    if @lab.needs[share.row].preference is :preferred(name) {
       by_name.get_or_insert(name.key, 0) += share.amount
     }
   }
@@ -139,7 +139,7 @@ fn Draft.best_replacement(self, pool: Pool, shares: [Share], replaced: Size) -> 
   for position in pool.products {
     product = @lab.products[position]
     if (by_name.get(product.name.key) else 0) <= named_now { continue }
-    if moved.all(share => validity.will_do(@lab.needs[share.need], product)) {
+    if moved.all(share => validity.will_do(@lab.needs[share.row], product)) {
       swaps.append(
         @replacements(pool, moved, position, shares.filter(share => share.product == position))
       )
@@ -171,7 +171,7 @@ fn Draft.replacements(
 
   [max(together, spare), together + spare, apart + spare].filter_map(count => {
     // More packs than an Amount would cost more than any order does.
-    ordered = Purchase { need: moved[0].need, product, packs: try Amount.of(count) }
+    ordered = Purchase { row: moved[0].row, product, packs: try Amount.of(count) }
     @swap(removed, copy kept + opened_and_extra(@lab, ordered, joined))
   })
 }
@@ -181,8 +181,8 @@ fn Draft.replacements(
 fn opened_and_extra(lab: Lab, ordered: Purchase, shares: [Share]) -> List<Purchase> {
   opened = Int(packs_to_hold(lab, ordered.product, amount_in(shares)))
   var split = List<Purchase>()
-  if shares.min_by(share => share.need) is some(first) {
-    split.push(Purchase { need: first.need, product: ordered.product, packs: opened })
+  if shares.min_by(share => share.row) is some(first) {
+    split.push(Purchase { row: first.row, product: ordered.product, packs: opened })
   }
 
   if ordered.packs > opened {

@@ -34,7 +34,7 @@ fn checked_order(lab: Lab, proposed: [Purchase]) -> SharedOrder {
   expect sharing.accepts(lab, old_module.shortlists(lab), order.purchases, order.shares)
   expect bill.from_all(lab, order.purchases).total() <= bill.from_all(lab, proposed).total()
 
-  lines = order.shares.map(share => (share.need, share.product))
+  lines = order.shares.map(share => (share.row, share.product))
   expect lines.is_sorted() and Set.of(lines).size == lines.size
   order
 }
@@ -44,7 +44,7 @@ fn is_substitute(lab: Lab, row: Size, product: Size) -> Bool {
 }
 
 fn substitute_sum(lab: Lab, shares: [Share]) -> Int {
-  shares.sum(share => if is_substitute(lab, share.need, share.product) { share.amount } else { 0 })
+  shares.sum(share => if is_substitute(lab, share.row, share.product) { share.amount } else { 0 })
 }
 
 // Any other sharing out is made of chains, in which each row moves a unit to a product that the
@@ -55,12 +55,12 @@ fn expect_no_better_sharing(lab: Lab, order: SharedOrder) {
   for _ in 0..=lab.products.size {
     has_fallen = false
     for share in order.shares {
-      if lab.needs[share.need].wants_own_pack { continue }
+      if lab.needs[share.row].wants_own_pack { continue }
       for at, product in lab.products {
-        if not will_do(lab.needs[share.need], product) { continue }
+        if not will_do(lab.needs[share.row], product) { continue }
         change = least[share.product]
-          + substitute_sum(lab, [draw(share.need, at, 1)])
-          - substitute_sum(lab, [draw(share.need, share.product, 1)])
+          + substitute_sum(lab, [draw(share.row, at, 1)])
+          - substitute_sum(lab, [draw(share.row, share.product, 1)])
         if change < least[at] { has_fallen = true }
         least[at] = min(least[at], change)
       }
@@ -74,10 +74,10 @@ fn expect_no_better_sharing(lab: Lab, order: SharedOrder) {
 }
 
 fn expect_no_free_replacement(lab: Lab, order: SharedOrder, replaced: Purchase) {
-  pooled = order.shares.filter(share => not lab.needs[share.need].wants_own_pack)
+  pooled = order.shares.filter(share => not lab.needs[share.row].wants_own_pack)
   moved = pooled.filter(share => share.product == replaced.product)
   for at, product in lab.products {
-    if not moved.all(share => will_do(lab.needs[share.need], product)) { continue }
+    if not moved.all(share => will_do(lab.needs[share.row], product)) { continue }
     after = moved.map(share => Share { ..share, product: at })
     if substitute_sum(lab, after) >= substitute_sum(lab, moved) { continue }
 
@@ -88,7 +88,7 @@ fn expect_no_free_replacement(lab: Lab, order: SharedOrder, replaced: Purchase) 
     for at_hand in [0, in_open_pack, in_open_pack + tie_rules.amount(lab, extras)] {
       lacking = moved.sum(share => share.amount) - at_hand
       var changed = order.purchases.filter(each => each != replaced)
-      if lacking > 0 { changed.push(buy(replaced.need, at, lacking.ceil_div(size))) }
+      if lacking > 0 { changed.push(buy(replaced.row, at, lacking.ceil_div(size))) }
       expect is_worse(lab, changed, order.purchases)
     }
   }
@@ -103,21 +103,21 @@ fn expect_shared_out_well(lab: Lab, proposed: [Purchase]) {
     if need.wants_own_pack {
       expect_row_wins_ties(lab, order.purchases, row)
       tie_rules.expect_row_keeps_its_product(lab, proposed, order.purchases, row)
-    } else if order.shares.any(share => share.need == row) {
+    } else if order.shares.any(share => share.row == row) {
       sharers.get_or_insert(need.item.key, []).push(row)
     }
   }
 
   for _, rows in sharers {
     if rows is [only] { expect_row_wins_ties(lab, order.purchases, only) }
-    packs = order.purchases.filter(each => rows.has(each.need) and not each.is_extra)
+    packs = order.purchases.filter(each => rows.has(each.row) and not each.is_extra)
     for replaced in packs { expect_no_free_replacement(lab, order, replaced) }
   }
 
   // An item's only row counts both as one that shares and as one that doesn't.
   for least_rows in [1, 2] {
     rows = sharers.values().filter(same => same.size >= least_rows).flat_map(same => same)
-    pooled = order.shares.filter(share => rows.has(share.need))
+    pooled = order.shares.filter(share => rows.has(share.row))
     tie_rules.expect_no_needless_wait(lab, order.purchases, pooled)
   }
 }
@@ -162,12 +162,12 @@ test "an item's sharing rows never end up with more substitute between them" (se
     shares = shared_out(lab, before).shares
     var gained = Map<Text, Int>()
     for row, need in lab.needs {
-      if need.wants_own_pack or not shares.any(share => share.need == row) { continue }
+      if need.wants_own_pack or not shares.any(share => share.row == row) { continue }
       welcome = before.filter(
         each => tie_rules.is_for(each, row) and not is_substitute(lab, row, each.product)
       )
       had = max(need.wanted.amount - tie_rules.amount(lab, welcome), 0)
-      has = substitute_sum(lab, shares.filter(share => share.need == row))
+      has = substitute_sum(lab, shares.filter(share => share.row == row))
       gained.get_or_insert(need.item.key, 0) += has - had
     }
 

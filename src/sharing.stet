@@ -3,8 +3,8 @@
 import ./lab { Lab, Purchase, Share, Shortlist }
 import ./validity
 
-pub spec fn received(shares: [Share], need: Int) -> Int {
-  shares.sum(share => if share.need == need { share.amount } else { 0 })
+pub spec fn received(shares: [Share], row: Int) -> Int {
+  shares.sum(share => if share.row == row { share.amount } else { 0 })
 }
 
 pub spec fn handed_out(shares: [Share], product: Int) -> Int {
@@ -21,7 +21,7 @@ spec fn packs_opened(purchases: [Purchase], product: Int) -> Int {
 
 // A row only draws on a product that it accepts, and its own packs are whole ones.
 spec fn is_allowed(lab: Lab, share: Share) -> Bool {
-  lab.needs.get(share.need) is some(need)
+  lab.needs.get(share.row) is some(need)
     and lab.products.get(share.product) is some(product)
     and validity.may_buy(need, product)
     and if need.wants_own_pack { share.amount % product.pack.amount == 0 }
@@ -78,7 +78,7 @@ pub fn left_over(lab: Lab, purchases: [Purchase], shares: [Share]) -> List<i128>
 fn allows(lab: Lab, share: Share) -> Bool {
   claim result == is_allowed(lab, share)
 
-  need = lab.needs.get(share.need) else return false
+  need = lab.needs.get(share.row) else return false
   product = lab.products.get(share.product) else return false
   if need.wants_own_pack and share.amount % product.pack.amount != 0 { return false }
   validity.will_do(need, product)
@@ -92,7 +92,7 @@ fn confirms_needs(lab: Lab, shortlists: [Shortlist], shares: [Share]) -> Bool {
   for done, share in shares {
     invariant every at, amount in amounts { amount == received(shares[..done], at) }
 
-    amounts[share.need] += share.amount
+    amounts[share.row] += share.amount
   }
 
   for at, need in lab.needs {
@@ -170,7 +170,7 @@ pub spec fn poured(lab: Lab, shares: [Share], product: Int) -> Int {
 }
 
 spec fn is_own(lab: Lab, share: Share) -> Bool {
-  lab.needs.get(share.need) is some(need) and need.wants_own_pack
+  lab.needs.get(share.row) is some(need) and need.wants_own_pack
 }
 
 pub proof fn own_packs_can_be_set_aside(

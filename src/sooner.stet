@@ -67,10 +67,10 @@ fn pooled_part(lab: Lab, product: Size, shares: [Share]) -> PooledPart? {
     left_over[other] = opened * lab.products[other].pack.amount - amount_in(drawn)
   }
 
-  var lacking = Map.of(moved, share => (share.need, i128(share.amount)))
+  var lacking = Map.of(moved, share => (share.row, i128(share.amount)))
   for share in shares {
-    if not may_replace(lab, share.need, product, share.product) { continue }
-    edit short = lacking.get(share.need) else continue
+    if not may_replace(lab, share.row, product, share.product) { continue }
+    edit short = lacking.get(share.row) else continue
     edit left = left_over.get(share.product) else continue
     used = min(short, left)
     short -= used
@@ -138,13 +138,13 @@ fn Draft.line_swaps(self, line: Line, product: Size) -> List<Swap> {
   removed = line.holders().flat_map(row => @rows[row]) + line.extras + @extras_of([product])
   var added = line.owners.flat_map(row => @packs_with(row, line.product, product))
   if line.pooled is some(part) {
-    need = part.rows[0]
-    added.extend(@rows[need].filter(each => each.product != line.product))
+    row = part.rows[0]
+    added.extend(@rows[row].filter(each => each.product != line.product))
     lacking = part.lacking - (part.left_over.get(product) else 0)
     if lacking > 0 {
       // More packs than an Amount would cost more than any order does.
       packs = Amount.of(packs_to_hold(@lab, product, lacking)) else return []
-      added.push(Purchase { need, product, packs })
+      added.push(Purchase { row, product, packs })
     }
   }
 
@@ -170,7 +170,7 @@ fn Draft.packs_with(self, row: Size, replaced: Size, product: Size) -> List<Purc
   // It's at least one pack, so that a row keeps its product even if substitutes alone would meet
   // it.
   packs = Int(packs_to_hold(@lab, product, max(short, 1)))
-  bought = Purchase { need: row, product, packs }
+  bought = Purchase { row, product, packs }
   protected = others.filter(each => not may_replace(@lab, row, each.product, product))
   optional = others
     .filter(each => may_replace(@lab, row, each.product, product))

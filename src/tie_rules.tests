@@ -24,7 +24,7 @@ fn is_named_by(lab: Lab, row: Size, product: Size) -> Bool {
 }
 
 pub fn is_for(purchase: Purchase, row: Size) -> Bool {
-  purchase.need == row and not purchase.is_extra
+  purchase.row == row and not purchase.is_extra
 }
 
 pub fn amount(lab: Lab, purchases: [Purchase]) -> Int {
@@ -72,9 +72,8 @@ pub fn expect_no_needless_wait(lab: Lab, purchases: [Purchase], pooled: [Share] 
     rest = purchases.filter(each => each.product != slow)
     moved = pooled.filter(share => share.product == slow)
     holders = purchases.filter(each => each.product == slow and not each.is_extra)
-    owners =
-      Set.of(holders.map(each => each.need)).difference(Set.of(pooled.map(each => each.need)))
-    rows = owners.keys() + moved.map(share => share.need)
+    owners = Set.of(holders.map(each => each.row)).difference(Set.of(pooled.map(each => each.row)))
+    rows = owners.keys() + moved.map(share => share.row)
     for at, quick in lab.products {
       if quick.arrives >= lab.products[slow].arrives { continue }
       buyer = lab.needs.find_where(need => will_do(need, quick)) else continue

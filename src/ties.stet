@@ -29,7 +29,7 @@ type Draft {
   shortlists: [Shortlist],
   sold_by: List<List<Size>>,                   // by supplier: the products that some row accepts
   accepted_by: Map<Size, List<Size>> = Map(),  // by product: the rows that accept it
-  rows: List<List<Purchase>>,                  // by need: the packs that aren't extra
+  rows: List<List<Purchase>>,                  // by row: the packs that aren't extra
   baskets: List<Basket>,
   too_slow: Set<Size> = Set(),  // The products whose line has given way to a sooner one.
 }
@@ -121,7 +121,7 @@ fn Draft.new(lab: Lab, shortlists: [Shortlist], purchases: [Purchase]) -> Draft 
   }
 
   for purchase in purchases {
-    if not purchase.is_extra { draft.rows[purchase.need].push(purchase) }
+    if not purchase.is_extra { draft.rows[purchase.row].push(purchase) }
     draft.baskets[lab.products[purchase.product].supplier].add(lab, purchase)
   }
 
@@ -143,13 +143,13 @@ fn Draft.rows_accepting(self, product: Size) -> [Size] {
 }
 
 fn Draft.extra(self, product: Size, packs: Amount) -> Purchase {
-  Purchase { need: @rows_accepting(product)[0], product, packs, is_extra: true }
+  Purchase { row: @rows_accepting(product)[0], product, packs, is_extra: true }
 }
 
 // Gives these rows the swap's packs, in place of all that they had.
 fn Draft.apply(edit self, rows: [Size], swap: Swap) {
   for row in rows { @rows[row].clear() }
-  for purchase in swap.packs { @rows[purchase.need].push(purchase) }
+  for purchase in swap.packs { @rows[purchase.row].push(purchase) }
   for supplier, basket in swap.baskets { @baskets[supplier] = basket }
 }
 
@@ -164,7 +164,7 @@ fn Draft.best_swap(self, row: Size, shortlist: Shortlist) -> Swap? {
 
   swaps = named.filter_map(product => {
     packs = need.wanted.amount.ceil_div(@lab.products[product].pack.amount)
-    @swap(@rows[row], [Purchase { need: row, product, packs }])
+    @swap(@rows[row], [Purchase { row, product, packs }])
   })
 
   swaps.max_by(each => each.saving)
@@ -183,7 +183,7 @@ fn Draft.count_extras(self, row: Size, named: [Size]) -> Swap? {
 
   (kept, spare) = split_off_spare(at_hand, surplus, each => pack_size(@lab, each))
   substitutes = @rows[row].filter(each => not named.has(each.product))
-  counted = kept.map(each => Purchase { ..each, need: row, is_extra: false })
+  counted = kept.map(each => Purchase { ..each, row, is_extra: false })
   left_over = (spare + substitutes).map(each => Purchase { ..each, is_extra: true })
   @swap(@rows[row] + extras, counted + left_over)
 }

@@ -12,16 +12,16 @@ pub spec fn may_buy(need: Need, product: Product) -> Bool {
 }
 
 pub spec fn is_allowed(lab: Lab, shortlists: [Shortlist], purchase: Purchase) -> Bool {
-  lab.needs.get(purchase.need) is some(need)
+  lab.needs.get(purchase.row) is some(need)
     and lab.products.get(purchase.product) is some(product)
-    and shortlists.get(purchase.need) is some(shortlist)
+    and shortlists.get(purchase.row) is some(shortlist)
     and shortlist.products.has(purchase.product)
     and may_buy(need, product)
 }
 
-pub spec fn exact_amount(lab: Lab, purchases: [Purchase], need: Int) -> Int {
+pub spec fn exact_amount(lab: Lab, purchases: [Purchase], row: Int) -> Int {
   purchases.sum(purchase => {
-    if purchase.need == need and lab.products.get(purchase.product) is some(product) {
+    if purchase.row == row and lab.products.get(purchase.product) is some(product) {
       purchase.packs * product.pack.amount
     } else {
       0
@@ -30,9 +30,9 @@ pub spec fn exact_amount(lab: Lab, purchases: [Purchase], need: Int) -> Int {
 }
 
 pub spec fn meets_needs(lab: Lab, shortlists: [Shortlist], purchases: [Purchase]) -> Bool {
-  shortlists.size == lab.needs.size and every need in 0..lab.needs.size {
-    shortlists[need].rejection is not none
-      or exact_amount(lab, purchases, need) >= lab.needs[need].wanted.amount
+  shortlists.size == lab.needs.size and every row in 0..lab.needs.size {
+    shortlists[row].rejection is not none
+      or exact_amount(lab, purchases, row) >= lab.needs[row].wanted.amount
   }
 }
 
@@ -55,9 +55,9 @@ pub fn accepts(lab: Lab, shortlists: [Shortlist], purchases: [Purchase]) -> Bool
   claim result == is_valid(lab, shortlists, purchases)
 
   if shortlists.size != lab.needs.size or not can_place(lab, shortlists, purchases) { return false }
-  for need in 0..lab.needs.size {
-    if shortlists[need].rejection is not none { continue }
-    if amount_bought(lab, purchases, need) < lab.needs[need].wanted.amount { return false }
+  for row in 0..lab.needs.size {
+    if shortlists[row].rejection is not none { continue }
+    if amount_bought(lab, purchases, row) < lab.needs[row].wanted.amount { return false }
   }
 
   true
@@ -88,9 +88,9 @@ pub fn misses_minimum(lab: Lab, purchases: [Purchase], supplier: Size) -> Bool {
 fn allows(lab: Lab, shortlists: [Shortlist], purchase: Purchase) -> Bool {
   claim result == is_allowed(lab, shortlists, purchase)
 
-  need = lab.needs.get(purchase.need) else return false
+  need = lab.needs.get(purchase.row) else return false
   product = lab.products.get(purchase.product) else return false
-  shortlist = shortlists.get(purchase.need) else return false
+  shortlist = shortlists.get(purchase.row) else return false
   will_do(need, product) and shortlist.products.has(purchase.product)
 }
 
@@ -105,12 +105,12 @@ pub fn will_do(need: Need, product: Product) -> Bool {
   true
 }
 
-fn amount_bought(lab: Lab, purchases: [Purchase], need: Size) -> i128 {
-  claim result == exact_amount(lab, purchases, need)
+fn amount_bought(lab: Lab, purchases: [Purchase], row: Size) -> i128 {
+  claim result == exact_amount(lab, purchases, row)
 
   var amount: i128 = 0
   for purchase in purchases {
-    if purchase.need != need { continue }
+    if purchase.row != row { continue }
     amount += i128(purchase.packs) * lab.products[purchase.product].pack.amount
   }
 
