@@ -51,6 +51,25 @@ pub fn all_under(
   take walk.found
 }
 
+// An extra pack only serves to spend money, so its size is its price.
+pub fn Offer.of_extra(product: Size, price: Amount) -> Offer {
+  Offer { product, size: price, cost: price }
+}
+
+// Like `cheapest`, but finds extra packs that cost at least `cents`, among `Offer.of_extra`s.
+pub fn cheapest_extras(
+  take offers: List<Offer>,
+  cents: Amount,
+  limit: Int,
+  edit budget: Budget,
+) -> Cheapest? {
+  // These offers all have the same unit cost, so they're tried in the order given, and the first
+  // cover wins a tie. With the dearest first, that tends to be a few dear packs and not a heap of
+  // cheap ones, and the cheap ones are left to close the last gap.
+  offers.sort_by(offer => -offer.cost)
+  cheapest(offers, cents, limit, edit budget)
+}
+
 // Sorts the offers by unit cost. Returns the amount rounded up to a multiple of the sizes' greatest
 // common divisor, which has the same covers and gives tighter bounds.
 fn prepare(edit offers: List<Offer>, amount: Amount) -> Int {

@@ -215,13 +215,11 @@ fn Market.least_surcharge(
       continue
     }
 
-    // Reaching the target is a covering problem too, in which a pack's size is its price.
     offers = @sold_by[supplier]
       .filter(stock => deal.allows(stock))
-      .map(stock => Offer { product: stock.product, size: stock.price, cost: stock.price })
+      .map(stock => Offer.of_extra(stock.product, stock.price))
     var extras_budget = Budget(max(budget.left(), least_steps_for_extras + 2 * offers.size))
-    found =
-      covers.cheapest(offers.sorted_by(offer => -offer.cost), shortfall, room, edit extras_budget)
+    found = covers.cheapest_extras(offers, shortfall, room, edit extras_budget)
     budget.spend(extras_budget.used)
     extras = found else continue
     if extras.cover.cost < room {

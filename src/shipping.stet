@@ -31,7 +31,7 @@ fn Draft.paid_shipping_swap(self, supplier: Size) -> Swap? {
   limit = Int(min(basket.charge(@lab, terms) - terms.shipping + 1, threshold)) - needed
   for products in [ordered.keys(), all] {
     for choices in [products.filter(at => not @lab.products[at].is_chilled), products] {
-      extras = @cheapest_extras(choices, terms.minimum - needed, limit) else continue
+      extras = @extras_costing(choices, terms.minimum - needed, limit) else continue
       if @swap(basket.extras, extras) is some(swap) { return swap }
     }
   }
@@ -40,14 +40,10 @@ fn Draft.paid_shipping_swap(self, supplier: Size) -> Swap? {
 }
 
 // Returns extra packs of these products that cost at least `least`, and less than `limit`.
-fn Draft.cheapest_extras(self, products: [Size], least: Amount, limit: Int) -> List<Purchase>? {
-  offers = products.map(product => {
-    cents = @lab.products[product].price
-    Offer { product, size: cents, cost: cents }
-  })
-
-  var steps = Budget(steps_for_a_minimum)
-  found = try covers.cheapest(offers.sorted_by(offer => -offer.cost), least, limit, edit steps)
+fn Draft.extras_costing(self, products: [Size], least: Amount, limit: Int) -> List<Purchase>? {
+  offers = products.map(at => Offer.of_extra(at, @lab.products[at].price))
+  var budget = Budget(steps_for_a_minimum)
+  found = try covers.cheapest_extras(offers, least, limit, edit budget)
   if found.cover.cost >= limit { return none }
   found.cover.packs.map(packs => @extra(packs.product, packs.count))
 }
