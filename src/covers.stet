@@ -1,5 +1,6 @@
 // Finds combinations of whole packs that add up to at least an amount.
 import ./budget { Budget }
+import ./collector { Collector }
 import ./lab { Amount }
 
 pub data Offer { product: Size, size: Amount, cost: Int } where cost >= 1
@@ -11,8 +12,6 @@ pub data Cover { packs: List<Packs>, cost: Int }
 // No cover costs less than `floor`. It's the cover's own cost unless that reaches the caller's
 // limit, or the budget ran out.
 pub data Cheapest { cover: Cover, floor: Int }
-
-const steps_to_keep = 100
 
 // Returns none only if no cover costs less than `limit`. Even if the budget runs out, every cover
 // of a single offer is tried.
@@ -29,11 +28,17 @@ pub fn cheapest(
 
   count = wanted.ceil_div(best.size)
   first = Cover { packs: [Packs { product: best.product, count }], cost: count * best.cost }
-  var walk = Walk { limit: min(limit, first.cost), keeps_all: false, found: [first] }
+  var walk = Walk { found: Collector.of_cheapest(limit) }
+  walk.found.keep(first, edit budget)
   walk.extend(offers, wanted, 0, Int.max_value(), edit budget)
   if budget.is_spent() { walk.try_each_alone(offers, wanted, edit budget) }
-  floor = if budget.is_spent() { Int(i128(wanted) * best.cost / best.size) } else { walk.limit }
-  Cheapest { cover: walk.found.remove(0), floor }
+  floor = if budget.is_spent() {
+    Int(i128(wanted) * best.cost / best.size)
+  } else {
+    walk.found.limit
+  }
+
+  Cheapest { cover: walk.found.take_cheapest(), floor }
 }
 
 // Returns every cover that costs less than `limit`, or only some if it finds `most` of them or the
@@ -46,9 +51,9 @@ pub fn all_under(
   edit budget: Budget,
 ) -> List<Cover> {
   wanted = prepare(edit offers, amount)
-  var walk = Walk { limit, keeps_all: true, most, found: [] }
+  var walk = Walk { found: Collector.of_all(limit, most) }
   walk.extend(offers, wanted, 0, Int.max_value(), edit budget)
-  take walk.found
+  walk.found.take_all()
 }
 
 // An extra pack only serves to spend money, so its size is its price.
@@ -84,15 +89,7 @@ fn could_cost_under(offer: Offer, amount: Int, limit: Int) -> Bool {
   i128(amount) * offer.cost <= i128(limit - 1) * offer.size
 }
 
-type Walk {
-  limit: Int,
-  keeps_all: Bool,
-  most: Int = Int.max_value(),
-  found: List<Cover>,
-  chosen: List<Packs> = [],
-}
-
-fn Walk.must_stop(self, budget: Budget) -> Bool { budget.is_spent() or @found.size >= @most }
+type Walk { found: Collector, chosen: List<Packs> = [] }
 
 // Tries each way to add `wanted` to the packs chosen so far, which cost `cost` and of which the
 // smallest has the size `smallest`.
@@ -106,12 +103,14 @@ fn Walk.extend(
 ) {
   for at, offer in offers {
     budget.spend(1)
-    if @must_stop(budget) or not could_cost_under(offer, wanted, @limit - cost) { return }
+    if @found.must_stop(budget) or not could_cost_under(offer, wanted, @found.limit - cost) {
+      return
+    }
 
     enough = wanted.ceil_div(offer.size)
     total = cost + enough * offer.cost
-    if total < @limit and enough * offer.size - wanted < smallest {
-      @keep(Packs { product: offer.product, count: enough }, total, edit budget)
+    if total < @found.limit and enough * offer.size - wanted < smallest {
+      @finish_with(Packs { product: offer.product, count: enough }, total, edit budget)
     }
 
     // Each pack fewer moves more of the amount to a dearer offer, so the first miss ends the loop.
@@ -119,7 +118,10 @@ fn Walk.extend(
     for count in reverse 1..enough {
       rest = wanted - count * offer.size
       so_far = cost + count * offer.cost
-      if @must_stop(budget) or not could_cost_under(next, rest, @limit - so_far) { break }
+      if @found.must_stop(budget) or not could_cost_under(next, rest, @found.limit - so_far) {
+        break
+      }
+
       @chosen.push(Packs { product: offer.product, count })
       @extend(offers[at + 1..], rest, so_far, min(smallest, offer.size), edit budget)
       _ = @chosen.pop()
@@ -129,22 +131,15 @@ fn Walk.extend(
 
 fn Walk.try_each_alone(edit self, offers: [Offer], wanted: Int, edit budget: Budget) {
   for offer in offers {
-    if not could_cost_under(offer, wanted, @limit) { return }
+    if not could_cost_under(offer, wanted, @found.limit) { return }
     count = wanted.ceil_div(offer.size)
     cost = count * offer.cost
-    if cost < @limit {
-      @keep(Packs { product: offer.product, count }, cost, edit budget)
+    if cost < @found.limit {
+      @finish_with(Packs { product: offer.product, count }, cost, edit budget)
     }
   }
 }
 
-fn Walk.keep(edit self, last: Packs, cost: Int, edit budget: Budget) {
-  if @keeps_all {
-    budget.spend(steps_to_keep)
-  } else {
-    @found.clear()
-    @limit = cost
-  }
-
-  @found.push(Cover { packs: @chosen + [last], cost })
+fn Walk.finish_with(edit self, last: Packs, cost: Int, edit budget: Budget) {
+  @found.keep(Cover { packs: @chosen + [last], cost }, edit budget)
 }

@@ -1,11 +1,10 @@
 // Finds combinations of whole packs that can be divided so that all of a pool's rows are met. It
 // makes the same promises as covers, which is quicker, but needs every row to accept every offer.
 import ./budget { Budget }
+import ./collector { Collector }
 import ./covers { Cheapest, Cover, Offer, Packs }
 import ./flow { Flow, Supply, Want }
 import ./pools { Pool }
-
-const steps_to_keep = 100
 
 // An offer whose size is cut down to what the rows that accept it want in all. That changes no
 // cover, and keeps a large pack from looking cheap for a small want.
@@ -23,15 +22,14 @@ pub fn cheapest(
   edit budget: Budget,
 ) -> Cheapest? {
   candidates = undominated(candidates_of(offers, pool, wants, edit budget), wants, edit budget)
-  var walk = Walk(candidates, wants, limit, keeps_all: false, most: Int.max_value())
+  var walk = Walk(candidates, wants, Collector.of_cheapest(limit))
   split_cost = try walk.bound(0, 0, edit budget)
 
   first = walk.rounded_up()
-  walk.limit = min(limit, first.cost)
-  walk.found.push(first)
+  walk.found.keep(first, edit budget)
   walk.extend(0, 0, total_of(wants), edit budget)
-  floor = if budget.is_spent() { split_cost } else { walk.limit }
-  Cheapest { cover: walk.found.remove(0), floor }
+  floor = if budget.is_spent() { split_cost } else { walk.found.limit }
+  Cheapest { cover: walk.found.take_cheapest(), floor }
 }
 
 // Returns every cover that costs less than `limit`, or only some if it finds `most` of them or the
@@ -45,9 +43,9 @@ pub fn all_under(
   edit budget: Budget,
 ) -> List<Cover> {
   candidates = candidates_of(offers, pool, wants, edit budget)
-  var walk = Walk(candidates, wants, limit, keeps_all: true, most: most)
+  var walk = Walk(candidates, wants, Collector.of_all(limit, most))
   if walk.bound(0, 0, edit budget) is not none { walk.extend(0, 0, total_of(wants), edit budget) }
-  take walk.found
+  walk.found.take_all()
 }
 
 fn total_of(wants: [Want]) -> i128 { wants.sum(want => i128(want.amount)) }
@@ -97,20 +95,11 @@ type Walk {
   wants: [Want],
   turns: List<Turn>,
   flow: Flow,
-  limit: Int,
-  keeps_all: Bool,
-  most: Int,
-  found: List<Cover> = [],
+  found: Collector,
   chosen: List<Pick> = [],
 }
 
-fn Walk.new(
-  candidates: [Candidate],
-  wants: [Want],
-  limit: Int,
-  keeps_all: Bool,
-  most: Int,
-) -> Walk {
+fn Walk.new(candidates: [Candidate], wants: [Want], take found: Collector) -> Walk {
   var turns = List.filled_by(wants.size, want => Turn { want, cheapest: none })
   turns.reserve(candidates.size * wants.size)
   for at, candidate in reverse candidates {
@@ -124,15 +113,13 @@ fn Walk.new(
     }
   }
 
-  Walk { candidates, wants, turns, flow: Flow(wants), limit, keeps_all, most }
+  Walk { candidates, wants, turns, flow: Flow(wants), found }
 }
 
 // When only the candidates from `from` on remain, the wants that would pay the most come first.
 fn Walk.turn(self, from: Size, position: Size) -> Turn {
   @turns[(@candidates.size - from) * @wants.size + position]
 }
-
-fn Walk.must_stop(self, budget: Budget) -> Bool { budget.is_spent() or @found.size >= @most }
 
 // Buys each want's cheapest candidate, in whole packs.
 fn Walk.rounded_up(self) -> Cover {
@@ -159,28 +146,28 @@ fn Walk.extend(edit self, from: Size, cost: Int, short: i128, edit budget: Budge
   for at in from..@candidates.size {
     budget.spend(1)
     offer = @candidates[at].offer
-    if offer.cost >= @limit - cost { continue }
-    if @must_stop(budget) or (at > from and @bound(at, cost, edit budget) is none) { return }
+    if offer.cost >= @found.limit - cost { continue }
+    if @found.must_stop(budget) or (at > from and @bound(at, cost, edit budget) is none) { return }
 
     useful = short - @shortfall(Supply { slot: @candidates[at].slot, amount: short }, edit budget)
     enough = (useful + offer.size - 1) / offer.size
-    affordable = (@limit - 1 - cost) / offer.cost
+    affordable = (@found.limit - 1 - cost) / offer.cost
     for count in reverse 1..=Int(min(enough, i128(affordable))) {
       so_far = cost + count * offer.cost
       rest = short - min(useful, i128(count) * offer.size)
       @chosen.push(Pick { at, count })
       could_win = if rest == 0 {
-        so_far < @limit
+        so_far < @found.limit
       } else {
         @bound(at + 1, so_far, edit budget) is not none
       }
 
-      if could_win and rest == 0 { @keep(so_far, edit budget) }
+      if could_win and rest == 0 { @finish(so_far, edit budget) }
       if could_win and rest > 0 { @extend(at + 1, so_far, rest, edit budget) }
       _ = @chosen.pop()
 
       // Each pack fewer moves more of the wants to dearer candidates, so a miss ends the loop.
-      if @must_stop(budget) or (not could_win and count < enough) { break }
+      if @found.must_stop(budget) or (not could_win and count < enough) { break }
     }
   }
 }
@@ -199,18 +186,18 @@ fn Walk.bound(edit self, from: Size, cost: Int, edit budget: Budget) -> Int? {
   @supply_chosen()
   var total: i128 = cost
   for position in 0..@wants.size {
-    if total >= @limit { break }
+    if total >= @found.limit { break }
     turn = @turn(from, position)
     short = @flow.fill(turn.want)
     if short == 0 { continue }
     total += match turn.cheapest {
       some(at) => i128(short) * @candidates[at].offer.cost / @candidates[at].offer.size
-      none => @limit
+      none => @found.limit
     }
   }
 
   budget.spend(@flow.steps)
-  if total < @limit { Int(total) } else { none }
+  if total < @found.limit { Int(total) } else { none }
 }
 
 // Returns how far the chosen packs and any other supply fall short of the wants.
@@ -234,16 +221,11 @@ fn Walk.has_spare_pack(edit self, edit budget: Budget) -> Bool {
   false
 }
 
-fn Walk.keep(edit self, cost: Int, edit budget: Budget) {
-  if @keeps_all {
-    if @has_spare_pack(edit budget) { return }
-    budget.spend(steps_to_keep)
-  } else {
-    @found.clear()
-    @limit = cost
-  }
-
+// The chosen packs meet every want. Looking for a spare one is slow, and the cheapest cover can't
+// have one, so that's only done when all covers are kept.
+fn Walk.finish(edit self, cost: Int, edit budget: Budget) {
+  if @found.keeps_all and @has_spare_pack(edit budget) { return }
   packs =
     @chosen.map(pick => Packs { product: @candidates[pick.at].offer.product, count: pick.count })
-  @found.push(Cover { packs, cost })
+  @found.keep(Cover { packs, cost }, edit budget)
 }
