@@ -90,42 +90,62 @@ fn undominated(candidates: [Candidate], wants: [Want], edit budget: Budget) -> L
 // A want, and the position of the cheapest remaining candidate that it accepts, if there is one.
 type Turn { want: Size, cheapest: Size? }
 
+// The order in which wants draw on the chosen packs. Those that would pay the most for what they
+// lack go first, since any other order could put the bound too high.
+//
+// That depends on which candidates remain, so `all` has one lineup for each case, end to end, and a
+// lineup has a turn for each want. The first is for when no candidate remains, the next for when
+// only the last does, and so on.
+type Turns { all: List<Turn>, candidate_count: Size, want_count: Size }
+
+fn Turns.new(candidates: [Candidate], wants: [Want]) -> Turns {
+  var all = List.filled_by(wants.size, want => Turn { want, cheapest: none })
+  all.reserve(candidates.size * wants.size)
+
+  // Each lineup adds a candidate that's the cheapest so far. So the wants that accept it move to
+  // the back, and otherwise the order is that of the lineup before.
+  var moved = List<Turn>()
+  for at, candidate in reverse candidates {
+    end = all.size
+    for position in end - wants.size..end {
+      turn = all[position]
+      if wants[turn.want].accepts(candidate.slot) {
+        moved.push(Turn { ..turn, cheapest: at })
+      } else {
+        all.push(turn)
+      }
+    }
+
+    all.extend(moved)
+    moved.clear()
+  }
+
+  Turns { all, candidate_count: candidates.size, want_count: wants.size }
+}
+
+// Returns a turn of the lineup for when only the candidates from `from` on remain.
+fn Turns.get(self, from: Size, position: Size) -> Turn {
+  @all[(@candidate_count - from) * @want_count + position]
+}
+
 type Walk {
   candidates: [Candidate],
   wants: [Want],
-  turns: List<Turn>,
+  turns: Turns,
   flow: Flow,
   found: Collector,
   chosen: List<Pick> = [],
 }
 
 fn Walk.new(candidates: [Candidate], wants: [Want], take found: Collector) -> Walk {
-  var turns = List.filled_by(wants.size, want => Turn { want, cheapest: none })
-  turns.reserve(candidates.size * wants.size)
-  for at, candidate in reverse candidates {
-    start = turns.size - wants.size
-    for is_accepted in [false, true] {
-      for position in start..start + wants.size {
-        turn = turns[position]
-        if wants[turn.want].accepts(candidate.slot) != is_accepted { continue }
-        turns.push(if is_accepted { Turn { ..turn, cheapest: at } } else { turn })
-      }
-    }
-  }
-
-  Walk { candidates, wants, turns, flow: Flow(wants), found }
-}
-
-// When only the candidates from `from` on remain, the wants that would pay the most come first.
-fn Walk.turn(self, from: Size, position: Size) -> Turn {
-  @turns[(@candidates.size - from) * @wants.size + position]
+  Walk { candidates, wants, turns: Turns(candidates, wants), flow: Flow(wants), found }
 }
 
 // Buys each want's cheapest candidate, in whole packs.
 fn Walk.rounded_up(self) -> Cover {
   var amounts = List.filled(@candidates.size, i128(0)), cover = Cover { packs: [], cost: 0 }
   for position in 0..@wants.size {
-    turn = @turn(0, position)
+    turn = @turns.get(0, position)
     amounts[turn.cheapest else panic("there's a bound")] += @wants[turn.want].amount
   }
 
@@ -187,7 +207,7 @@ fn Walk.bound(edit self, from: Size, cost: Int, edit budget: Budget) -> Int? {
   var total: i128 = cost
   for position in 0..@wants.size {
     if total >= @found.limit { break }
-    turn = @turn(from, position)
+    turn = @turns.get(from, position)
     short = @flow.fill(turn.want)
     if short == 0 { continue }
     total += match turn.cheapest {
