@@ -16,7 +16,7 @@ import ./pools
 import ./report
 import ./search
 import ./sheets
-import ./ties
+import ./ties/ties
 import ./validity
 
 // Splits a lab's shopping list among suppliers, for the lowest total with shipping.

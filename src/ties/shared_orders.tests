@@ -1,14 +1,14 @@
 // Checks how an order is shared out, on drawn labs and by example.
 import random { Rng }
-import ./fixtures { buy, draw, extra, lab_of }
-import ./lab { Lab, Purchase, Share }
-import ./model { named, will_do }
-import ./old_module
-import ./sharing
-import ./bill
+import ../fixtures { buy, draw, extra, lab_of }
+import ../lab { Lab, Purchase, Share }
+import ../model { named, will_do }
+import ../old_module
+import ../sharing
+import ../bill
 import ./tie_rules { expect_row_wins_ties, is_worse, random_order, tied_lab }
-import ./pools
-import ./search
+import ../pools
+import ../search
 import ./ties { SharedOrder }
 
 // There are few items, so most rows have others to share with.

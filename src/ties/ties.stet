@@ -5,12 +5,12 @@
 part share_out, shipping, sooner
 
 import time { Date }
-import ./budget { Budget }
-import ./covers { Offer }
-import ./flow { Fit, Flow, Supply }
-import ./lab { Amount, Cents, Lab, Purchase, Share, Shortlist, Supplier }
-import ./pools { Group, Pool }
-import ./validity
+import ../budget { Budget }
+import ../covers { Offer }
+import ../flow { Fit, Flow, Supply }
+import ../lab { Amount, Cents, Lab, Purchase, Share, Shortlist, Supplier }
+import ../pools { Group, Pool }
+import ../validity
 
 // What's bought from one supplier. Running totals let a swap be priced without going through the
 // whole order.

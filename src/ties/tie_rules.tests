@@ -1,11 +1,11 @@
 // Draws labs that are full of ties, and tries swaps by hand, with or without sharing.
 import random { Rng }
-import ./bill
-import ./fixtures { buy, extra }
-import ./lab { Lab, Purchase, Share }
-import ./model { named, will_do }
-import ./old_module
-import ./validity
+import ../bill
+import ../fixtures { buy, extra }
+import ../lab { Lab, Purchase, Share }
+import ../model { named, will_do }
+import ../old_module
+import ../validity
 
 // Most rows name a product, and there are few prices, so that ties are common.
 pub fn tied_lab(edit rng: Rng) -> Lab {

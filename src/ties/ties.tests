@@ -1,8 +1,8 @@
 // Checks the rules about ties on drawn labs, by making each swap by hand and billing the result.
 import random
-import ./fixtures { buy, extra, lab_of, plan_of }
-import ./old_module
-import ./search
+import ../fixtures { buy, extra, lab_of, plan_of }
+import ../old_module
+import ../search
 import ./tie_rules { amount, expect_row_wins_ties, is_for, random_order, tied_lab }
 
 // Once the ties are broken, each row is met without the extras, and has no substitute or wait that
