@@ -36,14 +36,6 @@ fn Draft.own_pack_shares(self) -> List<Share> {
   shares
 }
 
-fn fit(lab: Lab, row: Size, product: Size) -> Fit {
-  if lab.needs[row].replaced_by(lab.products[product]) is none { :welcome } else { :substitute }
-}
-
-fn Draft.packs_of(self, pool: Pool) -> List<Purchase> {
-  pool.rows.flat_map(row => @rows[row]).sorted_by(each => each.product)
-}
-
 // Meets the pool's rows with as little substitute as it can, and otherwise from the earlier packs.
 fn divide(lab: Lab, pool: Pool, groups: [Group], packs: [Purchase]) -> List<Share> {
   wants = groups.map(group => group.want)
@@ -104,8 +96,6 @@ fn Draft.improvement(self, pool: Pool, groups: [Group], shares: [Share]) -> Swap
 fn substitute_in(lab: Lab, shares: [Share]) -> i128 {
   amount_in(shares.filter(share => fit(lab, share.row, share.product) is :substitute))
 }
-
-fn amount_in(shares: [Share]) -> i128 { shares.sum(share => i128(share.amount)) }
 
 // Makes the pool's packs just those that the shares open, and the others extra. Returns none if
 // they already are.
@@ -190,9 +180,4 @@ fn opened_and_extra(lab: Lab, ordered: Purchase, shares: [Share]) -> List<Purcha
   }
 
   split
-}
-
-fn packs_to_hold(lab: Lab, product: Size, amount: i128) -> i128 {
-  size = lab.products[product].pack.amount
-  (amount + size - 1) / size
 }
