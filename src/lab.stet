@@ -52,7 +52,7 @@ pub data Need {
 }
 
 // Returns the product that the need would rather have, if this one is a substitute for it.
-pub fn Need.replaced_by(self, product: Product) -> Name? {
+pub fn Need.replaced_by(self, product: Product) -> read Name? {
   if @preference is :preferred(name) and name.key != product.name.key { name } else { none }
 }
 

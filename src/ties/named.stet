@@ -17,15 +17,16 @@ fn Draft.favor_named_products(
     has_changed = false
     for row, shortlist in shortlists {
       if in_company.has(row) { continue }
-      @apply([row], @best_swap(row, shortlist) else continue)
+      @apply([row], @named_swap_for_row(row, shortlist) else continue)
       has_changed = true
     }
 
     shares.clear()
     for at, pool in pools {
       var divided = divide(@lab, pool, groups[at], @packs_of(pool))
-      while @improvement(pool, groups[at], divided) is some(swap) {
-        @apply(pool.rows, swap)
+      loop {
+        swap = @open_packs_for(pool, divided) else @named_swap_for_pool(pool, groups[at], divided)
+        @apply(pool.rows, swap else break)
         has_changed = true
         divided = divide(@lab, pool, groups[at], @packs_of(pool))
       }
@@ -38,16 +39,14 @@ fn Draft.favor_named_products(
 }
 
 // Returns none if the row has no substitute, or can't do without it for the same total.
-fn Draft.best_swap(self, row: Size, shortlist: Shortlist) -> Swap? {
-  need = @lab.needs[row]
-  :preferred(name) = need.preference else return none
-  if @rows[row].all(each => @lab.products[each.product].name.key == name.key) { return none }
+fn Draft.named_swap_for_row(self, row: Size, shortlist: Shortlist) -> Swap? {
+  if @rows[row].all(each => fit(@lab, row, each.product) is :welcome) { return none }
 
-  named = shortlist.products.filter(at => @lab.products[at].name.key == name.key)
-  if @count_extras(row, named) is some(swap) { return swap }
+  named = shortlist.products.filter(at => fit(@lab, row, at) is :welcome)
+  if @named_swap_from_extras(row, named) is some(swap) { return swap }
 
   swaps = named.filter_map(product => {
-    packs = need.wanted.amount.ceil_div(@lab.products[product].pack.amount)
+    packs = @lab.needs[row].wanted.amount.ceil_div(@lab.products[product].pack.amount)
     @swap(@rows[row], [Purchase { row, product, packs }])
   })
 
@@ -56,7 +55,7 @@ fn Draft.best_swap(self, row: Size, shortlist: Shortlist) -> Swap? {
 
 // Meets the row with packs of the named products that the order already has, as its own or as
 // extras. Those that it can do without become extras, and so do its substitutes.
-fn Draft.count_extras(self, row: Size, named: [Size]) -> Swap? {
+fn Draft.named_swap_from_extras(self, row: Size, named: [Size]) -> Swap? {
   extras = @extras_of(named)
 
   // The largest extras are the first to be spared, since another row may want them.
@@ -72,10 +71,9 @@ fn Draft.count_extras(self, row: Size, named: [Size]) -> Swap? {
   @swap(@rows[row] + extras, counted + left_over)
 }
 
-// Returns none if the shares open all of the pool's packs, and their substitutes can't be lessened
-// by drawing on the extras or by replacing one product.
-fn Draft.improvement(self, pool: Pool, groups: [Group], shares: [Share]) -> Swap? {
-  if @open_packs_for(pool, shares) is some(swap) { return swap }
+// `shares` has to open all of the pool's packs. Returns none if their substitutes can't be lessened
+// by drawing on the extras or by replacing one entry.
+fn Draft.named_swap_for_pool(self, pool: Pool, groups: [Group], shares: [Share]) -> Swap? {
   substitute = substitute_in(@lab, shares)
   if substitute == 0 { return none }
 
@@ -86,7 +84,7 @@ fn Draft.improvement(self, pool: Pool, groups: [Group], shares: [Share]) -> Swap
   }
 
   for product, _ in shares.group_by(share => share.product) {
-    if @best_replacement(pool, shares, product) is some(swap) { return swap }
+    if @named_swap_for_entry(pool, shares, product) is some(swap) { return swap }
   }
 
   none
@@ -98,7 +96,7 @@ fn substitute_in(lab: Lab, shares: [Share]) -> i128 {
 
 // Returns the cheapest way to move all that's drawn from one product to another, which the rows
 // accept and want more of by name, for no higher total.
-fn Draft.best_replacement(self, pool: Pool, shares: [Share], replaced: Size) -> Swap? {
+fn Draft.named_swap_for_entry(self, pool: Pool, shares: [Share], replaced: Size) -> Swap? {
   moved = shares.filter(share => share.product == replaced)
   var by_name = Map<Text, i128>()
   for share in moved {
@@ -114,7 +112,7 @@ fn Draft.best_replacement(self, pool: Pool, shares: [Share], replaced: Size) -> 
     if (by_name.get(product.name.key) else 0) <= named_now { continue }
     if moved.all(share => validity.will_do(@lab.needs[share.row], product)) {
       swaps.append(
-        @replacements(pool, moved, position, shares.filter(share => share.product == position))
+        @swaps_to_named(pool, moved, position, shares.filter(share => share.product == position))
       )
     }
   }
@@ -125,7 +123,7 @@ fn Draft.best_replacement(self, pool: Pool, shares: [Share], replaced: Size) -> 
 // Returns the swaps that let the `moved` shares join those `drawn` from a product. Just enough of
 // it may count what's in its open and extra packs, or only in the open ones, or neither. All three
 // are tried, since a minimum or free shipping can make more packs the better buy.
-fn Draft.replacements(
+fn Draft.swaps_to_named(
   self,
   pool: Pool,
   moved: [Share],

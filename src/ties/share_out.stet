@@ -22,8 +22,7 @@ fn divide(lab: Lab, pool: Pool, groups: [Group], packs: [Purchase]) -> List<Shar
   wants = groups.map(group => group.want)
   var flow = Flow(wants), products = List<Size>()
   for product, same in packs.group_by(each => each.product) {
-    amount = same.sum(each => i128(each.packs) * pack_size(lab, each))
-    flow.add(Supply { slot: pool.slot(product), amount })
+    flow.add(Supply { slot: pool.slot(product), amount: contents(lab, same) })
     products.push(product)
   }
 

@@ -105,7 +105,7 @@ fn Draft.sooner_swap(self, line: Line) -> Swap? {
     if product.arrives >= @lab.products[line.product].arrives { continue }
     if not users.all(row => may_replace(@lab, row, line.product, at)) { continue }
     substituted: Int = users.count(row => fit(@lab, row, at) is :substitute)
-    for swap in take @line_swaps(line, at) {
+    for swap in take @swaps_to_sooner(line, at) {
       extra_cost = swap.baskets.map((_, basket) => basket.goods(@lab) - basket.needed).sum()
       rank = (-swap.saving, substituted, product.arrives, extra_cost)
       if best_rank is some(known) and known <= rank { continue }
@@ -134,7 +134,7 @@ fn Draft.rival_extras(self, line: Line) -> List<Size> {
 
 // Returns the swaps that replace a line with just enough of a product, or with enough to reach its
 // supplier's minimum or free shipping. The product's own extra packs are counted afresh.
-fn Draft.line_swaps(self, line: Line, product: Size) -> List<Swap> {
+fn Draft.swaps_to_sooner(self, line: Line, product: Size) -> List<Swap> {
   removed = line.holders().flat_map(row => @rows[row]) + line.extras + @extras_of([product])
   var added = line.owners.flat_map(row => @packs_with(row, line.product, product))
   if line.pooled is some(part) {
