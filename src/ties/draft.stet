@@ -1,27 +1,36 @@
 // The order whose ties are being broken, and the swaps by which every rule changes it.
 part of ties
 
-// An order that's being revised.
+// A row that isn't in a pool has its packs to itself. A pool's packs belong to all of its rows, and
+// may be put down to any of them that accepts the product. Only `divide` says who gets them.
 type Draft {
   lab: read Lab,
   shortlists: [Shortlist],
-  sold_by: List<List<Size>>,                   // by supplier: the products that some row accepts
+  pools: [Pool],
+  is_pooled: List<Bool>,  // by row
+  sold_by: List<List<Size>>,  // by supplier: the products that some row accepts
   accepted_by: Map<Size, List<Size>> = Map(),  // by product: the rows that accept it
-  rows: List<List<Purchase>>,                  // by row: the packs that aren't extra
-  baskets: List<Basket>,
+  packs: List<List<Purchase>>,  // by row: those that aren't extra
+  baskets: List<Basket>,  // by supplier
   too_slow: Set<Size> = Set(),  // The products whose line has given way to a sooner one.
 }
 
 // A row's or a pool's new packs, and the baskets that they change, by supplier.
 type Swap { packs: List<Purchase>, baskets: Map<Size, Basket>, saving: i128 }
 
-fn Draft.new(lab: Lab, shortlists: [Shortlist], purchases: [Purchase]) -> Draft {
+fn Draft.new(lab: Lab, shortlists: [Shortlist], pools: [Pool], purchases: [Purchase]) -> Draft {
   var draft = Draft {
     lab,
     shortlists,
+    pools,
+    is_pooled: List.filled(lab.needs.size, false),
     sold_by: List.filled(lab.suppliers.size, List<Size>()),
-    rows: List.filled(lab.needs.size, List<Purchase>()),
+    packs: List.filled(lab.needs.size, List<Purchase>()),
     baskets: List.filled(lab.suppliers.size, Basket {}),
+  }
+
+  for pool in pools {
+    for row in pool.rows { draft.is_pooled[row] = true }
   }
 
   for row, shortlist in shortlists {
@@ -33,7 +42,7 @@ fn Draft.new(lab: Lab, shortlists: [Shortlist], purchases: [Purchase]) -> Draft 
   }
 
   for purchase in purchases {
-    if not purchase.is_extra { draft.rows[purchase.row].push(purchase) }
+    if not purchase.is_extra { draft.packs[purchase.row].push(purchase) }
     draft.baskets[lab.products[purchase.product].supplier].add(lab, purchase)
   }
 
@@ -41,11 +50,11 @@ fn Draft.new(lab: Lab, shortlists: [Shortlist], purchases: [Purchase]) -> Draft 
 }
 
 fn Draft.purchases(self) -> List<Purchase> {
-  @rows.flat_map(packs => packs) + @baskets.flat_map(basket => basket.extras)
+  @packs.flat_map(packs => packs) + @baskets.flat_map(basket => basket.extras)
 }
 
 fn Draft.packs_of(self, pool: Pool) -> List<Purchase> {
-  pool.rows.flat_map(row => @rows[row]).sorted_by(each => each.product)
+  pool.rows.flat_map(row => @packs[row]).sorted_by(each => each.product)
 }
 
 fn Draft.extras_of(self, products: [Size]) -> List<Purchase> {
@@ -89,7 +98,7 @@ fn Draft.swap(self, removed: [Purchase], added: [Purchase]) -> Swap? {
 
 // Gives these rows the swap's packs, in place of all that they had.
 fn Draft.apply(edit self, rows: [Size], swap: Swap) {
-  for row in rows { @rows[row].clear() }
-  for purchase in swap.packs { @rows[purchase.row].push(purchase) }
+  for row in rows { @packs[row].clear() }
+  for purchase in swap.packs { @packs[purchase.row].push(purchase) }
   for supplier, basket in swap.baskets { @baskets[supplier] = basket }
 }

@@ -2,13 +2,10 @@
 part of ties
 
 // `groups` is by pool, and so are the shares that it returns.
-fn Draft.favor_named_products(
-  edit self,
-  pools: [Pool],
-  groups: [List<Group>],
-) -> List<List<Share>> {
-  in_company = Set.of(pools.filter(pool => pool.rows.size > 1).flat_map(pool => pool.rows))
+fn Draft.favor_named_products(edit self, groups: [List<Group>]) -> List<List<Share>> {
   shortlists = @shortlists
+  pools = @pools
+  in_company = Set.of(pools.filter(pool => pool.rows.size > 1).flat_map(pool => pool.rows))
 
   // One change can make another free. Each leaves less substitute or fewer open packs, so this
   // ends.
@@ -40,14 +37,14 @@ fn Draft.favor_named_products(
 
 // Returns none if the row has no substitute, or can't do without it for the same total.
 fn Draft.named_swap_for_row(self, row: Size, shortlist: Shortlist) -> Swap? {
-  if @rows[row].all(each => fit(@lab, row, each.product) is :welcome) { return none }
+  if @packs[row].all(each => fit(@lab, row, each.product) is :welcome) { return none }
 
   named = shortlist.products.filter(at => fit(@lab, row, at) is :welcome)
   if @named_swap_from_extras(row, named) is some(swap) { return swap }
 
   swaps = named.filter_map(product => {
     packs = @lab.needs[row].wanted.amount.ceil_div(@lab.products[product].pack.amount)
-    @swap(@rows[row], [Purchase { row, product, packs }])
+    @swap(@packs[row], [Purchase { row, product, packs }])
   })
 
   swaps.max_by(each => each.saving)
@@ -60,15 +57,15 @@ fn Draft.named_swap_from_extras(self, row: Size, named: [Size]) -> Swap? {
 
   // The largest extras are the first to be spared, since another row may want them.
   at_hand = extras.sorted_by(each => -pack_size(@lab, each))
-    + @rows[row].filter(each => named.has(each.product))
+    + @packs[row].filter(each => named.has(each.product))
   surplus = contents(@lab, at_hand) - @lab.needs[row].wanted.amount
   if surplus < 0 { return none }
 
   (kept, spare) = split_off_spare(at_hand, surplus, each => pack_size(@lab, each))
-  substitutes = @rows[row].filter(each => not named.has(each.product))
+  substitutes = @packs[row].filter(each => not named.has(each.product))
   counted = kept.map(each => Purchase { ..each, row, is_extra: false })
   left_over = (spare + substitutes).map(each => Purchase { ..each, is_extra: true })
-  @swap(@rows[row] + extras, counted + left_over)
+  @swap(@packs[row] + extras, counted + left_over)
 }
 
 // `shares` has to open all of the pool's packs. Returns none if their substitutes can't be lessened

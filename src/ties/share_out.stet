@@ -3,7 +3,7 @@ part of ties
 
 fn Draft.own_pack_shares(self) -> List<Share> {
   var shares = List<Share>()
-  for row, packs in @rows {
+  for row, packs in @packs {
     if not @lab.needs[row].wants_own_pack { continue }
     for product, same in packs.group_by(each => each.product) {
       shares.push(Share {

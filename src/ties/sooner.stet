@@ -5,21 +5,22 @@ part of ties
 type Line {
   product: Size,
   extras: List<Purchase>,
-  owners: List<Size>,  // The rows that have packs of it to themselves.
+  holders: List<Size>,  // The rows that its packs are put down to.
+  users: List<Size>,    // The rows that get some of it.
   pooled: PooledPart?,
 }
 
 // What the rows that share a line would lack without it.
 type PooledPart {
-  rows: List<Size>,  // The packs are put down to the first.
+  rows: List<Size>,
   lacking: i128,
   left_over: Map<Size, i128>,  // by product: what would be left in their pool's open packs
 }
 
 // `shares` is by pool, and has to open all of the pools' packs. Returns false if no line gave way.
-fn Draft.favor_sooner_entries(edit self, pools: [Pool], shares: [List<Share>]) -> Bool {
+fn Draft.favor_sooner_entries(edit self, shares: [List<Share>]) -> Bool {
   var pool_of = Map<Size, Size>()  // by product
-  for at, pool in pools {
+  for at, pool in @pools {
     for product in pool.products { pool_of[product] = at }
   }
 
@@ -30,11 +31,11 @@ fn Draft.favor_sooner_entries(edit self, pools: [Pool], shares: [List<Share>]) -
     pool = pool_of.get(product)
     if pool is some(at) and changed_pools.has(at) { continue }  // Its shares are out of date.
     line = @line(product, if pool is some(at) { shares[at] } else { [] })
-    if line.users().is_empty() and @swap(line.extras, []) is some(dropped) {
+    if line.users.is_empty() and @swap(line.extras, []) is some(dropped) {
       // Extra packs that save nothing need nothing in their place.
       @apply([], dropped)
     } else {
-      @apply(line.holders(), @sooner_swap(line) else continue)
+      @apply(line.holders, @sooner_swap(line) else continue)
       _ = @too_slow.add(product)
     }
 
@@ -47,12 +48,10 @@ fn Draft.favor_sooner_entries(edit self, pools: [Pool], shares: [List<Share>]) -
 
 // `shares` are those of the pool that accepts the product, if there is one.
 fn Draft.line(self, product: Size, shares: [Share]) -> Line {
+  holders = @rows_accepting(product).filter(row => @packs[row].any(each => each.product == product))
   pooled = pooled_part(@lab, product, shares)
-  owners = @rows_accepting(product).filter(row => {
-    @rows[row].any(each => each.product == product) and row != pooled.map(part => part.rows[0])
-  })
-
-  Line { product, extras: @extras_of([product]), owners, pooled }
+  users = holders.filter(row => not @is_pooled[row]) + (pooled?.rows else [])
+  Line { product, extras: @extras_of([product]), holders, users, pooled }
 }
 
 // A row first uses up the open packs of the other entries that it draws on.
@@ -80,14 +79,6 @@ fn pooled_part(lab: Lab, product: Size, shares: [Share]) -> PooledPart? {
   PooledPart { rows: lacking.keys().sorted(), lacking: lacking.values().sum(), left_over }
 }
 
-// The rows that get some of the line.
-fn Line.users(self) -> List<Size> { @owners + (@pooled?.rows else []) }
-
-// The rows that its packs are put down to.
-fn Line.holders(self) -> List<Size> {
-  if @pooled is some(part) { @owners + [part.rows[0]] } else { @owners }
-}
-
 // A row is never given a substitute for the product that it names.
 fn may_replace(lab: Lab, row: Size, replaced: Size, product: Size) -> Bool {
   validity.will_do(lab.needs[row], lab.products[product])
@@ -97,14 +88,13 @@ fn may_replace(lab: Lab, row: Size, replaced: Size, product: Size) -> Bool {
 // Returns none if no sooner entry can replace the line for the same total. Of those that save the
 // most, a named product wins, then the soonest, and then the one with the least in extra packs.
 fn Draft.sooner_swap(self, line: Line) -> Swap? {
-  users = line.users()
-  candidates = if users is [row, ..] { @shortlists[row].products } else { @rival_extras(line) }
+  candidates = if line.users is [row, ..] { @shortlists[row].products } else { @rival_extras(line) }
   var best: Swap? = none, best_rank: (i128, Int, Date, i128)? = none
   for at in candidates {
     product = @lab.products[at]
     if product.arrives >= @lab.products[line.product].arrives { continue }
-    if not users.all(row => may_replace(@lab, row, line.product, at)) { continue }
-    substituted: Int = users.count(row => fit(@lab, row, at) is :substitute)
+    if not line.users.all(row => may_replace(@lab, row, line.product, at)) { continue }
+    substituted: Int = line.users.count(row => fit(@lab, row, at) is :substitute)
     for swap in take @swaps_to_sooner(line, at) {
       extra_cost = swap.baskets.map((_, basket) => basket.goods(@lab) - basket.needed).sum()
       rank = (-swap.saving, substituted, product.arrives, extra_cost)
@@ -135,16 +125,19 @@ fn Draft.rival_extras(self, line: Line) -> List<Size> {
 // Returns the swaps that replace a line with just enough of a product, or with enough to reach its
 // supplier's minimum or free shipping. The product's own extra packs are counted afresh.
 fn Draft.swaps_to_sooner(self, line: Line, product: Size) -> List<Swap> {
-  removed = line.holders().flat_map(row => @rows[row]) + line.extras + @extras_of([product])
-  var added = line.owners.flat_map(row => @packs_with(row, line.product, product))
+  removed = line.holders.flat_map(row => @packs[row]) + line.extras + @extras_of([product])
+  var added = line.holders.flat_map(row => if @is_pooled[row] {
+    @packs[row].filter(each => each.product != line.product)
+  } else {
+    @packs_with(row, line.product, product)
+  })
+
   if line.pooled is some(part) {
-    row = part.rows[0]
-    added.extend(@rows[row].filter(each => each.product != line.product))
     lacking = part.lacking - (part.left_over.get(product) else 0)
     if lacking > 0 {
       // More packs than an Amount would cost more than any order does.
       packs = Amount.of(packs_to_hold(@lab, product, lacking)) else return []
-      added.push(Purchase { row, product, packs })
+      added.push(Purchase { row: part.rows[0], product, packs })
     }
   }
 
@@ -164,7 +157,7 @@ fn Draft.swaps_to_sooner(self, line: Line, product: Size) -> List<Swap> {
 // Returns a row's packs once just enough of `product` has replaced those of another. If that leaves
 // the row with packs to spare, they become extras, substitutes first.
 fn Draft.packs_with(self, row: Size, replaced: Size, product: Size) -> List<Purchase> {
-  others = @rows[row].filter(each => each.product != replaced)
+  others = @packs[row].filter(each => each.product != replaced)
   short = @lab.needs[row].wanted.amount - contents(@lab, others)
 
   // It's at least one pack, so that a row keeps its product even if substitutes alone would meet

@@ -16,8 +16,8 @@ import ../validity
 
 // Breaks the ties of an order in which no rows share.
 pub fn settle(lab: Lab, shortlists: [Shortlist], purchases: [Purchase]) -> List<Purchase> {
-  var draft = Draft(lab, shortlists, purchases)
-  _ = draft.settle([])
+  var draft = Draft(lab, shortlists, [], purchases)
+  _ = draft.settle()
   draft.purchases()
 }
 
@@ -27,8 +27,8 @@ pub fn favor_named_products(
   shortlists: [Shortlist],
   purchases: [Purchase],
 ) -> List<Purchase> {
-  var draft = Draft(lab, shortlists, purchases)
-  _ = draft.favor_named_products([], [])
+  var draft = Draft(lab, shortlists, [], purchases)
+  _ = draft.favor_named_products([])
   draft.purchases()
 }
 
@@ -43,23 +43,23 @@ pub fn share_out(
   pools: [Pool],
   purchases: [Purchase],
 ) -> SharedOrder {
-  var draft = Draft(lab, shortlists, purchases)
-  var shares = draft.settle(pools)
+  var draft = Draft(lab, shortlists, pools, purchases)
+  var shares = draft.settle()
   shares.append(draft.own_pack_shares())
   shares.sort_by(share => (share.row, share.product))
   SharedOrder { purchases: draft.purchases(), shares }
 }
 
 // Returns the shares of the pools' rows.
-fn Draft.settle(edit self, pools: [Pool]) -> List<Share> {
+fn Draft.settle(edit self) -> List<Share> {
   groups =
-    pools.map(pool => pool.groups(@lab, @shortlists, (row, product) => fit(@lab, row, product)))
+    @pools.map(pool => pool.groups(@lab, @shortlists, (row, product) => fit(@lab, row, product)))
 
   // This ends, since a sooner entry never brings back a substitute, and paying shipping lowers the
   // goods without bringing back what was too slow.
   loop {
-    shares = @favor_named_products(pools, groups)
-    if not @favor_sooner_entries(pools, shares) and not @favor_paid_shipping() {
+    shares = @favor_named_products(groups)
+    if not @favor_sooner_entries(shares) and not @favor_paid_shipping() {
       return shares.flat_map(divided => divided)
     }
   }
