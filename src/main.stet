@@ -64,8 +64,10 @@ fn today() -> Date {
   local.to_local(Clock.now()).date
 }
 
-// If the plan shares nothing, `unhurried` is its order before any sooner entry won a tie.
-type Outcome { plan: Plan, is_cheapest: Bool, unhurried: List<Purchase> = [] }
+type Outcome { plan: Plan, is_cheapest: Bool }
+
+// What a run without --share comes to, and its order before any sooner entry won a tie.
+type Unshared { outcome: Outcome, before_sooner_entries: List<Purchase> }
 
 // Gives each row packs of its own. Returns none if the list is too costly.
 fn order_apart(
@@ -73,17 +75,48 @@ fn order_apart(
   shortlists: List<Shortlist>,
   old_order: List<Purchase>,
   steps: Int,
-) -> Outcome? {
+) -> Unshared? {
   proved require filter.is_right(lab, shortlists), old_rule.is_old_order(lab, old_order)
 
   proposal = search.propose(lab, shortlists, steps) catch _ { return none }
   chosen = Plan.choose(lab, shortlists, proposal.purchases, old_order)
     else fail failed_check("the new order")
-  unhurried = ties.favor_named_products(lab, shortlists, chosen.purchases)
-  named = chosen.revise(unhurried) else fail failed_check("the new order")
-  plan =
-    named.revise(ties.settle(lab, shortlists, unhurried)) else fail failed_check("the new order")
-  Outcome { plan, is_cheapest: proposal.is_cheapest, unhurried }
+  named = chosen.revise(ties.favor_named_products(lab, shortlists, chosen.purchases))
+    else fail failed_check("the new order")
+  plan = named.revise(ties.settle(lab, shortlists, named.purchases))
+    else fail failed_check("the new order")
+  Unshared {
+    outcome: Outcome { plan, is_cheapest: proposal.is_cheapest },
+    before_sooner_entries: named.purchases,
+  }
+}
+
+// Returns the orders that a shared one competes with. A search that's cut short may do worse than
+// one that shares nothing, so each is shared out and the cheapest wins, or the first in a tie.
+fn rivals_for_sharing(
+  lab: Lab,
+  shortlists: List<Shortlist>,
+  proposed: List<Purchase>,
+  unshared: Unshared?,
+  old_order: List<Purchase>,
+) -> List<List<Purchase>> {
+  claim result.has(proposed)
+  claim if unshared is some(apart) { result.has(apart.outcome.plan.purchases) }
+
+  var rivals: List<List<Purchase>> = [proposed]
+  if unshared is some(apart) {
+    // Sharing mustn't cost more than not sharing, which costs no more than a valid old order.
+    settled = apart.outcome.plan.purchases
+    rivals.push(settled)
+
+    // A sooner entry that cost the same for each row may cost more once they share.
+    if apart.before_sooner_entries != settled { rivals.push(apart.before_sooner_entries) }
+  } else if validity.accepts(lab, shortlists, old_order) {
+    // The list is too costly without sharing, so a valid old order has to compete by itself.
+    rivals.push(old_order)
+  }
+
+  rivals
 }
 
 // Lets rows share packs. Returns none if the list is too costly even so.
@@ -106,18 +139,8 @@ fn order_sharing(
 
   pools = pools.find(lab, shortlists)
   proposal = search.propose(lab, shortlists, steps, pools: pools) catch _ { return none }
-
-  // A search that's cut short may do worse than one that shares nothing, or than the old rule.
-  var rivals: List<List<Purchase>> = [proposal.purchases]
-  if order_apart(lab, shortlists, old_order, steps) is some(apart) {
-    rivals.push(apart.plan.purchases)
-
-    // A sooner entry that cost the same for each row may cost more once they share.
-    if apart.unhurried != apart.plan.purchases { rivals.push(apart.unhurried) }
-  } else if validity.accepts(lab, shortlists, old_order) {
-    rivals.push(old_order)
-  }
-
+  unshared = order_apart(lab, shortlists, old_order, steps)
+  rivals = rivals_for_sharing(lab, shortlists, proposal.purchases, unshared, old_order)
   orders = rivals.map(purchases => ties.share_out(lab, shortlists, pools, purchases))
   best = orders.min_by(order => bill.from_all(lab, order.purchases).total())
     else panic("there's the proposal")
@@ -154,7 +177,7 @@ fn run(options: Options) -> u8 {
           and allowed == options.effort * 1_000_000
           and if apart is some(rival) {
             bill.exact_total(given, shown.purchases)
-              <= bill.exact_total(given, rival.plan.purchases)
+              <= bill.exact_total(given, rival.outcome.plan.purchases)
           }
       }
   }
@@ -179,7 +202,7 @@ fn run(options: Options) -> u8 {
   answer = if options.share {
     order_sharing(lab, shortlists, old_order, steps)
   } else {
-    order_apart(lab, shortlists, old_order, steps)
+    order_apart(lab, shortlists, old_order, steps)?.outcome
   }
 
   outcome =
