@@ -1,39 +1,80 @@
 # lab-order
-Splits a laboratory's shopping list among suppliers for the lowest total, counting pack sizes,
-free-shipping thresholds, minimum orders and chilled shipping. It prints one order for each
-supplier, what's unavailable and why, and a comparison with the old rule, which bought each item at
-its lowest unit price. The old Python module, legacy/lab_order.py, still converts the units and
-decides which products are acceptable.
+This program splits a laboratory's shopping list among suppliers. Buying each item where it's cheapest
+can mean paying six delivery charges, so it looks for the lowest total instead, counting pack sizes,
+free-shipping thresholds, minimum orders and chilled shipping.
+
+It prints one order for each supplier, says what's unavailable and why, and compares the bill with
+that of the old rule, which bought each item at its lowest unit price. The old rule's Python module,
+legacy/lab_order.py, still converts the units and decides which products are acceptable.
 
 ## Running it
-Building needs Python 3.11 or later and a C compiler. Keep tmp/main.foreign beside the program.
+You need Stet, Python 3.11 or later and a C compiler. From this folder, build the program, and give it
+a shopping list, a catalog and the suppliers' terms:
 
     stet build
     tmp/main example/list.csv example/catalog.csv example/suppliers.csv --date 2027-01-07
 
-That prints [example/order.txt](example/order.txt): two orders for 808.30, where the old rule has six
-for 1191.70.
+It prints these orders, and exits with 1, because one item on the list is unavailable.
 
-- `--date` is the day of the order, and is today in your time zone by default.
-- `--effort` limits the search, in millions of steps. The default of 500 takes under ten seconds. A
-  list of 60 items and 10 suppliers is usually settled within a second. With hundreds of items, or
-  25 suppliers, the search is often cut short, and now and then it is on a list of any size. It then
-  prints the best order that it found, and says so. A higher effort doesn't settle every list. At
-  any effort, the search keeps to a few hundred MB.
-- `--share` lets rows share packs, and says who gets what. It also searches without sharing, so that
-  it never costs more, and a search that's cut short takes up to about twice as long. Forty rows for
-  15 items from 8 suppliers are usually settled within a second. Dozens of rows for one item that all
-  accept different products are often cut short.
-- `--together` has each supplier hold its order until all of it is ready, with or without `--share`.
+    Order from Delta Plastics
+      Packs  SKU    Item            Pack       Each  Amount  Arrives     Notes
+          3  DP-22  nitrile gloves  100 each   9.60   28.80  2027-01-12
+          2  DP-10  filter tips     10 x 96   54.00  108.00  2027-01-12
+                    Shipping                          14.00
+                    Total                            150.80
+
+    Order from Fenn Scientific
+      Packs  SKU     Item                              Pack      Each  Amount  Arrives     Notes
+          2  F-1008  ethanol                           2.5 L    62.00  124.00  2027-01-11
+          1  F-2041  agarose                           100 g    84.00   84.00  2027-01-11
+          1  F-2300  tris base                         500 g    31.50   31.50  2027-01-11
+          1  F-5512  fetal bovine serum (Meadow Gold)  500 mL  301.00  301.00  2027-01-11  chilled
+          2  F-6100  Taq polymerase (SwiftTaq)         250 U    46.00   92.00  2027-01-11  chilled; in place of ColdTaq
+                     Shipping                                            0.00
+                     Chilled shipping                                   25.00
+                     Total                                             657.50
+
+    Unavailable
+      proteinase K  100 mg  can't arrive by 2027-01-12
+
+    Comparison with the old rule (lowest unit price)
+                            Old     New
+      Suppliers               6       2
+      Goods             1054.20  769.30
+      Shipping            79.50   14.00
+      Chilled shipping    58.00   25.00
+      Total             1191.70  808.30
+      Saving: 383.40
 
 The exit code is 0 if everything is ordered, 1 if something is unavailable (the rest is still
-ordered), 2 for bad input, and 3 if a check below failed or the order couldn't be written.
+ordered), 2 for bad input, and 3 if one of the program's own checks failed or the order couldn't be
+written. If you move the program, keep tmp/main.foreign beside it.
+
+### Options
+- `--date` is the day of the order, and is today in your time zone by default.
+- `--share` lets rows of the list [share packs](#sharing-packs), and says who gets what.
+- `--together` has each supplier [hold its order](#sending-an-order-together) until all of it is
+  ready, with or without `--share`.
+- `--effort` limits the search, in millions of steps, and is 500 by default. A search that's cut short
+  prints the best order that it found, and says that there may be a cheaper one. A higher effort may
+  find it, but doesn't settle every list.
+
+### How long it takes
+A list of 60 items from 10 suppliers is usually settled within a second, and so are 40 rows that share
+15 items from 8 suppliers. The search is often cut short if there are hundreds of items, 25 suppliers,
+or dozens of sharing rows for one item that all accept different products. Now and then it's cut short
+on a small list too.
+
+At the default effort, such a run takes roughly ten seconds, though that depends on the list and the
+machine. For example, 10,000 rows from 30 suppliers have taken 12 to 17 seconds. `--share` can take
+about twice as long, since it also searches without sharing so that it never costs more. At any
+effort, the search keeps to a few hundred MB.
 
 ## The files
-Each is CSV with all of these headings. Cells marked * may be empty. Columns marked † are only read
-by `--share`, and may be empty or left out. Other columns are ignored, except that `--share` refuses a
-list that lacks `own_pack` and has a heading that it doesn't know, since that may be a misspelling.
-Correct the heading, or add an `own_pack` column. Blank headings don't count.
+Each file is CSV, with all of these headings. Cells marked * may be empty. Columns marked † are only
+read by `--share`, and may be empty or left out. Other columns are ignored, except that `--share`
+refuses a list that lacks `own_pack` and has a heading that it doesn't know, since that may be a
+misspelling. Correct the heading, or add an `own_pack` column. Blank headings don't count.
 
 | List | |
 |-|-|
@@ -121,73 +162,43 @@ instead, so ask the supplier to send it ahead.
         1  S    serum  1     5.00    5.00  2027-01-12  held 3 days
         1  G    agar   1     5.00    5.00  2027-01-12
 
-## What's proved, checked and tested
-The proofs and checks cover the order that's worked out from the data as it was read. Printing it is
-only tested, and so is most of reading the files.
+## What's proved and what's only tested
+The search and the Python aren't proved. They propose answers, which proved code then checks and
+totals. All of that starts from the data as it was read, and stops before the printing.
 
-**Proved,** whatever the Python and the search return:
-- The goods, the shipping, the chilled shipping and the total are each exact, for every supplier and
-  for both sides of the comparison.
-- Without `--share`, no pack is shared, and the new total never exceeds a valid old order's.
-- The old order only counts as invalid if it misses a supplier's minimum.
+**These things are proved,** whatever the search and the Python return:
+- Every bill is exact in its goods, shipping, chilled shipping and total, on both sides of the
+  comparison.
+- Without `--share`, no pack is shared, and the total never exceeds a valid old order's. The old order
+  only counts as invalid if it misses a supplier's minimum.
 - With `--share`, each catalog entry's shares and what's left over add up to exactly what's ordered.
-- With `--together`, a line waits for its supplier's slowest line, or keeps its own day if waiting
-  would make it late. It never arrives sooner than its lead time allows.
-- Waiting never makes a pack late for a row that gets some of it. A pack that's marked as extra is
-  still in time for at least one row that accepts it.
-- One step of reading, which turns a row's cells into a need, a product or a supplier, keeps these as
-  they are: a list's `needed_by`, `own_pack`, and `no_substitute` with its product; a catalog's
-  `product`, `price`, `lead_days` and `chilled`; and a supplier's fees, `free_from` and `minimum_order`.
-- There are as many needs as rows of the list that reach that step, even if some are the same.
+- With `--together`, a line waits for its supplier's slowest line, unless that would make it late for
+  a row that gets some of it, or for every row that accepts it. It never arrives sooner than its lead
+  time allows.
+- One step of reading, from a row's parsed cells to the program's own record, loses no row of the
+  list, and changes no sum of money, deadline, lead time or yes-or-no answer. Nor does it change the
+  name of a catalog product, or of one that has no substitute.
 
-**Checked on every run,** by checks that are proved to accept exactly the right answers. If one
-fails, no order is printed.
-- The Python filter passes every product that will do for a need, and no other. So a need is only
-  unavailable if nothing will do, and its reason is that of the product that came closest.
-- The old order has just enough packs of the acceptable product with the lowest unit price, for each
-  need that can be met, and nothing else.
-- The new order meets each of those needs, in whole packs of its item. With `--share`, a row that
-  shares gets exactly its amount instead.
-- A row only draws on products that it accepts, no more is handed out than was ordered, and nobody
-  else draws on a row's own packs. Just enough packs of each entry are opened, and the rest are extra.
-- Nothing in it arrives after its deadline or lacks a spec, and an item that has no substitute is
-  never swapped.
-- No supplier's order is below its minimum.
-- Breaking ties, for your products, sooner entries or paid shipping, keeps to those rules, and
-  doesn't raise the total.
-- The order costs no more than the best one that the search found.
-- With `--share`, the total never exceeds a valid old order's. Nor does it exceed that of the order
-  that the same run works out without sharing, at the same effort.
+**These are checked on every run,** by checks that are proved to accept exactly the right answers. If
+one fails, no order is printed.
+- A row is only unavailable if no product will do, and its reason is that of the closest product.
+- The old order is exactly the one that the old rule gives.
+- Every available row is met in whole packs, or gets exactly its amount if it shares. Nothing is late,
+  lacks a spec or replaces a product that has no substitute, and no order is below its minimum.
+- The order costs no more than the best that the search found, even after its ties are broken.
+- With `--share`, no more is handed out than was ordered, nobody else draws on a row's own packs, and
+  just the unopened packs are extra. The total exceeds neither a valid old order's, nor that of the
+  order that the same run works out without sharing.
 
-**Only tested:**
-- That the Python, the search, the sharing out and the breaking of ties pass those checks, and that
-  the program finishes without a panic.
-- That the order is the cheapest, unless the search says that it was cut short. It's compared with
-  two slow models: one for 3 suppliers, up to 6 rows and prices of a few cents, and one for up to 12
-  suppliers, 4 rows and prices from 3.00 into the millions. For up to 60 rows and 10 suppliers, the
-  lowest total has to hold when the rows are shuffled and the money is scaled. With `--share`, it's
-  compared with the second model, and labs of some 40 rows are shuffled and scaled.
-- That a separate run without `--share` costs no less than one with it.
-- That no row relies on a pack that's marked as extra. With `--share`, that's checked on every run.
-- That even a search that's cut short buys extra packs for no more than any one product would cost,
-  before ties are broken.
-- That a named product wins its ties, at any effort. Every swap is tried by hand, on labs of up to 6
-  rows and by test/audit.py. That packs couldn't be shared out with less substitute is only tested on
-  the small labs.
-- That a sooner entry wins its ties, at any effort, and never takes away a product that you name.
-  Every sooner entry is tried by hand, on the small labs and by test/audit.py. That you keep your
-  product is only tested on the small labs, and for rows that share, on what they get between them.
-- That the shipping is paid in a tie. Every choice of extra packs is tried on the small labs.
-- That `--together` changes nothing but the days and their notes. Only the printing is given the
-  option, and test/audit.py compares runs with and without it.
-- That memory doesn't grow with the effort. slow/memory.py measures it, and is run by hand.
-- That a list is only refused as too costly if its goods cost ten billion.
-- Converting units. No check would notice a wrong conversion, so every unit has a test, and so does
-  each spacing of an x.
-- The rest of reading the files: that every good row is accepted and reaches the lab unchanged, with
-  the right supplier and day of the order, that today is the local date, which names and specs
-  match, and that a misspelled `own_pack` or a product that's capitalized in two ways is refused.
-- Printing, with the days, the "extra", "in place of", "held" and "sent ahead" notes, the two tables
-  about sharing and their units, the warning that a search was cut short, and the exit code.
-  test/audit.py works out every printed figure again, for lists of up to 1,000 rows. Most of its lists
-  have specs, preferred products and several rows for an item.
+**Everything else is only tested,** including that those checks pass and that nothing panics.
+- That a finished search finds the cheapest order is tested against two slow models, on lists of at
+  most 6 rows. Lists of up to 60 rows only have to keep their total when they're shuffled and scaled.
+- The three rules about ties are tested mostly on small lists. So are the promises that a tie never
+  takes away the product that you name, and that without `--share` no row relies on an extra pack.
+- Converting units and the rest of reading the files, with which names match and what's refused, rely
+  on tests alone. No check would notice a wrong conversion, so every unit has a test.
+- So do the printed figures and notes, the exit code, and that `--together` doesn't change what you
+  buy. test/audit.py works out every printed figure again, for lists of up to 1,000 rows.
+
+To run the proofs and the tests, use `stet prove --thorough` and `stet test --thorough --scripts`.
+Memory is only measured by slow/memory.py, which you run by hand.

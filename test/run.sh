@@ -9,4 +9,7 @@ code=0
 [ "$code" = 1 ]  # One item is unavailable.
 diff "$example/order.txt" out
 
+# README.md shows the same orders.
+sed -n '/^    Order from/,/Saving:/p' "$example/../README.md" | sed 's/^    //' | diff - out
+
 "$PROGRAM" --help | grep -q usage
