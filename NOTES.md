@@ -12,9 +12,9 @@
 6. I never pay more than a valid old order would have cost, and the old order that I'm shown is the
    one that the old rule gives.
 7. An order is only called the cheapest if there is no cheaper one.
-8. Breaking a tie never raises my total, misses a minimum or takes away the product that I named. An
-   item's sharing rows keep their named product between them, though a sooner entry may change which
-   of them gets it.
+8. Breaking a tie never raises my total or misses a minimum, and getting something sooner never takes
+   away the product that I named. An item's sharing rows keep their named product between them, so a
+   sooner entry may change which of them gets it.
 9. With `--share`, nothing is handed out twice or lost: for each catalog entry, the shares and what's
    left over add up to exactly what's ordered.
 10. I never pay more with `--share` than without it at the same effort, even when the search is cut

@@ -193,8 +193,9 @@ one fails, no order is printed.
 **Everything else is only tested,** including that those checks pass and that nothing panics.
 - That a finished search finds the cheapest order is tested against two slow models, on lists of at
   most 6 rows. Lists of up to 60 rows only have to keep their total when they're shuffled and scaled.
-- The three rules about ties are tested mostly on small lists. So are the promises that a tie never
-  takes away the product that you name, and that without `--share` no row relies on an extra pack.
+- The three rules about ties are tested mostly on small lists. So are the promises that a sooner
+  entry never takes away the product that you name (from sharing rows, taken together), and that
+  without `--share` no row relies on an extra pack.
 - Converting units and the rest of reading the files, with which names match and what's refused, rely
   on tests alone. No check would notice a wrong conversion, so every unit has a test.
 - So do the printed figures and notes, the exit code, and that `--together` doesn't change what you
